@@ -1,0 +1,2 @@
+# runrules
+A Stet package that matches readings against a table of run, trend and zone rules.
