@@ -1,0 +1,98 @@
+// A center, the boundaries on each side of it, and the regions that they mark out.
+
+// Each side lists its boundaries from the center outward. A side may have any number of them.
+pub type Zones {
+  pub readonly center: F64,
+  pub readonly below: List<F64>,
+  pub readonly above: List<F64>,
+}
+
+pub type InvalidZones = not_finite(F64) | out_of_order(F64) | sigma_not_positive(F64)
+
+pub InvalidZones is Shown {
+  fn text(self) -> Text {
+    match self {
+      :not_finite(number) => "zones need finite numbers, and got {number}"
+      :out_of_order(boundary) => "the boundary {boundary} isn't farther out than the line before it"
+      :sigma_not_positive(sigma) => "sigma has to be more than 0, and is {sigma}"
+    }
+  }
+}
+
+// Where a rule looks for readings. Line 0 is the center, line 1 is the first boundary out from it,
+// and so on. A reading that's exactly on a line isn't beyond it.
+pub type Region =
+  | above(line: Size)
+  | below(line: Size)
+  | same_side(line: Size)    // Beyond the line, all above it or all below it.
+  | either_side(line: Size)  // Beyond the line, in any mix of above and below.
+  | within(line: Size)       // Beyond the line on neither side.
+
+pub fn Zones.new(center: F64, below: [F64], above: [F64]) -> Zones fails InvalidZones {
+  if not center.is_finite() { fail :not_finite(center) }
+  check_side(center, below, (inner, outer) => outer < inner)
+  check_side(center, above, (inner, outer) => outer > inner)
+  Zones { center, below, above }
+}
+
+fn check_side(center: F64, boundaries: [F64], is_farther: fn(F64, F64) -> Bool) fails InvalidZones {
+  var inner = center
+  for boundary in boundaries {
+    if not boundary.is_finite() { fail :not_finite(boundary) }
+    if not is_farther(inner, boundary) { fail :out_of_order(boundary) }
+    inner = boundary
+  }
+}
+
+// The usual zones, with boundaries at 1, 2 and 3 standard deviations on each side.
+pub fn Zones.by_sigma(center: F64, sigma: F64) -> Zones fails InvalidZones {
+  if sigma <= 0.0 { fail :sigma_not_positive(sigma) }
+  line = [-1, -2, -3, 1, 2, 3].map(n => {
+    decimal_offset(center, sigma, n) else { center + sigma * F64(n) }
+  })
+
+  Zones.new(center, line[..3], line[3..])
+}
+
+// Works out center + sigma * n in decimal, as a person would. In floats 0.1 + 0.7 is less than 0.8,
+// so a reading of 0.8 would be beyond the boundary that it's on. Returns none if the exact answer
+// has too many digits for an Int.
+fn decimal_offset(center: F64, sigma: F64, n: Int) -> F64? {
+  (center_digits, center_exponent) = try center.decimal_digits()
+  (sigma_digits, sigma_exponent) = try sigma.decimal_digits()
+  exponent = min(center_exponent, sigma_exponent)
+  start = try with_zeros(center_digits, center_exponent - exponent)
+  step = try with_zeros(sigma_digits, sigma_exponent - exponent)
+  F64.from_decimal(try start.checked_add(try step.checked_mul(n)), exponent)
+}
+
+fn with_zeros(digits: Int, zeros: Size) -> Int? {
+  if digits == 0 { 0 } else { digits.checked_mul(try Int(10).checked_pow(zeros)) }
+}
+
+// Whether the region's line exists on at least one of the sides that it looks at.
+pub fn Zones.has_line_for(self, region: Region) -> Bool {
+  match region {
+    :above(line) => line <= @above.size
+    :below(line) => line <= @below.size
+    :same_side(line) | :either_side(line) | :within(line) => line <= max(@above.size, @below.size)
+  }
+}
+
+// Whether one value, taken alone, is in the region. Nothing is beyond a line that a side lacks.
+pub fn Zones.is_in(self, region: Region, value: F64) -> Bool {
+  match region {
+    :above(line) => @is_above(line, value)
+    :below(line) => @is_below(line, value)
+    :same_side(line) | :either_side(line) => @is_above(line, value) or @is_below(line, value)
+    :within(line) => not @is_above(line, value) and not @is_below(line, value)
+  }
+}
+
+fn Zones.is_above(self, line: Size, value: F64) -> Bool {
+  if line == 0 { value > @center } else { line <= @above.size and value > @above[line - 1] }
+}
+
+fn Zones.is_below(self, line: Size, value: F64) -> Bool {
+  if line == 0 { value < @center } else { line <= @below.size and value < @below[line - 1] }
+}
