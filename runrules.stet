@@ -3,8 +3,12 @@
 
 pub module
 
+import ./src/patterns
 import ./src/zones
 
 pub type Zones = zones.Zones
 pub type InvalidZones = zones.InvalidZones
 pub type Region = zones.Region
+pub type Pattern = patterns.Pattern
+pub type Direction = patterns.Direction
+pub type Reading = patterns.Reading
