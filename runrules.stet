@@ -3,6 +3,7 @@
 
 pub module
 
+import ./src/charts
 import ./src/patterns
 import ./src/zones
 
@@ -12,3 +13,10 @@ pub type Region = zones.Region
 pub type Pattern = patterns.Pattern
 pub type Direction = patterns.Direction
 pub type Reading = patterns.Reading
+
+pub type Rule = charts.Rule
+pub type Severity = charts.Severity
+pub type OnMissing = charts.OnMissing
+pub type Chart = charts.Chart
+pub type InvalidRule = charts.InvalidRule
+pub type Flaw = charts.Flaw
