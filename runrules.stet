@@ -4,6 +4,7 @@
 pub module
 
 import ./src/charts
+import ./src/monitors
 import ./src/patterns
 import ./src/zones
 
@@ -20,3 +21,9 @@ pub type OnMissing = charts.OnMissing
 pub type Chart = charts.Chart
 pub type InvalidRule = charts.InvalidRule
 pub type Flaw = charts.Flaw
+
+pub type Monitor = monitors.Monitor
+pub type Outcome = monitors.Outcome
+pub type Verdict = monitors.Verdict
+pub type Firing = monitors.Firing
+pub type NotANumber = monitors.NotANumber
