@@ -34,8 +34,22 @@ pub fn Monitor.new(take chart: Chart) -> Monitor {
 
 // Judges the next reading, which is none if it's missing.
 pub fn Monitor.add(edit self, value: F64?) -> Outcome fails NotANumber {
+  if is_nan(value) { fail NotANumber { position: @next_position } }
+  @judge(value)
+}
+
+// Judges each of the readings in turn. If any of them is refused, none of them is taken.
+pub fn Monitor.add_all(edit self, values: [F64?]) -> List<Outcome> fails NotANumber {
+  if values.find_where(is_nan) is some(at) { fail NotANumber { position: @next_position + at } }
+  var outcomes = List<Outcome>()
+  for value in values { outcomes.push(@judge(value)) }
+  outcomes
+}
+
+fn is_nan(value: F64?) -> Bool { value is some(number) and number.is_nan() }
+
+fn Monitor.judge(edit self, value: F64?) -> Outcome {
   position = @next_position
-  if value is some(number) and number.is_nan() { fail NotANumber { position } }
   @remember(value)
   firings = if value is none { [] } else { @firings() }
   Outcome { position, value, verdict: verdict_for(firings), firings }

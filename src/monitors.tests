@@ -66,3 +66,17 @@ test "a window may be far longer than the readings" {
   expect verdicts([rule(:zone(2, 1 << 56, :above(0)))], [1.0, 0.0, 1.0])
     == [:accept, :accept, :warn]
 }
+
+test "a run carries on from one batch to the next" {
+  var monitor = Monitor.new(unit_chart([rule(:run(3, :above(0)))]))
+  expect monitor.add_all([1.0, 1.0]).all(outcome => outcome.verdict is :accept)
+  expect monitor.add_all([]).is_empty()
+  expect monitor.add_all([1.0, 0.0]).map(outcome => outcome.verdict) == [:warn, :accept]
+}
+
+test "a batch with a NaN changes nothing" {
+  var monitor = Monitor.new(unit_chart([rule(:run(2, :above(0)), :break_run)]))
+  _ = monitor.add(1.0)
+  expect monitor.add_all([-1.0, none, F64.nan()]) fails NotANumber { position: 3 }
+  expect monitor.add(1.0) is Outcome { position: 1, verdict: :warn, .. }
+}
