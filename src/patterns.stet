@@ -24,6 +24,13 @@ pub fn Pattern.window(self) -> Size {
 
 // If the newest reading completes the pattern, returns the readings responsible, oldest first.
 pub fn responsible(pattern: Pattern, zones: Zones, recent: [Reading]) -> List<Reading>? {
+  spec latest = recent.last_items(size_of_window(pattern))
+
+  claim (result is not none) == completes(pattern, zones, latest)
+  claim if result is some(cited) {
+    satisfies(pattern, zones, cited) and is_drawn_from(cited, latest)
+  }
+
   window = recent.last_items(pattern.window())
   newest = try window.last()
   match pattern {
@@ -52,6 +59,8 @@ fn side_of(zones: Zones, region: Region, newest: F64) -> Region {
 }
 
 fn is_trend(direction: Direction, readings: [Reading]) -> Bool {
+  claim result == all_move(direction, readings)
+
   match direction {
     :rising => steps_go(readings, _ => true)
     :falling => steps_go(readings, _ => false)
@@ -61,11 +70,99 @@ fn is_trend(direction: Direction, readings: [Reading]) -> Bool {
 }
 
 // Whether the step to each reading goes up where is_up says so, and down everywhere else.
-fn steps_go(readings: [Reading], is_up: fn(Int) -> Bool) -> Bool {
+fn steps_go(readings: [Reading], is_up: pure fn(Int) -> Bool) -> Bool {
+  claim result == every to in 1..readings.size {
+    if is_up(to) { goes_up(readings, to) } else { goes_down(readings, to) }
+  }
+
   for to in 1..readings.size {
     (before, after) = (readings[to - 1].value, readings[to].value)
     if not (if is_up(to) { after > before } else { after < before }) { return false }
   }
 
   true
+}
+
+// The claims are written in terms of these definitions, which are never compiled.
+
+pub spec fn size_of_window(pattern: Pattern) -> Size {
+  match pattern {
+    :run(count, _) => count
+    :zone(_, window, _) => window
+    :trend(count, _) => count
+  }
+}
+
+// Whether the window holds the pattern, with its newest reading as part of it.
+pub spec fn completes(pattern: Pattern, zones: Zones, window: [Reading]) -> Bool {
+  window.size > 0 and match pattern {
+    :zone(count, _, :same_side(line)) => {
+      has_enough(zones, :above(line), count, window)
+        or has_enough(zones, :below(line), count, window)
+    }
+    :zone(count, _, region) => has_enough(zones, region, count, window)
+    :run(_, _) | :trend(_, _) => satisfies(pattern, zones, window)
+  }
+}
+
+spec fn has_enough(zones: Zones, region: Region, count: Int, window: [Reading]) -> Bool {
+  window.last() is some(newest)
+    and zones.is_in(region, newest.value)
+    and window.count(r => zones.is_in(region, r.value)) >= count
+}
+
+// Whether these readings, with no others, make up the pattern.
+pub spec fn satisfies(pattern: Pattern, zones: Zones, cited: [Reading]) -> Bool {
+  match pattern {
+    :run(count, region) => cited.size == count and all_lie_in(zones, region, cited)
+    :zone(count, _, region) => cited.size >= count and all_lie_in(zones, region, cited)
+    :trend(count, direction) => cited.size == count and all_move(direction, cited)
+  }
+}
+
+spec fn all_lie_in(zones: Zones, region: Region, cited: [Reading]) -> Bool {
+  if region is :same_side(line) {
+    (every r in cited { zones.is_in(:above(line), r.value) })
+      or every r in cited { zones.is_in(:below(line), r.value) }
+  } else {
+    every r in cited { zones.is_in(region, r.value) }
+  }
+}
+
+spec fn all_move(direction: Direction, cited: [Reading]) -> Bool {
+  rises = every i in 1..cited.size { goes_up(cited, i) }
+  falls = every i in 1..cited.size { goes_down(cited, i) }
+  match direction {
+    :rising => rises
+    :falling => falls
+    :rising_or_falling => rises or falls
+    :alternating => {
+      (every i in 1..cited.size { goes_up(cited, i) or goes_down(cited, i) })
+        and every i in 2..cited.size { goes_up(cited, i) != goes_up(cited, i - 1) }
+    }
+  }
+}
+
+spec fn goes_up(cited: [Reading], to: Int) -> Bool {
+  1 <= to < cited.size and cited[to].value > cited[to - 1].value
+}
+
+spec fn goes_down(cited: [Reading], to: Int) -> Bool {
+  1 <= to < cited.size and cited[to].value < cited[to - 1].value
+}
+
+// Whether the cited readings all come from the window, keep its order, and end with its newest.
+pub spec fn is_drawn_from(cited: [Reading], window: [Reading]) -> Bool {
+  cited.size > 0
+    and identical(cited.last(), window.last())
+    and (every r in cited {
+      any seen in window { identical(r, seen) }
+    })
+    and if is_in_order(window) { is_in_order(cited) }
+}
+
+pub spec fn is_in_order(readings: [Reading]) -> Bool {
+  every j in 0..readings.size {
+    every i in 0..j { readings[i].position < readings[j].position }
+  }
 }

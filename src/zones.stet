@@ -6,6 +6,8 @@ pub type Zones {
   pub readonly below: List<F64>,
   pub readonly above: List<F64>,
 }
+  claim every boundary in @below { boundary < @center }
+  claim every boundary in @above { boundary > @center }
 
 pub type InvalidZones = not_finite(F64) | out_of_order(F64) | sigma_not_positive(F64)
 
@@ -29,6 +31,10 @@ pub type Region =
   | within(line: Size)       // Beyond the line on neither side.
 
 pub fn Zones.new(center: F64, below: [F64], above: [F64]) -> Zones fails InvalidZones {
+  claim if succeeds {
+    result.center == center and identical(result.below, below) and identical(result.above, above)
+  }
+
   if not center.is_finite() { fail :not_finite(center) }
   check_side(center, below, (inner, outer) => outer < inner)
   check_side(center, above, (inner, outer) => outer > inner)
@@ -81,6 +87,17 @@ pub fn Zones.has_line_for(self, region: Region) -> Bool {
 
 // Whether one value, taken alone, is in the region. Nothing is beyond a line that a side lacks.
 pub fn Zones.is_in(self, region: Region, value: F64) -> Bool {
+  claim result == match region {
+    :above(line) => @is_over(line, value)
+    :below(line) => @is_under(line, value)
+    :same_side(line) | :either_side(line) => @is_over(line, value) or @is_under(line, value)
+    :within(line) => not (@is_over(line, value) or @is_under(line, value))
+  }
+
+  // No value is on both sides of the center.
+  claim if result and region is :above(_) { value > @center }
+  claim if result and region is :below(_) { value < @center }
+
   match region {
     :above(line) => @is_above(line, value)
     :below(line) => @is_below(line, value)
@@ -95,4 +112,12 @@ fn Zones.is_above(self, line: Size, value: F64) -> Bool {
 
 fn Zones.is_below(self, line: Size, value: F64) -> Bool {
   if line == 0 { value < @center } else { line <= @below.size and value < @below[line - 1] }
+}
+
+spec fn Zones.is_over(self, line: Int, value: F64) -> Bool {
+  ([@center] + @above).get(line) is some(limit) and value > limit
+}
+
+spec fn Zones.is_under(self, line: Int, value: F64) -> Bool {
+  ([@center] + @below).get(line) is some(limit) and value < limit
 }
