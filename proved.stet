@@ -1,0 +1,61 @@
+// Laws about several calls. This file is only here for its proofs, and users can't import it.
+
+import ./src/monitors { Monitor, NotANumber, Outcome }
+
+// Feeds the same readings to two copies of a monitor: singly, and cut into batches at the given
+// places. Both give every reading the same verdict.
+pub fn batches_agree(monitor: Monitor, values: [F64?], cuts: [Size]) -> Bool fails NotANumber {
+  claim succeeds == not values.any(value => value is some(number) and number.is_nan())
+  claim if succeeds { result }
+
+  single = feed_singly(monitor, values)
+  batched = feed_in_batches(monitor, values, cuts)
+  single.map(outcome => outcome.verdict) == batched.map(outcome => outcome.verdict)
+}
+
+fn feed_singly(start: Monitor, values: [F64?]) -> List<Outcome> {
+  claim succeeds == not values.any(value => value is some(number) and number.is_nan())
+  claim if succeeds { are_right(result, start, values) }
+
+  var monitor = copy start, outcomes = List<Outcome>()
+  for done, value in values {
+    invariant has_taken(monitor, start, values[..done])
+      and are_right(outcomes, start, values[..done])
+    invariant not values[..done].any(each => each is some(number) and number.is_nan())
+
+    outcomes.push(monitor.add(value))
+  }
+
+  outcomes
+}
+
+fn feed_in_batches(start: Monitor, values: [F64?], cuts: [Size]) -> List<Outcome> {
+  claim if fails {
+    values.any(value => value is some(number) and number.is_nan())
+  }
+
+  claim if succeeds { are_right(result, start, values) }
+
+  var monitor = copy start, outcomes = List<Outcome>(), done = 0
+  for cut in cuts {
+    invariant 0 <= done <= values.size
+    invariant has_taken(monitor, start, values[..done])
+      and are_right(outcomes, start, values[..done])
+
+    if not (done <= cut <= values.size) { continue }
+    outcomes.append(monitor.add_all(values[done..cut]))
+    done = cut
+  }
+
+  outcomes + monitor.add_all(values[done..])
+}
+
+spec fn has_taken(monitor: Monitor, start: Monitor, values: [F64?]) -> Bool {
+  identical(monitor.chart, start.chart) and identical(monitor.log, start.log + values)
+}
+
+spec fn are_right(outcomes: [Outcome], start: Monitor, values: [F64?]) -> Bool {
+  outcomes.size == values.size and every at, outcome in outcomes {
+    monitors.is_right(outcome, start.chart, start.log + values[..at + 1])
+  }
+}
