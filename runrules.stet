@@ -6,6 +6,7 @@ pub module
 import ./src/charts
 import ./src/monitors
 import ./src/patterns
+import ./src/probabilities
 import ./src/zones
 
 pub type Zones = zones.Zones
@@ -27,3 +28,6 @@ pub type Outcome = monitors.Outcome
 pub type Verdict = monitors.Verdict
 pub type Firing = monitors.Firing
 pub type NotANumber = monitors.NotANumber
+
+pub type Probabilities = probabilities.Probabilities
+pub type InvalidProbabilities = probabilities.InvalidProbabilities

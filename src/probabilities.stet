@@ -1,0 +1,85 @@
+// How likely a reading is to fall in each zone.
+
+import math
+import ./zones { Zones }
+
+// Allows for probabilities that were rounded to seven places or so before they got here.
+const total_tolerance = 1e-6
+
+// Each side lists its zones from the center outward, so it has one more zone than boundaries.
+// on_center is for readings that equal the center, as counts and rounded measurements can.
+pub data Probabilities { below: List<F64>, above: List<F64>, on_center: F64 = 0.0 }
+
+pub type InvalidProbabilities =
+  | wrong_zone_count(expected_below: Size, expected_above: Size)
+  | not_a_probability(F64)
+  | total_is_not_one(F64)
+  | not_a_normal_distribution
+
+pub InvalidProbabilities is Shown {
+  fn text(self) -> Text {
+    match self {
+      :wrong_zone_count(below, above) => {
+        "the zones need {below} probabilities below the center and {above} above it"
+      }
+      :not_a_probability(number) => "{number} isn't a probability"
+      :total_is_not_one(total) => "the zones' probabilities add up to {total}, and not to 1"
+      :not_a_normal_distribution => "the mean and sigma have to be finite, and sigma more than 0"
+    }
+  }
+}
+
+// The probabilities for normally distributed readings, whose mean needn't be the zones' center.
+pub fn Probabilities.normal(zones: Zones, mean: F64, sigma: F64) -> Probabilities
+    fails InvalidProbabilities {
+  if not (mean.is_finite() and sigma.is_finite() and sigma > 0.0) {
+    fail :not_a_normal_distribution
+  }
+
+  Probabilities {
+    below: normal_side(zones.center, zones.below, line => (mean - line) / sigma),
+    above: normal_side(zones.center, zones.above, line => (line - mean) / sigma),
+  }
+}
+
+// `score` says how many standard deviations a line is from the mean, counting outward.
+fn normal_side(center: F64, boundaries: [F64], score: fn(F64) -> F64) -> List<F64> {
+  edges = [score(center)] + boundaries.map(score) + [F64.infinity()]
+  List.filled_by(edges.size - 1, zone => normal_area(edges[zone], edges[zone + 1]))
+}
+
+// Subtracts the smaller pair of tails, so that a zone far from the mean keeps its precision.
+fn normal_area(low: F64, high: F64) -> F64 {
+  if low >= 0.0 { upper_tail(low) - upper_tail(high) } else { upper_tail(-high) - upper_tail(-low) }
+}
+
+fn upper_tail(score: F64) -> F64 { (score / F64(2).sqrt()).erfc() / 2.0 }
+
+// A zone, as one of the values in it. No region splits a zone, so that value stands for them all.
+pub data Chance { value: F64, probability: F64 }
+
+// Lists the zones that a reading can fall in, with probabilities that are scaled to add up to 1.
+pub fn chances(zones: Zones, given: Probabilities) -> List<Chance> fails InvalidProbabilities {
+  if given.below.size != zones.below.size + 1 or given.above.size != zones.above.size + 1 {
+    fail :wrong_zone_count(zones.below.size + 1, zones.above.size + 1)
+  }
+
+  // A boundary belongs to the zone on its inner side.
+  values = zones.below + [-F64.infinity(), zones.center] + zones.above + [F64.infinity()]
+  weights = given.below + [given.on_center] + given.above
+  if weights.first_where(weight => not (weight >= 0.0)) is some(bad) {
+    fail :not_a_probability(bad)
+  }
+
+  total = math.exact_sum(weights)
+  if not total.is_near(1.0, total_tolerance) { fail :total_is_not_one(total) }
+
+  var found = List<Chance>()
+  for zone, weight in weights {
+    if weight > 0.0 {
+      found.push(Chance { value: values[zone], probability: weight / total })
+    }
+  }
+
+  found
+}
