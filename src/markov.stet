@@ -1,0 +1,65 @@
+// The expected number of steps that a Markov chain takes to raise an alarm.
+
+// The largest relative error that's left when the search stops.
+const tolerance = 1e-11
+
+// Beyond this, the chance of an alarm nears the smallest number that an F64 can hold.
+pub const longest_wait = 1e300
+
+pub data Move { to: Size, probability: F64 }
+
+// On each step, a state either raises the alarm or makes one of its moves.
+pub data State { alarm: F64, moves: List<Move> }
+
+// For a start in some state, the chance of no alarm in the steps so far, and the chance that the
+// very next step raises the first.
+type Outlook { quiet: F64, alarm: F64 }
+
+// Returns the expected steps from state 0 up to and including the first alarm, or none if that's
+// more than longest_wait. Every state has to be able to lead to an alarm.
+//
+// The wait is the sum, over every number of steps, of the chance of staying quiet for that long.
+// This adds up terms until the rest are known to form a geometric series, which for run rules takes
+// a few times the longest window. Solving the chain's equations instead would take memory for every
+// pair of states. Nothing that's summed comes from a subtraction, so rare alarms lose no precision.
+pub fn expected_wait(states: [State]) -> F64? {
+  require states.size > 0
+
+  var outlooks = states.map(state => Outlook { quiet: 1.0, alarm: state.alarm })
+  var next = copy outlooks, total = 0.0
+  loop {
+    // No later step has a greater chance of an alarm, so the wait is at least quiet / likeliest.
+    var likeliest = 0.0
+    for outlook in outlooks { likeliest = max(likeliest, outlook.alarm) }
+    if outlooks[0].quiet > likeliest * longest_wait { return none }
+
+    if remaining_wait(outlooks) is some(rest) { return total + rest }
+    total += outlooks[0].quiet
+    for i, state in states { next[i] = one_step_longer(state, outlooks) }
+    swap(edit outlooks, edit next)
+  }
+}
+
+fn one_step_longer(state: State, outlooks: [Outlook]) -> Outlook {
+  var sum = Outlook { quiet: 0.0, alarm: 0.0 }
+  for move in state.moves {
+    sum.quiet += move.probability * outlooks[move.to].quiet
+    sum.alarm += move.probability * outlooks[move.to].alarm
+  }
+
+  sum
+}
+
+// Returns the sum of the terms that are still to come, once that's known well enough.
+//
+// Suppose that from here on, every state's alarms came once in `interval` steps. The waits that
+// follow from that miss each state's equation, wait = 1 + the expected wait after a move, by
+// alarm * interval - quiet. The largest such miss bounds the relative error of every wait.
+fn remaining_wait(outlooks: [Outlook]) -> F64? {
+  // A periodic chain never settles on one interval, but its terms die out.
+  if outlooks.all(outlook => outlook.quiet <= tolerance) { return 0.0 }
+
+  interval = outlooks[0].quiet / outlooks[0].alarm
+  has_settled = outlooks.all(outlook => outlook.quiet.is_near(outlook.alarm * interval, tolerance))
+  if has_settled { outlooks[0].quiet * interval } else { none }
+}

@@ -1,0 +1,35 @@
+import ./helpers { is_close }
+
+// Counts heads in a row, and raises the alarm at the given length.
+fn coin_tosses(length: Size, heads: F64) -> List<State> {
+  tails = Move { to: 0, probability: 1.0 - heads }
+  List.filled_by(length, seen => {
+    if seen == length - 1 { return State { alarm: heads, moves: [tails] } }
+    State { alarm: 0.0, moves: [tails, Move { to: seen + 1, probability: heads }] }
+  })
+}
+
+test "the wait for heads in a row is that of the formula" {
+  (length, heads) = (each(1, 2, 8, 90), each(0.001, 0.5, 0.99))
+  found = expected_wait(coin_tosses(length, heads))
+  expect found is some(wait) and is_close(wait, (heads.powi(-length) - 1.0) / (1.0 - heads))
+}
+
+test "an alarm that's certain comes exactly on time" {
+  expect expected_wait(coin_tosses(1, 1.0)) == 1.0
+  expect expected_wait(coin_tosses(7, 1.0)) == 7.0
+}
+
+test "a periodic chain has a wait too" {
+  found = expected_wait([
+    State { alarm: 0.0, moves: [Move { to: 1, probability: 1.0 }] },
+    State { alarm: 0.25, moves: [Move { to: 0, probability: 0.75 }] },
+  ])
+
+  expect found is some(wait) and is_close(wait, 8.0)
+}
+
+test "a wait that's too long for a float isn't guessed" {
+  expect expected_wait(coin_tosses(99, 0.001)) is some(wait) and is_close(wait, 1e297 / 0.999)
+  expect expected_wait(coin_tosses(each(101, 200), 0.001)) is none
+}
