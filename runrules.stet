@@ -31,3 +31,4 @@ pub type NotANumber = monitors.NotANumber
 
 pub type Probabilities = probabilities.Probabilities
 pub type InvalidProbabilities = probabilities.InvalidProbabilities
+pub type NoWait = charts.NoWait

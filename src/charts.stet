@@ -1,6 +1,9 @@
 // A chart is a table of rules, together with the zones that they refer to.
 
+import ./chains { Counter, counters_for }
+import ./markov
 import ./patterns { Pattern }
+import ./probabilities { InvalidProbabilities, Probabilities, chances }
 import ./zones { Zones }
 
 pub type Severity = warn | reject
@@ -47,4 +50,44 @@ fn flaw_in(pattern: Pattern, zones: Zones) -> Flaw? {
     :trend(count, _) if count < 2 => :trend_too_short
     else => none
   }
+}
+
+pub type NoWait = has_trend_rule(name: Text) | over_budget(state_budget: Size) | too_long
+
+pub NoWait is Shown {
+  fn text(self) -> Text {
+    match self {
+      :has_trend_rule(name) => "the zones' probabilities don't say how often \"{name}\" fires"
+      :over_budget(state_budget) =>
+        "the rules need more states than the state_budget, {state_budget}"
+      :too_long => "the wait is more than {markov.longest_wait} readings"
+    }
+  }
+}
+
+// The expected number of readings that a new monitor takes, up to and including the first on which
+// any rule fires, if they're independent and none is missing. It's also called the average run
+// length. It's infinite if the probabilities let no rule fire.
+//
+// A trend rule is refused and not skipped, since a wait that left it out would be too hopeful.
+pub fn Chart.false_alarm_wait(
+  self,
+  probabilities: Probabilities,
+  state_budget: Size = 100_000,
+) -> F64 fails InvalidProbabilities | NoWait {
+  var counters = List<Counter>()
+  for rule in @rules {
+    counters.append(match rule.pattern {
+      :run(count, region) => counters_for(region, count, count)
+      :zone(count, window, region) => counters_for(region, count, window)
+      :trend(_, _) => fail NoWait.has_trend_rule(rule.name)
+    })
+  }
+
+  states = chains.build(counters, @zones, chances(@zones, probabilities), state_budget)
+    else fail NoWait.over_budget(state_budget)
+  if states.all(state => state.alarm == 0.0) { return F64.infinity() }
+
+  // A rule that can fire at all can do so from every state, given enough hits in a row.
+  markov.expected_wait(states) else fail NoWait.too_long
 }

@@ -22,6 +22,10 @@ pub fn Pattern.window(self) -> Size {
   }
 }
 
+// Whether the pattern only depends on which zone each reading is in. A run does, and a trend
+// doesn't.
+pub fn Pattern.is_about_zones(self) -> Bool { self is not :trend(_, _) }
+
 // If the newest reading completes the pattern, returns the readings responsible, oldest first.
 pub fn responsible(pattern: Pattern, zones: Zones, recent: [Reading]) -> List<Reading>? {
   spec latest = recent.last_items(size_of_window(pattern))

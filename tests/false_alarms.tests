@@ -1,0 +1,59 @@
+import runrules { NoWait, Pattern, Probabilities }
+import /src/helpers { is_close, rule, unit_chart }
+
+// Readings are normal, and their mean has moved by `shift` standard deviations.
+fn normal_wait(patterns: [Pattern], shift: F64 = 0.0, budget: Size = 100_000) -> F64 {
+  chart = unit_chart(patterns.map(pattern => rule(pattern)))
+  chart.false_alarm_wait(Probabilities.normal(chart.zones, shift, 1.0), budget)
+}
+
+const limit = Pattern.run(1, :either_side(3))
+const two_of_three = Pattern.zone(2, 3, :same_side(2))
+const four_of_five = Pattern.zone(4, 5, :same_side(1))
+const eight_in_a_row = Pattern.run(8, :same_side(0))
+
+// From Champ and Woodall, "Exact Results for Shewhart Control Charts With Supplementary Runs
+// Rules" (1987), which gives two decimal places.
+test "the waits are the published ones" {
+  (patterns, in_control, shifted) = each(
+    ([limit].list(), 370.40, 43.89),
+    ([limit, two_of_three].list(), 225.44, 20.01),
+    ([limit, four_of_five].list(), 166.05, 12.66),
+    ([limit, eight_in_a_row].list(), 152.73, 14.58),
+    ([limit, two_of_three, four_of_five, eight_in_a_row].list(), 91.75, 9.22),
+  )
+
+  expect normal_wait(patterns).is_near(in_control, 0.005)
+  expect normal_wait(patterns, shift: 1.0).is_near(shifted, 0.005)
+}
+
+test "n in a row on the same side takes 2^n - 1 readings" {
+  n = each(1, 2, 8, 60, 500)
+  expect is_close(normal_wait([:run(n, :same_side(0))]), F64(2).powi(n) - 1.0)
+}
+
+test "a budget of exactly the states that are needed is enough, and one less isn't" {
+  (patterns, needed) =
+    each(([limit].list(), 1), ([eight_in_a_row].list(), 15), ([limit, two_of_three].list(), 7))
+
+  expect normal_wait(patterns, budget: needed) == normal_wait(patterns)
+  expect normal_wait(patterns, budget: needed - 1) fails NoWait.over_budget(_)
+}
+
+test "a rule with a vast number of states stops at the budget" {
+  vast = each(Pattern.zone(500, 1000, :above(0)), Pattern.run(1 << 56, :above(0)))
+  expect normal_wait([vast], budget: 1000) fails NoWait.over_budget(1000)
+}
+
+test "a trend rule is refused by name" {
+  trend = Pattern.trend(6, :rising)
+  expect not trend.is_about_zones() and limit.is_about_zones() and two_of_three.is_about_zones()
+  expect normal_wait([limit, trend]) fails NoWait.has_trend_rule(name) and name == "{trend}"
+}
+
+test "the wait is infinite only if no rule can fire" {
+  inner = Probabilities { below: [0.5, 0.0, 0.0, 0.0], above: [0.25, 0.25, 0.0, 0.0] }
+  expect unit_chart([rule(limit), rule(two_of_three)]).false_alarm_wait(inner) == F64.infinity()
+  expect normal_wait([]) == F64.infinity()
+  expect normal_wait([:run(200, :above(3))]) fails NoWait.too_long
+}
