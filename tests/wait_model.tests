@@ -1,0 +1,101 @@
+// Compares the wait for a false alarm with a slow model. The model has a state for each history of
+// recent values, asks a real monitor which of them fire, and solves the equations directly.
+
+import random
+import runrules { Chart, Monitor, Probabilities, Region, Rule, Zones }
+import /src/helpers { is_close, rule }
+
+const longest_window = 4
+
+// One value from each zone, lowest first.
+const zone_values = [-1.5, -0.5, 0.0, 0.5, 1.5]
+
+fn ends_in_alarm(chart: Chart, history: [Int]) -> Bool {
+  var monitor = Monitor.new(chart)
+  outcomes = monitor.add_all(history.map(zone => some(zone_values[zone])))
+  outcomes[history.size - 1].verdict is not :accept
+}
+
+fn model_wait(chart: Chart, chances: [F64]) -> F64 {
+  // Each row holds the terms of one equation: wait - the expected wait after a reading = 1.
+  var histories: List<List<Int>> = [[]], rows = List<List<(Int, F64)>>(), can_fire = false
+  while rows.size < histories.size {
+    var terms: List<(Int, F64)> = [(rows.size, 1.0)]
+    for zone, chance in chances {
+      if chance == 0.0 { continue }
+      longer = histories[rows.size] + [zone]
+      if ends_in_alarm(chart, longer) {
+        can_fire = true
+        continue
+      }
+
+      kept = copy longer.last_items(longest_window - 1)
+      histories.push_unique(kept)
+      terms.push((histories.find(kept) else panic("it was just added"), -chance))
+    }
+
+    rows.push(terms)
+  }
+
+  if can_fire { first_unknown(rows) } else { F64.infinity() }
+}
+
+// Gaussian elimination, from the last unknown to the first.
+fn first_unknown(rows: [List<(Int, F64)>]) -> F64 {
+  var matrix = List.filled(rows.size, List.filled(rows.size, 0.0))
+  var right = List.filled(rows.size, 1.0)
+  for i, terms in rows {
+    for (j, factor) in terms { matrix[i][j] += factor }
+  }
+
+  for last in reverse 1..rows.size {
+    for i in 0..last {
+      factor = matrix[i][last] / matrix[last][last]
+      if factor == 0.0 { continue }
+      for j in 0..last { matrix[i][j] -= factor * matrix[last][j] }
+      right[i] -= factor * right[last]
+    }
+  }
+
+  right[0] / matrix[0][0]
+}
+
+fn some_zone_rule(edit rng: random.Rng) -> Rule {
+  (line, window) = (rng.below(2), rng.between(2, longest_window))
+  regions: List<Region> = [
+    :above(line),
+    :below(line),
+    :same_side(line),
+    :either_side(line),
+    :within(line),
+  ]
+  region = regions[rng.below(regions.size)]
+  rule(
+    if rng.chance(0.3) {
+      :run(window, region)
+    } else {
+      :zone(rng.between(2, window), window, region)
+    }
+  )
+}
+
+test "the wait is that of the rules as a monitor applies them" (seed: u32) {
+  var rng = random.new(seed)
+  rules = List.filled_by(rng.between(1, 4), _ => some_zone_rule(edit rng))
+  chart = Chart.new(Zones.new(0.0, [-1.0], [1.0]), rules)
+
+  // Some zones can't occur, which makes for periodic chains and rules that never fire.
+  var weights = List.filled_by(zone_values.size, _ => F64(rng.below(3)))
+  weights[rng.below(weights.size)] += 1.0
+  total = weights.sum()
+  p = weights.map(weight => weight / total)
+
+  found = chart.false_alarm_wait(Probabilities {
+    below: [p[1], p[0]],
+    on_center: p[2],
+    above: [p[3], p[4]],
+  })
+
+  expected = model_wait(chart, p)
+  expect found == expected or is_close(found, expected)
+}
