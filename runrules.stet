@@ -32,3 +32,43 @@ pub type NotANumber = monitors.NotANumber
 pub type Probabilities = probabilities.Probabilities
 pub type InvalidProbabilities = probabilities.InvalidProbabilities
 pub type NoWait = charts.NoWait
+
+// The tables below are for Zones.by_sigma. A reading beyond three sigma is rejected, and the other
+// patterns only warn. Each is a plain list, so a caller can change a severity or drop a rule.
+
+// The four rules of Western Electric's handbook (1956).
+pub fn western_electric(on_missing: OnMissing) -> List<Rule> {
+  [
+    beyond_limits(on_missing),
+    warning("2 of 3 beyond 2 sigma", :zone(2, 3, :same_side(2)), on_missing),
+    warning("4 of 5 beyond 1 sigma", :zone(4, 5, :same_side(1)), on_missing),
+    warning("8 on one side", :run(8, :same_side(0)), on_missing),
+  ]
+}
+
+// Nelson's eight rules (1984), in his order.
+pub fn nelson(on_missing: OnMissing) -> List<Rule> {
+  [
+    beyond_limits(on_missing),
+    warning("9 on one side", :run(9, :same_side(0)), on_missing),
+    warning("6 rising or falling", :trend(6, :rising_or_falling), on_missing),
+    warning("14 alternating", :trend(14, :alternating), on_missing),
+    warning("2 of 3 beyond 2 sigma", :zone(2, 3, :same_side(2)), on_missing),
+    warning("4 of 5 beyond 1 sigma", :zone(4, 5, :same_side(1)), on_missing),
+    warning("15 within 1 sigma", :run(15, :within(1)), on_missing),
+    warning("8 beyond 1 sigma", :run(8, :either_side(1)), on_missing),
+  ]
+}
+
+fn beyond_limits(on_missing: OnMissing) -> Rule {
+  Rule {
+    name: "1 beyond 3 sigma",
+    pattern: :run(1, :either_side(3)),
+    severity: :reject,
+    on_missing,
+  }
+}
+
+fn warning(name: Str, pattern: Pattern, on_missing: OnMissing) -> Rule {
+  Rule { name, pattern, severity: :warn, on_missing }
+}
