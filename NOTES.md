@@ -14,3 +14,13 @@ SPEC.md is silent on these. Each has the answer that the package gives today.
 4. A missing reading breaks a run or is bridged, just as I declared for that rule.
 5. I get the same verdicts whether I feed readings singly or in batches of any size.
 6. The wait for a false alarm is that of the very rules that judge my readings. If it can't be worked out within my state budget, I'm told so, and never given a guess.
+
+## Other rules
+- A firing doesn't reset its rule, so a run that goes on fires on every further reading. To start afresh, make a new monitor.
+- An infinite reading is taken as beyond every boundary on its side. The center and the boundaries have to be finite.
+- `Zones.by_sigma` works out its boundaries in decimal, so 0.8 is exactly one sigma of 0.7 above 0.1. If that takes more than about 18 digits, it uses floats.
+- A chart refuses a rule with a count of 0, a count above its window, a trend of fewer than 2 readings, or a line that none of the sides it looks at has. If only one side has the line, nothing on the other is beyond it.
+- A chart may have no rules, and then accepts everything. Rules may share a name.
+- Nelson's eighth rule fires on 8 in a row beyond line 1, whether or not they're on both sides.
+- Probabilities have to add up to 1 within a millionth, and are then scaled to do so exactly.
+- A wait of more than about 1e300 readings fails with `:too_long`.

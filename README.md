@@ -1,2 +1,80 @@
 # runrules
-A Stet package that matches readings against a table of run, trend and zone rules.
+A Stet package that notices a process drifting while every single reading stays within its limits. You give it a center, zone boundaries and a table of rules. It gives each reading a verdict of `accept`, `warn` or `reject`, with the readings responsible. It also works out how long zone rules take to fire by chance.
+
+Add it to your project with `stet add PATH_TO_THIS_FOLDER quality/runrules`, and then:
+
+```stet
+import quality/runrules { Chart, Monitor, Probabilities, Rule, Zones }
+
+fn main() {
+  zones = Zones.new(center: 100.0, below: [98.0, 96.0, 94.0], above: [102.0, 104.0, 106.0])
+  chart = Chart.new(zones, [
+    Rule { name: "out", pattern: :run(1, :either_side(3)), severity: :reject, on_missing: :bridge },
+    Rule { name: "far", pattern: :zone(2, 3, :same_side(2)), severity: :warn, on_missing: :bridge },
+  ])
+
+  var monitor = Monitor.new(chart)
+  _ = monitor.add_all([104.5, none, 101.0])  // none is a missing reading.
+  outcome = monitor.add(105.0)
+  Console.print(outcome.verdict.name)  // warn
+  for firing in outcome.firings {
+    Console.print("{firing.rule.name}: {firing.readings.map(r => r.position)}")  // far: [0, 3]
+  }
+
+  wait = chart.false_alarm_wait(Probabilities.normal(zones, mean: 100.0, sigma: 2.0))
+  Console.print("a false alarm after {wait.to_fixed(0)} readings")  // 225, on average
+}
+```
+
+demo/main.stet is a longer example, which `stet build demo/main.stet -o tmp/demo && tmp/demo` builds and runs.
+
+## Zones
+`Zones.new` takes each side's boundaries from the center outward, and the sides needn't match. `Zones.by_sigma(center, sigma)` puts them at 1, 2 and 3 standard deviations. Rules refer to *lines*: line 0 is the center, line 1 is the first boundary, and so on. A reading exactly on a line isn't beyond it, so one on the center is on neither side.
+
+## Rules
+| Pattern | Fires when |
+|-|-|
+| `:run(n, region)` | The last n readings are all in the region. |
+| `:zone(k, n, region)` | At least k of the last n are in the region, and the newest is one of them. |
+| `:trend(n, direction)` | The last n are `:rising`, `:falling`, `:rising_or_falling` or `:alternating` up and down. A tie ends a trend. |
+
+| Region | The readings are |
+|-|-|
+| `:above(line)`, `:below(line)` | Beyond the line on that side. |
+| `:same_side(line)` | Beyond the line, all above or all below. |
+| `:either_side(line)` | Beyond the line, in any mix of above and below. |
+| `:within(line)` | Beyond the line on neither side. |
+
+Each rule has a severity, `:warn` or `:reject`, and says what a missing reading does. With `:break_run` the rule forgets everything before the gap, and with `:bridge` it carries on as if there were none.
+
+`runrules.western_electric(on_missing)` and `runrules.nelson(on_missing)` return the usual tables. They reject a reading beyond line 3, and warn of the other patterns.
+
+## Readings
+`add` takes one reading and `add_all` takes a batch. Each outcome has the reading's position (from 0, counting missing ones), its value, its verdict and every rule that fired. A missing reading sets off no rule, so it's accepted. A NaN is refused, along with the rest of its batch.
+
+A monitor keeps at most about twice its longest window, and a reading takes time in proportion to the rules' windows at worst. Nelson's eight rules judged about 10 million readings a second on one core.
+
+## False alarms
+`chart.false_alarm_wait(probabilities, state_budget)` returns the *average run length*: the expected number of readings from a fresh start, up to and including the first on which any of the chart's rules fires. It assumes that readings are independent and that none is missing. It's good to about nine significant digits, and is infinite if no rule can fire.
+
+- List each side's probabilities from the center outward, as in `Probabilities { below: [0.45, 0.05], above: [0.45, 0.05] }` for one boundary a side. Add `on_center` if readings can equal the center. `Probabilities.normal` works them out for a normal distribution.
+- How often a trend fires doesn't follow from the zones' probabilities, so a chart with one is refused. Leave those out with `rules.filter(rule => rule.pattern.is_about_zones())`. To get the wait for a rejection, leave out the rules that only warn.
+- A state is something that the rules may have to remember of past readings. If they need more than `state_budget`, which is 100,000 by default, the call fails with `:over_budget`. The time grows with the states times the longest window. Nelson's zone rules took a millisecond, 16 of 20 on one side took 50 ms, and a run of 100,000 took over two minutes.
+
+## What's proved
+For every chart, and any readings given singly or in batches:
+- Each firing cites readings that were really given, at those positions, in order and ending with the one being judged. They satisfy the rule's pattern, and lie within its window.
+- A rule fires exactly when the newest reading completes its pattern.
+- A `:break_run` rule uses nothing from before a missing reading, and a `:bridge` rule looks past any number of them.
+- The most severe firing sets the verdict, and a reading with no firing is accepted.
+- However the readings are cut into batches, they get the verdicts that they get singly (proved.stet).
+- A reading or a batch is refused only if it has a NaN, and then the monitor is unchanged.
+
+It's also proved that the chain of states behind a wait is never larger than the budget.
+
+## What's only tested
+- The wait itself, and that a budget which is large enough is accepted. Waits are compared with published values, with formulas, and with a slow model that asks a real monitor.
+- That a zone rule cites *all* of the readings in its window and region, and so that batches cite the same ones as single readings. Whole outcomes are compared with a slow model.
+- Which zones, rules and probabilities are refused, `by_sigma`'s boundaries, the normal probabilities, the two ready-made tables and the limit on a monitor's memory.
+
+Indexes and arithmetic are checked at run time where the compiler couldn't prove them safe.
