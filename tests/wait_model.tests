@@ -2,7 +2,7 @@
 // recent values, asks a real monitor which of them fire, and solves the equations directly.
 
 import random
-import runrules { Chart, Monitor, Probabilities, Region, Rule, Zones }
+import runrules { Chart, Monitor, NoWait, Probabilities, Region, Rule, Zones }
 import /src/helpers { is_close, rule }
 
 const longest_window = 4
@@ -98,4 +98,24 @@ test "the wait is that of the rules as a monitor applies them" (seed: u32) {
 
   expected = model_wait(chart, p)
   expect found == expected or is_close(found, expected)
+}
+
+// The model loses its precision on rare alarms, so these are checked by a law instead. The test
+// also shows that the search for the wait ends, however lopsided the probabilities are.
+test "one more rule never makes the wait longer, even with very rare zones" (seed: u32) {
+  var rng = random.new(seed)
+  rules = List.filled_by(rng.between(2, 4), _ => some_zone_rule(edit rng))
+  exponents = [0, 0, -1, -8, -17, -80, -160, -320]
+  var weights = List.filled_by(zone_values.size, _ => F64.from_decimal(1, exponents[rng.below(8)]))
+  weights[rng.below(weights.size)] += 1.0
+  total = weights.sum()
+  p = weights.map(weight => weight / total)
+  probabilities = Probabilities { below: [p[1], p[0]], on_center: p[2], above: [p[3], p[4]] }
+
+  waits = [rules[1..], rules[..]].map(some_rules => {
+    chart = Chart.new(Zones.new(0.0, [-1.0], [1.0]), some_rules)
+    chart.false_alarm_wait(probabilities) catch NoWait.too_long { F64.infinity() }
+  })
+
+  expect 2.0 <= waits[1] <= waits[0] * (1.0 + 1e-9)
 }
