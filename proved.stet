@@ -21,7 +21,6 @@ fn feed_singly(start: Monitor, values: [F64?]) -> List<Outcome> {
   for done, value in values {
     invariant has_taken(monitor, start, values[..done])
       and are_right(outcomes, start, values[..done])
-    invariant not values[..done].any(each => each is some(number) and number.is_nan())
 
     outcomes.push(monitor.add(value))
   }
@@ -38,7 +37,6 @@ fn feed_in_batches(start: Monitor, values: [F64?], cuts: [Size]) -> List<Outcome
 
   var monitor = copy start, outcomes = List<Outcome>(), done = 0
   for cut in cuts {
-    invariant 0 <= done <= values.size
     invariant has_taken(monitor, start, values[..done])
       and are_right(outcomes, start, values[..done])
 

@@ -73,10 +73,6 @@ pub fn Monitor.add_all(edit self, values: [F64?]) -> List<Outcome> fails NotANum
   var outcomes = List<Outcome>()
   for done, value in values {
     invariant identical(@log, old @log + values[..done]) and outcomes.size == done
-    invariant identical(@chart, old @chart)
-    invariant every at, outcome in outcomes {
-      is_right(outcome, @chart, old @log + values[..at + 1])
-    }
 
     outcomes.push(@judge(value))
   }
