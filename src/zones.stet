@@ -6,8 +6,7 @@ pub type Zones {
   pub readonly below: List<F64>,
   pub readonly above: List<F64>,
 }
-  claim every boundary in @below { boundary < @center }
-  claim every boundary in @above { boundary > @center }
+  claim are_in_order(@center, @below, @above)
 
 pub type InvalidZones = not_finite(F64) | out_of_order(F64) | sigma_not_positive(F64)
 
@@ -31,6 +30,7 @@ pub type Region =
   | within(line: Size)       // Beyond the line on neither side.
 
 pub fn Zones.new(center: F64, below: [F64], above: [F64]) -> Zones fails InvalidZones {
+  claim succeeds == are_in_order(center, below, above)
   claim if succeeds {
     result.center == center and identical(result.below, below) and identical(result.above, above)
   }
@@ -78,6 +78,15 @@ fn with_zeros(digits: Int, zeros: Size) -> Int? {
 
 // Whether the region's line exists on at least one of the sides that it looks at.
 pub fn Zones.has_line_for(self, region: Region) -> Bool {
+  // It does just if some value is beyond that line.
+  claim result == match region {
+    :above(line) => @is_over(line, F64.infinity())
+    :below(line) => @is_under(line, -F64.infinity())
+    :same_side(line) | :either_side(line) | :within(line) => {
+      @is_over(line, F64.infinity()) or @is_under(line, -F64.infinity())
+    }
+  }
+
   match region {
     :above(line) => line <= @above.size
     :below(line) => line <= @below.size
@@ -112,6 +121,17 @@ fn Zones.is_above(self, line: Size, value: F64) -> Bool {
 
 fn Zones.is_below(self, line: Size, value: F64) -> Bool {
   if line == 0 { value < @center } else { line <= @below.size and value < @below[line - 1] }
+}
+
+// Whether the lines are all finite, and each is farther out than every one before it.
+spec fn are_in_order(center: F64, below: [F64], above: [F64]) -> Bool {
+  center.is_finite()
+    and (every i, boundary in below {
+      boundary.is_finite() and boundary < center and every inner in below[..i] { boundary < inner }
+    })
+    and every i, boundary in above {
+      boundary.is_finite() and boundary > center and every inner in above[..i] { boundary > inner }
+    }
 }
 
 spec fn Zones.is_over(self, line: Int, value: F64) -> Bool {
