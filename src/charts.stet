@@ -16,6 +16,7 @@ pub type OnMissing = break_run | bridge
 pub data Rule { name: Text, pattern: Pattern, severity: Severity, on_missing: OnMissing }
 
 pub type Chart { pub readonly zones: Zones, pub readonly rules: List<Rule> }
+  claim every rule in @rules { is_usable(rule.pattern, @zones) }
 
 // A rule with one of these flaws would never fire or always fire, and so would watch for nothing.
 pub table Flaw         | message: Str {
@@ -33,6 +34,11 @@ pub InvalidRule is Shown {
 }
 
 pub fn Chart.new(take zones: Zones, take rules: List<Rule>) -> Chart fails InvalidRule {
+  claim succeeds == every rule in old rules { is_usable(rule.pattern, old zones) }
+  claim if succeeds {
+    identical(result.zones, old zones) and result.rules == old rules
+  }
+
   for index, rule in rules {
     if flaw_in(rule.pattern, zones) is some(flaw) {
       fail InvalidRule { index, name: rule.name, flaw }
@@ -49,6 +55,14 @@ fn flaw_in(pattern: Pattern, zones: Zones) -> Flaw? {
     :run(_, region) | :zone(_, _, region) if not zones.has_line_for(region) => :no_such_line
     :trend(count, _) if count < 2 => :trend_too_short
     else => none
+  }
+}
+
+spec fn is_usable(pattern: Pattern, zones: Zones) -> Bool {
+  match pattern {
+    :run(count, region) => count >= 1 and zones.has_line_for(region)
+    :zone(count, window, region) => 1 <= count <= window and zones.has_line_for(region)
+    :trend(count, _) => count >= 2
   }
 }
 
