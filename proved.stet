@@ -1,16 +1,22 @@
 // Laws about several calls. This file is only here for its proofs, and users can't import it.
 
+import ./src/charts { Chart }
 import ./src/monitors { Monitor, NotANumber, Outcome }
 
 // Feeds the same readings to two copies of a monitor: singly, and cut into batches at the given
-// places. Both give every reading the same verdict.
-pub fn batches_agree(monitor: Monitor, values: [F64?], cuts: [Size]) -> Bool fails NotANumber {
+// places. Both give every reading the same outcome, down to the readings that are cited.
+pub fn batches_agree(monitor: Monitor, values: [F64?], cuts: [Size]) -> ProofOnly<Bool>
+    fails NotANumber {
   claim succeeds == not values.any(value => value is some(number) and number.is_nan())
   claim if succeeds { result }
 
   single = feed_singly(monitor, values)
   batched = feed_in_batches(monitor, values, cuts)
-  single.map(outcome => outcome.verdict) == batched.map(outcome => outcome.verdict)
+  prove every at in 0..values.size { identical(single[at], batched[at]) } by {
+    one_outcome_is_right(single[at], batched[at], monitor.chart, monitor.log + values[..at + 1])
+  }
+
+  proof_only(identical(single, batched))
 }
 
 fn feed_singly(start: Monitor, values: [F64?]) -> List<Outcome> {
@@ -56,4 +62,14 @@ spec fn are_right(outcomes: [Outcome], start: Monitor, values: [F64?]) -> Bool {
   outcomes.size == values.size and every at, outcome in outcomes {
     monitors.is_right(outcome, start.chart, start.log + values[..at + 1])
   }
+}
+
+proof fn one_outcome_is_right(a: Outcome, b: Outcome, chart: Chart, log: [F64?]) {
+  require monitors.is_right(a, chart, log) and monitors.is_right(b, chart, log)
+
+  claim identical(a, b)
+
+  prove a.firings.size == b.firings.size
+  prove every i in 0..a.firings.size { a.firings[i].rule == b.firings[i].rule }
+  prove every i in 0..a.firings.size { identical(a.firings[i], b.firings[i]) }
 }

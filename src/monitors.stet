@@ -2,7 +2,8 @@
 
 import ./charts { Chart, OnMissing, Rule }
 import ./patterns {
-  Reading, completes, is_drawn_from, is_in_order, responsible, satisfies, size_of_window,
+  Reading, all_involved, completes, counts_with, is_drawn_from, is_in_order, responsible, satisfies,
+  size_of_window,
 }
 
 pub type Verdict = accept | warn | reject
@@ -117,12 +118,14 @@ fn Monitor.firings(self) -> List<Firing> {
 
   claim result.map(firing => firing.rule) == rules_set_off(@chart, @log)
   claim every firing in result { is_honest(firing, @chart, @log) }
+  claim every firing in result { cites_all(firing, @chart, @log) }
 
   var firings = List<Firing>()
   for done, rule in @chart.rules {
     invariant firings.map(firing => firing.rule)
       == @chart.rules[..done].filter(each => is_set_off(each, @chart, @log))
     invariant every firing in firings { is_honest(firing, @chart, @log) }
+    invariant every firing in firings { cites_all(firing, @chart, @log) }
 
     if responsible(rule.pattern, @chart.zones, @seen_by(rule.on_missing)) is some(readings) {
       proof window_is_honest(Firing { rule, readings }, @chart, @log)
@@ -157,6 +160,7 @@ pub spec fn is_right(outcome: Outcome, chart: Chart, log: [F64?]) -> Bool {
     and identical(outcome.value, log[outcome.position])
     and outcome.firings.map(firing => firing.rule) == rules_set_off(chart, log)
     and (every firing in outcome.firings { is_honest(firing, chart, log) })
+    and (every firing in outcome.firings { cites_all(firing, chart, log) })
     and outcome.verdict == most_severe(outcome.firings.map(firing => firing.rule))
 }
 
@@ -175,6 +179,41 @@ spec fn is_set_off(rule: Rule, chart: Chart, log: [F64?]) -> Bool {
 
 spec fn window_of(rule: Rule, log: [F64?]) -> [Reading] {
   run_of(log, rule.on_missing).last_items(size_of_window(rule.pattern))
+}
+
+spec fn cites_all(firing: Firing, chart: Chart, log: [F64?]) -> Bool {
+  Firing { rule, readings } = firing
+  identical(readings, all_involved(rule.pattern, chart.zones, window_of(rule, log)))
+}
+
+// The same, as someone would check it by hand: a firing cites each reading of the log that it may,
+// apart from those that are outside a zone rule's region, or on its other side.
+pub proof fn none_is_left_out(outcome: Outcome, chart: Chart, log: [F64?], reading: Reading) {
+  require is_right(outcome, chart, log)
+
+  claim every firing in outcome.firings {
+    if may_cite(firing.rule, reading, log)
+        and outcome.value is some(newest)
+        and (if firing.rule.pattern is :zone(_, _, region) {
+          counts_with(chart.zones, region, newest, reading.value)
+        }) {
+      any cited in firing.readings { identical(cited, reading) }
+    }
+  }
+
+  prove every firing in outcome.firings {
+    if may_cite(firing.rule, reading, log) {
+      any seen in window_of(firing.rule, log) { identical(seen, reading) }
+    }
+  } by {
+    window_has(firing.rule, reading, log)
+  }
+
+  prove every firing in outcome.firings {
+    if outcome.value is some(newest) {
+      window_of(firing.rule, log).last() is some(last) and identical(last.value, newest)
+    }
+  }
 }
 
 // The readings that a rule takes as one unbroken run, up to the end of the log.
@@ -240,4 +279,29 @@ proof fn window_is_honest(firing: Firing, chart: Chart, log: [F64?]) {
   claim is_honest(firing, chart, log)
 
   run_is_from_log(log, firing.rule.on_missing)
+}
+
+proof fn window_has(rule: Rule, reading: Reading, log: [F64?]) {
+  require Size.of(log.size - 1) is not none, may_cite(rule, reading, log)
+
+  claim any seen in window_of(rule, log) { identical(seen, reading) }
+
+  run_has(rule.on_missing, reading, log)
+  run = run_of(log, rule.on_missing)
+  back = log[reading.position..].count(entry => entry is not none)
+  window = window_of(rule, log)
+  prove identical(window[window.size - back], reading)
+}
+
+proof fn run_has(on_missing: OnMissing, reading: Reading, log: [F64?]) {
+  require Size.of(log.size - 1) is not none
+  require reading.position < log.size and identical(log[reading.position], some(reading.value))
+  require on_missing is :bridge or every at in reading.position..log.size { log[at] is not none }
+
+  spec run = run_of(log, on_missing)
+  spec back = log[reading.position..].count(entry => entry is not none)
+
+  claim 1 <= back <= run.size and identical(run[run.size - back], reading)
+
+  if reading.position < log.size - 1 { run_has(on_missing, reading, log[..log.size - 1]) }
 }

@@ -35,6 +35,8 @@ pub fn responsible(pattern: Pattern, zones: Zones, recent: [Reading]) -> List<Re
     satisfies(pattern, zones, cited) and is_drawn_from(cited, latest)
   }
 
+  claim if result is some(cited) { identical(cited, all_involved(pattern, zones, latest)) }
+
   window = recent.last_items(pattern.window())
   newest = try window.last()
   match pattern {
@@ -113,6 +115,19 @@ spec fn has_enough(zones: Zones, region: Region, count: Int, window: [Reading]) 
   window.last() is some(newest)
     and zones.is_in(region, newest.value)
     and window.count(r => zones.is_in(region, r.value)) >= count
+}
+
+// Every reading of the window that has a part in the pattern which its newest completes.
+pub spec fn all_involved(pattern: Pattern, zones: Zones, window: [Reading]) -> [Reading] {
+  :zone(_, _, region) = pattern else return window
+  newest = window.last() else return []
+  window.filter(r => counts_with(zones, region, newest.value, r.value))
+}
+
+// Whether a value counts toward the same pattern in the region as the newest value does.
+pub spec fn counts_with(zones: Zones, region: Region, newest: F64, value: F64) -> Bool {
+  zones.is_in(region, value)
+    and if region is :same_side(_) { (value > zones.center) == (newest > zones.center) }
 }
 
 // Whether these readings, with no others, make up the pattern.
