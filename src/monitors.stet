@@ -31,6 +31,9 @@ pub type Monitor {
 }
   claim @log.size == @next_position
   claim every rule in @chart.rules { size_of_window(rule.pattern) <= @longest_window }
+  claim @longest_window == 0
+    or any rule in @chart.rules { size_of_window(rule.pattern) == @longest_window }
+  claim @recent.size <= max(2 * @longest_window, 1)
   claim is_tail(@recent, run_of(@log, :bridge), @longest_window)
   claim @unbroken == run_of(@log, :break_run).size
 
