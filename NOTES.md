@@ -14,6 +14,7 @@ SPEC.md is silent on these. Each has the answer that the package gives today.
 4. A missing reading breaks a run or is bridged, just as I declared for that rule.
 5. I get the same verdicts whether I feed readings singly or in batches of any size.
 6. The wait for a false alarm is that of the very rules that judge my readings. If it can't be worked out within my state budget, I'm told so, and never given a guess.
+7. The wait is infinite only if no rule can fire.
 
 ## Other rules
 - A firing doesn't reset its rule, so a run that goes on fires on every further reading. To start afresh, make a new monitor.
@@ -24,3 +25,4 @@ SPEC.md is silent on these. Each has the answer that the package gives today.
 - Nelson's eighth rule fires on 8 in a row beyond line 1, whether or not they're on both sides.
 - Probabilities have to add up to 1 within a millionth, and are then scaled to do so exactly.
 - A wait of more than about 1e300 readings fails with `:too_long`.
+- `Probabilities.normal` never gives a zone a probability of 0. One that's too small for a float is given as 5e-324.

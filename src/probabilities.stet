@@ -6,6 +6,10 @@ import ./zones { Zones }
 // Allows for probabilities that were rounded to seven places or so before they got here.
 const total_tolerance = 1e-6
 
+// The smallest F64 above 0. Adding it to a zone's probability makes no difference to any wait
+// that's short enough to be returned.
+const least_probability = 5e-324
+
 // Each side lists its zones from the center outward, so it has one more zone than boundaries.
 // on_center is for readings that equal the center, as counts and rounded measurements can.
 pub data Probabilities { below: List<F64>, above: List<F64>, on_center: F64 = 0.0 }
@@ -32,6 +36,16 @@ pub InvalidProbabilities is Shown {
 // The probabilities for normally distributed readings, whose mean needn't be the zones' center.
 pub fn Probabilities.normal(zones: Zones, mean: F64, sigma: F64) -> Probabilities
     fails InvalidProbabilities {
+  claim succeeds == (mean.is_finite() and sigma.is_finite() and sigma > 0.0)
+  claim if succeeds {
+    result.below.size == zones.below.size + 1 and result.above.size == zones.above.size + 1
+  }
+
+  // A reading can fall in any zone, however far out. A 0 would say that it can't.
+  claim if succeeds {
+    every probability in result.below + result.above { probability != 0.0 }
+  }
+
   if not (mean.is_finite() and sigma.is_finite() and sigma > 0.0) {
     fail :not_a_normal_distribution
   }
@@ -45,7 +59,9 @@ pub fn Probabilities.normal(zones: Zones, mean: F64, sigma: F64) -> Probabilitie
 // `score` says how many standard deviations a line is from the mean, counting outward.
 fn normal_side(center: F64, boundaries: [F64], score: fn(F64) -> F64) -> List<F64> {
   edges = [score(center)] + boundaries.map(score) + [F64.infinity()]
-  List.filled_by(edges.size - 1, zone => normal_area(edges[zone], edges[zone + 1]))
+  List.filled_by(edges.size - 1, zone => {
+    max(normal_area(edges[zone], edges[zone + 1]), least_probability)
+  })
 }
 
 // Subtracts the smaller pair of tails, so that a zone far from the mean keeps its precision.

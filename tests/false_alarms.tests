@@ -57,3 +57,19 @@ test "the wait is infinite only if no rule can fire" {
   expect normal_wait([]) == F64.infinity()
   expect normal_wait([:run(200, :above(3))]) fails NoWait.too_long
 }
+
+test "a zone that's too rare for a float makes the wait too long, and not infinite" {
+  chart = unit_chart([rule(limit)])
+  normal = Probabilities.normal(chart.zones, 0.0, each(0.08, 0.07, 1e-300, 5e-324))
+  expect chart.false_alarm_wait(normal) fails NoWait.too_long
+  expect normal_wait([:run(1, :below(0))], shift: each(40.0, 1e300)) fails NoWait.too_long
+}
+
+test "a zone that's too rare for a float doesn't disturb the other rules' wait" {
+  chart = unit_chart([rule(limit), rule(eight_in_a_row)])
+  expect is_close(chart.false_alarm_wait(Probabilities.normal(chart.zones, 0.0, 0.07)), 255.0)
+}
+
+test "a normal reading is never exactly on the center" {
+  expect normal_wait([:run(1, :within(0))]) == F64.infinity()
+}
