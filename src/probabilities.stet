@@ -50,24 +50,41 @@ pub fn Probabilities.normal(zones: Zones, mean: F64, sigma: F64) -> Probabilitie
     fail :not_a_normal_distribution
   }
 
+  // The side below is worked out as its mirror image.
   Probabilities {
-    below: normal_side(zones.center, zones.below, line => (mean - line) / sigma),
-    above: normal_side(zones.center, zones.above, line => (line - mean) / sigma),
+    below: normal_side(-zones.center, zones.below.map(boundary => -boundary), -mean, sigma),
+    above: normal_side(zones.center, zones.above, mean, sigma),
   }
 }
 
-// `score` says how many standard deviations a line is from the mean, counting outward.
-fn normal_side(center: F64, boundaries: [F64], score: fn(F64) -> F64) -> List<F64> {
-  edges = [score(center)] + boundaries.map(score) + [F64.infinity()]
+fn normal_side(center: F64, boundaries: [F64], mean: F64, sigma: F64) -> List<F64> {
+  edges = [center] + boundaries + [F64.infinity()]
   List.filled_by(edges.size - 1, zone => {
-    max(normal_area(edges[zone], edges[zone + 1]), least_probability)
+    max(normal_area(edges[zone], edges[zone + 1], mean, sigma), least_probability)
   })
 }
 
-// Subtracts the smaller pair of tails, so that a zone far from the mean keeps its precision.
-fn normal_area(low: F64, high: F64) -> F64 {
+fn normal_area(start: F64, end: F64, mean: F64, sigma: F64) -> F64 {
+  (low, high) = (sigmas_from(mean, start, sigma), sigmas_from(mean, end, sigma))
+
+  // A narrow zone's two tails are so alike that subtracting them would leave only their rounding.
+  // Simpson's rule is good to 13 digits at this width.
+  width = sigmas_from(start, end, sigma)
+  if width * max(low.abs(), 1.0) < 0.003 {
+    return width * (density(low) + 4.0 * density(low + width / 2.0) + density(high)) / 6.0
+  }
+
+  // Subtracts the smaller pair of tails, so that a zone far from the mean keeps its precision.
   if low >= 0.0 { upper_tail(low) - upper_tail(high) } else { upper_tail(-high) - upper_tail(-low) }
 }
+
+// How many standard deviations `end` is above `start`. Halving keeps a vast distance finite.
+fn sigmas_from(start: F64, end: F64, sigma: F64) -> F64 {
+  distance = end - start
+  if distance.is_finite() { distance / sigma } else { (end / 2.0 - start / 2.0) / sigma * 2.0 }
+}
+
+fn density(score: F64) -> F64 { (-score * score / 2.0).exp() / math.tau.sqrt() }
 
 fn upper_tail(score: F64) -> F64 { (score / F64(2).sqrt()).erfc() / 2.0 }
 

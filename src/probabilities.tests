@@ -49,3 +49,37 @@ test "probabilities have to fit the zones and add up to 1" {
 test "a total that's only off by rounding is scaled to 1" {
   expect halves(0.4999999, 0.4999999).all(chance => chance.probability == 0.5)
 }
+
+// The expected areas were worked out to 700 digits with Python's mpmath.
+test "a zone keeps its precision however narrow, far out or vast it is" {
+  (inner, outer, mean, sigma, expected) = each(
+    (0.0, 1.0, 0.0, 1000000000.0, 3.989422804014e-10),
+    (0.0, 1.0, 0.0, 1e17, 3.989422804014e-18),
+    (0.0, 1.0, 1e17, 1e17, 2.419707245191e-18),
+    (0.0, 1.0, 0.5, 1000000000000.0, 3.989422804014e-13),
+    (1.0, 1.0000000001, 0.0, 1.0, 2.419707445278e-11),
+    (1.0, 1.0029, 0.0, 1.0, 0.0007006976156342),
+    (1.0, 1.0031, 0.0, 1.0, 0.0007489465785391),
+    (30.0, 30.00009, 0.0, 1.0, 1.324492649897e-200),
+    (30.0, 30.00011, 0.0, 1.0, 1.618339017071e-200),
+    (30.0, 30.002, 0.0, 1.0, 2.860613788017e-199),
+    (37.0, 38.0, 0.0, 1.0, 5.725571222525e-300),
+    (1e308, 1.5e308, -1e308, 1e308, 0.0165404666224),
+    (-1e308, 1e308, 0.0, 1.5e308, 0.4950149249062),
+  )
+
+  above = Probabilities.normal(Zones.new(inner, [], [outer]), mean, sigma).above[0]
+  below = Probabilities.normal(Zones.new(-inner, [-outer], []), -mean, sigma).below[0]
+  expect (above / expected).is_near(1.0, 1e-10) and below == above
+}
+
+test "normal probabilities are always accepted for their zones" (
+  a: F64,
+  b: F64,
+  mean: F64,
+  sigma: F64,
+) {
+  zones = Zones.new(min(a, b), [], [max(a, b)]) catch _ { return }
+  normal = Probabilities.normal(zones, mean, sigma.abs()) catch _ { return }
+  expect chances(zones, normal).size == 3
+}

@@ -1,3 +1,4 @@
+import math
 import runrules { NoWait, Pattern, Probabilities }
 import /src/helpers { is_close, rule, unit_chart }
 
@@ -72,4 +73,10 @@ test "a zone that's too rare for a float doesn't disturb the other rules' wait" 
 
 test "a normal reading is never exactly on the center" {
   expect normal_wait([:run(1, :within(0))]) == F64.infinity()
+}
+
+test "a zone that's far narrower than sigma has a finite wait" {
+  (chart, sigma) = (unit_chart([rule(:run(1, :within(1)))]), each(1e9, 1e17, 1e200))
+  wait = chart.false_alarm_wait(Probabilities.normal(chart.zones, 0.0, sigma))
+  expect is_close(wait, sigma * (math.pi / 2.0).sqrt())
 }
