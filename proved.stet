@@ -12,9 +12,6 @@ pub fn batches_agree(monitor: Monitor, values: [F64?], cuts: [Size]) -> ProofOnl
 
   single = feed_singly(monitor, values)
   batched = feed_in_batches(monitor, values, cuts)
-  prove every at in 0..values.size { identical(single[at], batched[at]) } by {
-    one_outcome_is_right(single[at], batched[at], monitor.chart, monitor.log + values[..at + 1])
-  }
 
   proof_only(identical(single, batched))
 }
@@ -62,14 +59,4 @@ spec fn are_right(outcomes: [Outcome], start: Monitor, values: [F64?]) -> Bool {
   outcomes.size == values.size and every at, outcome in outcomes {
     monitors.is_right(outcome, start.chart, start.log + values[..at + 1])
   }
-}
-
-proof fn one_outcome_is_right(a: Outcome, b: Outcome, chart: Chart, log: [F64?]) {
-  require monitors.is_right(a, chart, log) and monitors.is_right(b, chart, log)
-
-  claim identical(a, b)
-
-  prove a.firings.size == b.firings.size
-  prove every i in 0..a.firings.size { a.firings[i].rule == b.firings[i].rule }
-  prove every i in 0..a.firings.size { identical(a.firings[i], b.firings[i]) }
 }

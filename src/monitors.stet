@@ -211,12 +211,6 @@ pub proof fn none_is_left_out(outcome: Outcome, chart: Chart, log: [F64?], readi
   } by {
     window_has(firing.rule, reading, log)
   }
-
-  prove every firing in outcome.firings {
-    if outcome.value is some(newest) {
-      window_of(firing.rule, log).last() is some(last) and identical(last.value, newest)
-    }
-  }
 }
 
 // The readings that a rule takes as one unbroken run, up to the end of the log.
@@ -290,10 +284,6 @@ proof fn window_has(rule: Rule, reading: Reading, log: [F64?]) {
   claim any seen in window_of(rule, log) { identical(seen, reading) }
 
   run_has(rule.on_missing, reading, log)
-  run = run_of(log, rule.on_missing)
-  back = log[reading.position..].count(entry => entry is not none)
-  window = window_of(rule, log)
-  prove identical(window[window.size - back], reading)
 }
 
 proof fn run_has(on_missing: OnMissing, reading: Reading, log: [F64?]) {
