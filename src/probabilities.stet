@@ -1,7 +1,7 @@
 // How likely a reading is to fall in each zone.
 
 import math
-import ./zones { Zones }
+import ./zones { Zones, zones_of_lines }
 
 // Allows for probabilities that were rounded to seven places or so before they got here.
 const total_tolerance = 1e-6
@@ -93,6 +93,17 @@ pub data Chance { value: F64, probability: F64 }
 
 // Lists the zones that a reading can fall in, with probabilities that are scaled to add up to 1.
 pub fn chances(zones: Zones, given: Probabilities) -> List<Chance> fails InvalidProbabilities {
+  claim if succeeds { stand_for(result, zones, given) }
+
+  // Each has its own zone's probability.
+  claim if succeeds {
+    any total: F64 {
+      total.is_near(1.0, 1e-6) and every chance in result {
+        identical(chance.probability, given.of_zone(zones.zone_of(chance.value)) / total)
+      }
+    }
+  }
+
   if given.below.size != zones.below.size + 1 or given.above.size != zones.above.size + 1 {
     fail :wrong_zone_count(zones.below.size + 1, zones.above.size + 1)
   }
@@ -107,12 +118,57 @@ pub fn chances(zones: Zones, given: Probabilities) -> List<Chance> fails Invalid
   total = math.exact_sum(weights)
   if not total.is_near(1.0, total_tolerance) { fail :total_is_not_one(total) }
 
+  proof zones_of_lines(zones)
+  prove every i, value in values {
+    zones.zone_of(value) == if i <= zones.below.size { -i - 1 } else { i - zones.below.size - 1 }
+  }
+
   var found = List<Chance>()
   for zone, weight in weights {
+    invariant every chance in found {
+      any i in 0..zone { identical(chance.value, values[i]) }
+    }
+
+    invariant every chance in found {
+      given.allows(zones, chance.value)
+        and identical(chance.probability, given.of_zone(zones.zone_of(chance.value)) / total)
+    }
+
+    invariant every i in 0..zone {
+      if weights[i] != 0.0 {
+        any chance in found { identical(chance.value, values[i]) }
+      }
+    }
+
     if weight > 0.0 {
       found.push(Chance { value: values[zone], probability: weight / total })
     }
   }
 
   found
+}
+
+// The claims are written in terms of these definitions, which are never compiled.
+
+spec fn Probabilities.of_zone(self, zone: Int) -> F64 {
+  if zone == 0 { return @on_center }
+  (if zone > 0 { @above.get(zone - 1) } else { @below.get(-zone - 1) }) else 0.0
+}
+
+// Whether a reading can have the value.
+pub spec fn Probabilities.allows(self, zones: Zones, value: F64) -> Bool {
+  @of_zone(zones.zone_of(value)) != 0.0
+}
+
+// Whether there's one chance for each zone that a reading can fall in, and none for any other.
+pub spec fn stand_for(chances: [Chance], zones: Zones, given: Probabilities) -> Bool {
+  (every value: F64 {
+    given.allows(zones, value)
+      == any chance in chances { zones.zone_of(chance.value) == zones.zone_of(value) }
+  })
+    and every j in 0..chances.size {
+      every i in 0..j {
+        zones.zone_of(chances[i].value) != zones.zone_of(chances[j].value)
+      }
+    }
 }

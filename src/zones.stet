@@ -141,3 +141,71 @@ spec fn Zones.is_over(self, line: Int, value: F64) -> Bool {
 spec fn Zones.is_under(self, line: Int, value: F64) -> Bool {
   ([@center] + @below).get(line) is some(limit) and value < limit
 }
+
+// Numbers the zones outward, from 1 above the center and from -1 below it. The center itself is 0.
+pub spec fn Zones.zone_of(self, value: F64) -> Int {
+  claim -@below.size - 1 <= result <= @above.size + 1
+
+  ([@center] + @above).count(line => value > line)
+    - ([@center] + @below).count(line => value < line)
+}
+
+// No region splits a zone.
+pub proof fn zone_decides(zones: Zones, region: Region, a: F64, b: F64) {
+  require zones.zone_of(a) == zones.zone_of(b)
+
+  claim zones.is_in(region, a) == zones.is_in(region, b)
+
+  line = match region {
+    :above(n) | :below(n) | :same_side(n) | :either_side(n) | :within(n) => n
+  }
+
+  beyond_by_zone(zones, line, a)
+  beyond_by_zone(zones, line, b)
+}
+
+// A boundary is in the zone on its inner side.
+pub proof fn zones_of_lines(zones: Zones) {
+  claim zones.zone_of(zones.center) == 0
+  claim every i, boundary in zones.above { zones.zone_of(boundary) == i + 1 }
+  claim every i, boundary in zones.below { zones.zone_of(boundary) == -i - 1 }
+  claim zones.zone_of(F64.infinity()) == zones.above.size + 1
+  claim zones.zone_of(-F64.infinity()) == -zones.below.size - 1
+
+  beyond_by_zone(zones, 0, zones.center)
+  prove every i, boundary in zones.above { zones.zone_of(boundary) == i + 1 } by {
+    beyond_by_zone(zones, i, boundary)
+    beyond_by_zone(zones, i + 1, boundary)
+  }
+
+  prove every i, boundary in zones.below { zones.zone_of(boundary) == -i - 1 } by {
+    beyond_by_zone(zones, i, boundary)
+    beyond_by_zone(zones, i + 1, boundary)
+  }
+
+  beyond_by_zone(zones, zones.above.size, F64.infinity())
+  beyond_by_zone(zones, zones.below.size, -F64.infinity())
+}
+
+proof fn beyond_by_zone(zones: Zones, line: Int, value: F64) {
+  require line >= 0
+
+  claim zones.is_over(line, value) == (zones.zone_of(value) > line)
+  claim zones.is_under(line, value) == (zones.zone_of(value) < -line)
+
+  (above, below) = ([zones.center] + zones.above, [zones.center] + zones.below)
+  passed_in_order(above, each => value > each)
+  passed_in_order(below, each => value < each)
+}
+
+// If a line is only passed after those before it, then the count of those passed says which they
+// are.
+proof fn passed_in_order(lines: [F64], is_passed: fn(F64) -> Bool) {
+  require every i in 1..lines.size {
+    if is_passed(lines[i]) { is_passed(lines[i - 1]) }
+  }
+
+  claim every i, line in lines { is_passed(line) == (i < lines.count(is_passed)) }
+
+  if lines.size > 0 { passed_in_order(lines[..lines.size - 1], is_passed) }
+}
