@@ -1,11 +1,13 @@
 // Turns zone rules into a Markov chain, whose states are what the rules remember of past readings.
 
+part proofs/chains
+
 import ./markov { Move, State }
 import ./probabilities { Chance }
 import ./zones { Region, Zones }
 
 // Fires when `count` of the last `window` readings are hits, which are those in its region.
-pub data Counter { region: Region, count: Size, window: Size }
+pub data Counter { region: Region, count: Size, window: Size } where 1 <= count <= window
 
 // Some hits that came in a row, and the number of misses since then.
 type Streak { hits: Size, misses: Size }
@@ -15,6 +17,10 @@ type Memory = List<List<Streak>>
 
 // A rule about the same side needs a counter for each side.
 pub fn counters_for(region: Region, count: Size, window: Size) -> List<Counter> {
+  require 1 <= count <= window
+
+  claim watch_for(result, region, count, window)
+
   sides: List<Region> = if region is :same_side(line) {
     [:above(line), :below(line)]
   } else {
@@ -29,6 +35,9 @@ pub fn counters_for(region: Region, count: Size, window: Size) -> List<Counter> 
 // A hit is forgotten as soon as too many misses have followed for it to be part of a firing. So
 // histories with the same future share a state, and a run of n needs n states and not 2^n.
 fn Counter.after(self, streaks: [Streak], is_hit: Bool) -> List<Streak>? {
+  claim if result is some(next) { @steps_to(streaks, is_hit, next) }
+  claim (result is none) == alarms(self, streaks, is_hit)
+
   if not is_hit {
     useful = streaks.filter(streak => streak.misses < @window - @count)
     return useful.map(streak => Streak { ..streak, misses: streak.misses + 1 })
@@ -47,6 +56,11 @@ fn Counter.after(self, streaks: [Streak], is_hit: Bool) -> List<Streak>? {
 
 // Returns none if any counter fires on the value.
 fn memory_after(memory: Memory, counters: [Counter], zones: Zones, value: F64) -> Memory? {
+  require memory.size == counters.size
+
+  claim (result is none) == any_alarms(memory, counters, zones, value)
+  claim if result is some(next) { all_step_to(memory, counters, zones, value, next) }
+
   var next = Memory()
   for i, counter in counters {
     next.push(try counter.after(memory[i], zones.is_in(counter.region, value)))
@@ -85,4 +99,61 @@ pub fn build(counters: [Counter], zones: Zones, chances: [Chance], budget: Size)
   }
 
   states
+}
+
+// The claims are written in terms of these definitions, which are never compiled.
+
+// A history is the values of all the readings so far, oldest first.
+pub spec fn Counter.fires_on(self, zones: Zones, history: [F64]) -> Bool {
+  history.last() is some(newest)
+    and zones.is_in(@region, newest)
+    and history.last_items(@window).count(value => zones.is_in(@region, value)) >= @count
+}
+
+pub spec fn watch_for(counters: [Counter], region: Region, count: Int, window: Int) -> Bool {
+  (every counter in counters { counter.count == count and counter.window == window })
+    and if region is :same_side(line) {
+      counters.size == 2
+        and counters[0].region == :above(line)
+        and counters[1].region == :below(line)
+    } else {
+      counters.size == 1 and counters[0].region == region
+    }
+}
+
+// The remembered hits that have had at most this many misses since.
+spec fn held(streaks: [Streak], misses: Int) -> Int {
+  streaks.sum(streak => if streak.misses <= misses { streak.hits } else { 0 })
+}
+
+spec fn Counter.are_fresh(self, streaks: [Streak]) -> Bool {
+  every streak in streaks { streak.misses <= @window - @count }
+}
+
+spec fn alarms(counter: Counter, streaks: [Streak], is_hit: Bool) -> Bool {
+  is_hit and streaks.sum(streak => streak.hits) + 1 >= counter.count
+}
+
+spec fn Counter.steps_to(self, streaks: [Streak], is_hit: Bool, next: [Streak]) -> Bool {
+  (if @are_fresh(streaks) { @are_fresh(next) }) and every misses in 0..=@window - @count {
+    held(next, misses) == if is_hit { held(streaks, misses) + 1 } else { held(streaks, misses - 1) }
+  }
+}
+
+spec fn any_alarms(memory: Memory, counters: [Counter], zones: Zones, value: F64) -> Bool {
+  memory.size == counters.size and any i, counter in counters {
+    alarms(counter, memory[i], zones.is_in(counter.region, value))
+  }
+}
+
+spec fn all_step_to(
+  memory: Memory,
+  counters: [Counter],
+  zones: Zones,
+  value: F64,
+  next: Memory,
+) -> Bool {
+  memory.size == counters.size and next.size == counters.size and every i, counter in counters {
+    counter.steps_to(memory[i], zones.is_in(counter.region, value), next[i])
+  }
 }

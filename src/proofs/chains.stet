@@ -1,0 +1,107 @@
+// Why what a counter remembers is enough to fire just when a monitor would.
+
+part of chains
+
+// The hits in the history that have had at most this many misses since.
+spec fn recent_hits(zones: Zones, region: Region, history: [F64], misses: Int) -> Int {
+  claim result >= 0
+
+  newest = history.last() else return 0
+  if misses < 0 { return 0 }
+  earlier = history[..history.size - 1]
+  if zones.is_in(region, newest) {
+    recent_hits(zones, region, earlier, misses) + 1
+  } else {
+    recent_hits(zones, region, earlier, misses - 1)
+  }
+}
+
+spec fn Counter.remembers(self, streaks: [Streak], zones: Zones, history: [F64]) -> Bool {
+  @are_fresh(streaks) and every misses in 0..=@window - @count {
+    held(streaks, misses) == recent_hits(zones, @region, history, misses)
+  }
+}
+
+// A window has enough hits just if that many come before too many misses, counting back.
+proof fn hits_in_window(zones: Zones, region: Region, history: [F64], hits: Int, misses: Int) {
+  require hits >= 0, misses >= -1
+
+  spec window = history[history.size - min(max(hits + misses, 0), history.size)..]
+
+  claim (window.count(value => zones.is_in(region, value)) >= hits)
+    == (recent_hits(zones, region, history, misses) >= hits)
+
+  if history.last() is some(newest) and hits > 0 and misses >= 0 {
+    earlier = history[..history.size - 1]
+    if zones.is_in(region, newest) {
+      hits_in_window(zones, region, earlier, hits - 1, misses)
+    } else {
+      hits_in_window(zones, region, earlier, hits, misses - 1)
+    }
+  }
+}
+
+// A counter that remembers the earlier readings raises the alarm just if the newest sets it off.
+proof fn alarm_is_right(counter: Counter, streaks: [Streak], zones: Zones, history: [F64]) {
+  require history.size > 0, counter.remembers(streaks, zones, history[..history.size - 1])
+
+  spec is_hit = zones.is_in(counter.region, history[history.size - 1])
+
+  claim alarms(counter, streaks, is_hit) == counter.fires_on(zones, history)
+
+  spare = counter.window - counter.count
+  hits_in_window(zones, counter.region, history, counter.count, spare)
+  prove held(streaks, spare) == streaks.sum(streak => streak.hits)
+}
+
+// If it doesn't, then it goes on to remember the newest too.
+proof fn step_is_right(
+  counter: Counter,
+  streaks: [Streak],
+  next: [Streak],
+  zones: Zones,
+  history: [F64],
+) {
+  require history.size > 0, counter.remembers(streaks, zones, history[..history.size - 1])
+  require counter.steps_to(streaks, zones.is_in(counter.region, history[history.size - 1]), next)
+
+  claim counter.remembers(next, zones, history)
+
+  prove held(streaks, -1) == 0
+}
+
+spec fn all_remember(memory: Memory, counters: [Counter], zones: Zones, history: [F64]) -> Bool {
+  memory.size == counters.size
+    and every i, counter in counters { counter.remembers(memory[i], zones, history) }
+}
+
+pub proof fn memory_is_enough(
+  memory: Memory,
+  next: Memory,
+  counters: [Counter],
+  zones: Zones,
+  history: [F64],
+) {
+  require history.size > 0, all_remember(memory, counters, zones, history[..history.size - 1])
+
+  spec newest = history[history.size - 1]
+
+  claim any_alarms(memory, counters, zones, newest)
+    == any counter in counters { counter.fires_on(zones, history) }
+  claim if all_step_to(memory, counters, zones, newest, next) {
+    all_remember(next, counters, zones, history)
+  }
+
+  prove every i, counter in counters {
+    alarms(counter, memory[i], zones.is_in(counter.region, newest))
+      == counter.fires_on(zones, history)
+  } by {
+    alarm_is_right(counter, memory[i], zones, history)
+  }
+
+  if all_step_to(memory, counters, zones, newest, next) {
+    prove every i, counter in counters { counter.remembers(next[i], zones, history) } by {
+      step_is_right(counter, memory[i], next[i], zones, history)
+    }
+  }
+}
