@@ -15,6 +15,13 @@ type Streak { hits: Size, misses: Size }
 // The streaks that each counter remembers, oldest first.
 type Memory = List<List<Streak>>
 
+// Which state follows which, kept apart from how likely that is so that it can be proved exactly.
+pub type Chain { pub readonly chances: List<Chance>, pub readonly rows: List<Row> }
+
+// A state's row has an entry for each of the chain's chances: the state that a reading in that zone
+// leads to, or none if it raises the alarm.
+pub type Row = List<Size?>
+
 // A rule about the same side needs a counter for each side.
 pub fn counters_for(region: Region, count: Size, window: Size) -> List<Counter> {
   require 1 <= count <= window
@@ -71,34 +78,69 @@ fn memory_after(memory: Memory, counters: [Counter], zones: Zones, value: F64) -
 
 // Returns the states that readings can reach without an alarm, starting with that of no readings.
 // Returns none as soon as it finds more than the budget.
-pub fn build(counters: [Counter], zones: Zones, chances: [Chance], budget: Size) -> List<State>? {
-  claim if result is some(states) { 1 <= states.size <= budget }
+pub fn build(
+  counters: [Counter],
+  zones: Zones,
+  take chances: List<Chance>,
+  budget: Size,
+) -> Chain? {
+  claim if result is some(chain) { 1 <= chain.rows.size <= budget }
+  claim terminates
 
-  start: Memory = counters.map(_ => List<Streak>())
-  var numbers = Map<Memory, Size>(), waiting = Deque<Memory>(), states = List<State>()
-  numbers[start] = 0
-  waiting.push_back(start)
-  while waiting.pop_front() is some(memory) {
-    decreases budget - states.size
+  // A memory's position in the set is its state's number. Those without a row are still to do.
+  var memories = Set<Memory>(), rows = List<Row>()
+  memories.add(counters.map(_ => List<Streak>()))
+  while rows.size < memories.size {
+    decreases budget - rows.size
 
-    if states.size + 1 + waiting.size > budget { return none }
-    var state = State { alarm: 0.0, moves: [] }
-    for chance in chances {
-      next = memory_after(memory, counters, zones, chance.value) else {
-        state.alarm += chance.probability
-        continue
-      }
-
-      known = numbers.size
-      to = numbers.get_or_insert(next, known)
-      if to == known { waiting.push_back(next) }
-      state.moves.push(Move { to, probability: chance.probability })
-    }
-
-    states.push(state)
+    if memories.size > budget { return none }
+    rows.push(row_for(rows.size, edit memories, counters, zones, chances))
   }
 
-  states
+  Chain { chances, rows }
+}
+
+// Adds the memories that the state leads to, if they're new.
+fn row_for(
+  state: Size,
+  edit memories: Set<Memory>,
+  counters: [Counter],
+  zones: Zones,
+  chances: [Chance],
+) -> Row {
+  memory = copy memories.key_at(state)
+  var row = Row()
+  for chance in chances {
+    next = memory_after(memory, counters, zones, chance.value) else {
+      row.push(none)
+      continue
+    }
+
+    row.push(memories.position(next) else {
+      _ = memories.put(next)
+      memories.size - 1
+    })
+  }
+
+  row
+}
+
+pub fn Chain.has_alarm(self) -> Bool { @rows.any(row => row.has(none)) }
+
+// The states with the probability of each step.
+pub fn Chain.states(self) -> List<State> {
+  @rows.map(row => {
+    var state = State { alarm: 0.0, moves: [] }
+    for i, chance in @chances {
+      if row[i] is some(to) {
+        state.moves.push(Move { to, probability: chance.probability })
+      } else {
+        state.alarm += chance.probability
+      }
+    }
+
+    state
+  })
 }
 
 // The claims are written in terms of these definitions, which are never compiled.

@@ -1,6 +1,6 @@
 // A chart is a table of rules, together with the zones that they refer to.
 
-import ./chains { Counter, counters_for }
+import ./chains { Chain, Counter, counters_for }
 import ./markov
 import ./patterns { Pattern }
 import ./probabilities { InvalidProbabilities, Probabilities, chances }
@@ -89,6 +89,17 @@ pub fn Chart.false_alarm_wait(
   probabilities: Probabilities,
   state_budget: Size = 100_000,
 ) -> F64 fails InvalidProbabilities | NoWait {
+  chain = @chain(probabilities, state_budget)
+  if not chain.has_alarm() { return F64.infinity() }
+
+  // A rule that can fire at all can do so from every state, given enough hits in a row.
+  markov.expected_wait(chain.states()) else fail NoWait.too_long
+}
+
+fn Chart.chain(self, probabilities: Probabilities, state_budget: Size) -> Chain
+    fails InvalidProbabilities | NoWait {
+  claim if succeeds { 1 <= result.rows.size <= state_budget }
+
   var counters = List<Counter>()
   for rule in @rules {
     counters.append(match rule.pattern {
@@ -98,10 +109,6 @@ pub fn Chart.false_alarm_wait(
     })
   }
 
-  states = chains.build(counters, @zones, chances(@zones, probabilities), state_budget)
+  chains.build(counters, @zones, chances(@zones, probabilities), state_budget)
     else fail NoWait.over_budget(state_budget)
-  if states.all(state => state.alarm == 0.0) { return F64.infinity() }
-
-  // A rule that can fire at all can do so from every state, given enough hits in a row.
-  markov.expected_wait(states) else fail NoWait.too_long
 }
