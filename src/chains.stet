@@ -4,7 +4,7 @@ part proofs/chains
 
 import ./markov { Move, State }
 import ./probabilities { Chance }
-import ./zones { Region, Zones }
+import ./zones { Region, Zones, zone_decides }
 
 // Fires when `count` of the last `window` readings are hits, which are those in its region.
 pub data Counter { region: Region, count: Size, window: Size } where 1 <= count <= window
@@ -17,6 +17,12 @@ type Memory = List<List<Streak>>
 
 // Which state follows which, kept apart from how likely that is so that it can be proved exactly.
 pub type Chain { pub readonly chances: List<Chance>, pub readonly rows: List<Row> }
+  claim @rows.size >= 1
+  claim every row in @rows {
+    row.size == @chances.size and every entry in row {
+      if entry is some(to) { to < @rows.size }
+    }
+  }
 
 // A state's row has an entry for each of the chain's chances: the state that a reading in that zone
 // leads to, or none if it raises the alarm.
@@ -85,19 +91,31 @@ pub fn build(
   budget: Size,
 ) -> Chain? {
   claim if result is some(chain) { 1 <= chain.rows.size <= budget }
+  claim if result is some(chain) { identical(chain.chances, old chances) }
+  claim if result is some(chain) {
+    every history: List<F64> { chain.follows(counters, zones, history) }
+  }
+
   claim terminates
 
   // A memory's position in the set is its state's number. Those without a row are still to do.
   var memories = Set<Memory>(), rows = List<Row>()
   memories.add(counters.map(_ => List<Streak>()))
   while rows.size < memories.size {
+    invariant rows.size <= memories.size and is_blank(memories.key_at(0), counters)
+    invariant are_rows(rows, memories.keys(), counters, zones, chances)
     decreases budget - rows.size
 
     if memories.size > budget { return none }
     rows.push(row_for(rows.size, edit memories, counters, zones, chances))
   }
 
-  Chain { chances, rows }
+  chain = Chain { chances, rows }
+  prove every history: List<F64> { chain.follows(counters, zones, history) } by {
+    chain_follows(chain, memories.keys(), counters, zones, history)
+  }
+
+  chain
 }
 
 // Adds the memories that the state leads to, if they're new.
@@ -108,9 +126,17 @@ fn row_for(
   zones: Zones,
   chances: [Chance],
 ) -> Row {
+  require state < memories.size
+
+  claim (old memories).keys().is_prefix_of(memories.keys())
+  claim is_row(result, (old memories).key_at(state), memories.keys(), counters, zones, chances)
+
   memory = copy memories.key_at(state)
   var row = Row()
-  for chance in chances {
+  for done, chance in chances {
+    invariant (old memories).keys().is_prefix_of(memories.keys())
+    invariant is_row(row, memory, memories.keys(), counters, zones, chances[..done])
+
     next = memory_after(memory, counters, zones, chance.value) else {
       row.push(none)
       continue
@@ -150,6 +176,33 @@ pub spec fn Counter.fires_on(self, zones: Zones, history: [F64]) -> Bool {
   history.last() is some(newest)
     and zones.is_in(@region, newest)
     and history.last_items(@window).count(value => zones.is_in(@region, value)) >= @count
+}
+
+// Whether any counter has fired, on the newest reading or before.
+pub spec fn have_fired(counters: [Counter], zones: Zones, history: [F64]) -> Bool {
+  history.size > 0
+    and (have_fired(counters, zones, history[..history.size - 1])
+      or any counter in counters { counter.fires_on(zones, history) })
+}
+
+// Which of the chances is for the value's zone.
+pub spec fn Chain.column_of(self, zones: Zones, value: F64) -> Int? {
+  @chances.find_where(chance => zones.zone_of(chance.value) == zones.zone_of(value))
+}
+
+// The state that the readings lead to, or none if they raise the alarm on the way.
+pub spec fn Chain.state_after(self, zones: Zones, history: [F64]) -> Int? {
+  newest = history.last() else return 0
+  state = try @state_after(zones, history[..history.size - 1])
+  row = try @rows.get(state)
+  to = try try row.get(try @column_of(zones, newest))
+  Int(to)
+}
+
+pub spec fn Chain.follows(self, counters: [Counter], zones: Zones, history: [F64]) -> Bool {
+  if every value in history { @column_of(zones, value) is not none } {
+    (@state_after(zones, history) is none) == have_fired(counters, zones, history)
+  }
 }
 
 pub spec fn watch_for(counters: [Counter], region: Region, count: Int, window: Int) -> Bool {

@@ -75,7 +75,7 @@ spec fn all_remember(memory: Memory, counters: [Counter], zones: Zones, history:
     and every i, counter in counters { counter.remembers(memory[i], zones, history) }
 }
 
-pub proof fn memory_is_enough(
+proof fn memory_is_enough(
   memory: Memory,
   next: Memory,
   counters: [Counter],
@@ -103,5 +103,73 @@ pub proof fn memory_is_enough(
     prove every i, counter in counters { counter.remembers(next[i], zones, history) } by {
       step_is_right(counter, memory[i], next[i], zones, history)
     }
+  }
+}
+
+spec fn is_blank(memory: Memory, counters: [Counter]) -> Bool {
+  memory.size == counters.size and every streaks in memory { streaks.is_empty() }
+}
+
+spec fn is_row(
+  row: Row,
+  memory: Memory,
+  memories: [Memory],
+  counters: [Counter],
+  zones: Zones,
+  chances: [Chance],
+) -> Bool {
+  row.size == chances.size and every i, chance in chances {
+    (row[i] is none) == any_alarms(memory, counters, zones, chance.value)
+      and if row[i] is some(to) {
+        to < memories.size and all_step_to(memory, counters, zones, chance.value, memories[to])
+      }
+  }
+}
+
+spec fn are_rows(
+  rows: [Row],
+  memories: [Memory],
+  counters: [Counter],
+  zones: Zones,
+  chances: [Chance],
+) -> Bool {
+  rows.size <= memories.size and every state, row in rows {
+    is_row(row, memories[state], memories, counters, zones, chances)
+  }
+}
+
+proof fn chain_follows(
+  chain: Chain,
+  memories: [Memory],
+  counters: [Counter],
+  zones: Zones,
+  history: [F64],
+) {
+  require memories.size == chain.rows.size, is_blank(memories[0], counters)
+  require are_rows(chain.rows, memories, counters, zones, chain.chances)
+
+  claim chain.follows(counters, zones, history)
+  claim if chain.state_after(zones, history) is some(state) {
+    0 <= state < memories.size and all_remember(memories[state], counters, zones, history)
+  }
+
+  newest = history.last() else return
+  earlier = history[..history.size - 1]
+  chain_follows(chain, memories, counters, zones, earlier)
+  state = chain.state_after(zones, earlier) else return
+  column = chain.column_of(zones, newest) else return
+  value = chain.chances[column].value
+  prove every counter in counters {
+    zones.is_in(counter.region, value) == zones.is_in(counter.region, newest)
+  } by {
+    zone_decides(zones, counter.region, value, newest)
+  }
+
+  prove any_alarms(memories[state], counters, zones, value)
+    == any_alarms(memories[state], counters, zones, newest)
+  to = chain.rows[state][column] else state
+  memory_is_enough(memories[state], memories[to], counters, zones, history)
+  prove if chain.rows[state][column] is not none {
+    all_step_to(memories[state], counters, zones, newest, memories[to])
   }
 }
