@@ -1,10 +1,13 @@
 // A chart is a table of rules, together with the zones that they refer to.
 
-import ./chains { Chain, Counter, counters_for }
+part proofs/charts
+
+import ./chains { Chain, Counter, counters_for, have_fired, watch_for }
 import ./markov
-import ./patterns { Pattern }
+import ./monitors { is_set_off, rules_set_off, run_of }
+import ./patterns { Pattern, Reading, completes, has_enough }
 import ./probabilities { InvalidProbabilities, Probabilities, chances }
-import ./zones { Zones }
+import ./zones { Region, Zones }
 
 pub type Severity = warn | reject
 
@@ -99,9 +102,37 @@ pub fn Chart.false_alarm_wait(
 fn Chart.chain(self, probabilities: Probabilities, state_budget: Size) -> Chain
     fails InvalidProbabilities | NoWait {
   claim if succeeds { 1 <= result.rows.size <= state_budget }
+  claim if succeeds { identical(result.chances, chances(@zones, probabilities)) }
+
+  // Whatever readings come, the chain raises the alarm on the very one that a monitor first does.
+  claim if succeeds {
+    every history: List<F64> {
+      if probabilities.allows_all(@zones, history) {
+        (result.state_after(@zones, history) is none) == @has_fired(history)
+      }
+    }
+  }
+
+  counters = @counters()
+  chain = chains.build(counters, @zones, chances(@zones, probabilities), state_budget)
+    else fail NoWait.over_budget(state_budget)
+  prove every history: List<F64> {
+    have_fired(counters, @zones, history) == @has_fired(history)
+  } by {
+    fire_alike(self, counters, history)
+  }
+
+  chain
+}
+
+fn Chart.counters(self) -> List<Counter> fails NoWait {
+  claim fails == any rule in @rules { rule.pattern is :trend(_, _) }
+  claim if succeeds { are_counters_for(result, @rules) }
 
   var counters = List<Counter>()
-  for rule in @rules {
+  for done, rule in @rules {
+    invariant are_counters_for(counters, @rules[..done])
+
     counters.append(match rule.pattern {
       :run(count, region) => counters_for(region, count, count)
       :zone(count, window, region) => counters_for(region, count, window)
@@ -109,6 +140,13 @@ fn Chart.chain(self, probabilities: Probabilities, state_budget: Size) -> Chain
     })
   }
 
-  chains.build(counters, @zones, chances(@zones, probabilities), state_budget)
-    else fail NoWait.over_budget(state_budget)
+  counters
 }
+
+// Whether a new monitor fires on any of these readings. Its own claims say that it fires just the
+// rules_set_off.
+pub spec fn Chart.has_fired(self, history: [F64]) -> Bool {
+  any size in 1..=history.size { rules_set_off(self, as_log(history[..size])).size > 0 }
+}
+
+pub spec fn as_log(history: [F64]) -> [F64?] { history.map(value => some(value)) }

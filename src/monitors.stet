@@ -176,7 +176,7 @@ pub spec fn rules_set_off(chart: Chart, log: [F64?]) -> [Rule] {
   chart.rules.filter(rule => is_set_off(rule, chart, log))
 }
 
-spec fn is_set_off(rule: Rule, chart: Chart, log: [F64?]) -> Bool {
+pub spec fn is_set_off(rule: Rule, chart: Chart, log: [F64?]) -> Bool {
   log.last() is some(some(_)) and completes(rule.pattern, chart.zones, window_of(rule, log))
 }
 
@@ -214,7 +214,7 @@ pub proof fn none_is_left_out(outcome: Outcome, chart: Chart, log: [F64?], readi
 }
 
 // The readings that a rule takes as one unbroken run, up to the end of the log.
-spec fn run_of(log: [F64?], on_missing: OnMissing) -> [Reading] {
+pub spec fn run_of(log: [F64?], on_missing: OnMissing) -> [Reading] {
   position = Size.of(log.size - 1) else return []
   earlier = run_of(log[..position], on_missing)
   if log[position] is some(value) { return earlier + [Reading { position, value }] }

@@ -111,7 +111,7 @@ pub spec fn completes(pattern: Pattern, zones: Zones, window: [Reading]) -> Bool
   }
 }
 
-spec fn has_enough(zones: Zones, region: Region, count: Int, window: [Reading]) -> Bool {
+pub spec fn has_enough(zones: Zones, region: Region, count: Int, window: [Reading]) -> Bool {
   window.last() is some(newest)
     and zones.is_in(region, newest.value)
     and window.count(r => zones.is_in(region, r.value)) >= count

@@ -160,6 +160,10 @@ pub spec fn Probabilities.allows(self, zones: Zones, value: F64) -> Bool {
   @of_zone(zones.zone_of(value)) != 0.0
 }
 
+pub spec fn Probabilities.allows_all(self, zones: Zones, history: [F64]) -> Bool {
+  every value in history { @allows(zones, value) }
+}
+
 // Whether there's one chance for each zone that a reading can fall in, and none for any other.
 pub spec fn stand_for(chances: [Chance], zones: Zones, given: Probabilities) -> Bool {
   (every value: F64 {
