@@ -15,6 +15,7 @@ SPEC.md is silent on these. Each has the answer that the package gives today.
 5. I get the same verdicts whether I feed readings singly or in batches of any size.
 6. The wait for a false alarm is that of the very rules that judge my readings. If it can't be worked out within my state budget, I'm told so, and never given a guess.
 7. The wait is infinite only if no rule can fire.
+8. Asking for a wait always comes to an end, with an answer or a refusal.
 
 ## Other rules
 - A firing doesn't reset its rule, so a run that goes on fires on every further reading. To start afresh, make a new monitor.
@@ -26,3 +27,4 @@ SPEC.md is silent on these. Each has the answer that the package gives today.
 - Probabilities have to add up to 1 within a millionth, and are then scaled to do so exactly.
 - A wait of more than about 1e300 readings fails with `:too_long`.
 - `Probabilities.normal` never gives a zone a probability of 0. One that's too small for a float is given as 5e-324.
+- The search for a wait looks at most 1,000 of the longest windows ahead, and then fails with `:not_settled`. No chart is known to need more than 25.

@@ -69,7 +69,11 @@ spec fn is_usable(pattern: Pattern, zones: Zones) -> Bool {
   }
 }
 
-pub type NoWait = has_trend_rule(name: Text) | over_budget(state_budget: Size) | too_long
+pub type NoWait =
+  | has_trend_rule(name: Text)
+  | over_budget(state_budget: Size)
+  | too_long
+  | not_settled  // Rounding kept the sum from settling. No chart is known to cause this.
 
 pub NoWait is Shown {
   fn text(self) -> Text {
@@ -78,9 +82,14 @@ pub NoWait is Shown {
       :over_budget(state_budget) =>
         "the rules need more states than the state_budget, {state_budget}"
       :too_long => "the wait is more than {markov.longest_wait} readings"
+      :not_settled => "the wait can't be worked out precisely enough in floats"
     }
   }
 }
+
+// The sum for a wait settles as the start is forgotten, which took under 25 windows on every chart
+// that was tried. This limit is only here so that rounding can't keep the search going forever.
+const windows_to_settle = 1000
 
 // The expected number of readings that a new monitor takes, up to and including the first on which
 // any rule fires, if they're independent and none is missing. It's also called the average run
@@ -92,11 +101,24 @@ pub fn Chart.false_alarm_wait(
   probabilities: Probabilities,
   state_budget: Size = 100_000,
 ) -> F64 fails InvalidProbabilities | NoWait {
+  claim terminates
+
   chain = @chain(probabilities, state_budget)
   if not chain.has_alarm() { return F64.infinity() }
 
   // A rule that can fire at all can do so from every state, given enough hits in a row.
-  markov.expected_wait(chain.states()) else fail NoWait.too_long
+  markov.expected_wait(chain.states(), windows_to_settle * @reach(chain)) catch problem {
+    match problem {
+      :too_long => fail NoWait.too_long
+      :not_settled => fail NoWait.not_settled
+    }
+  }
+}
+
+// How many readings back an alarm can depend on. A chain needs a state for each of those that it
+// remembers, so a window that's longer than the chain is never used in full.
+fn Chart.reach(self, chain: Chain) -> Size {
+  min(@rules.map(rule => rule.pattern.window()).max() else 0, chain.rows.size)
 }
 
 fn Chart.chain(self, probabilities: Probabilities, state_budget: Size) -> Chain

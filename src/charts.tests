@@ -1,4 +1,5 @@
-import ./helpers { rule, unit_chart }
+import random
+import ./helpers { is_close, rule, some_region, unit_chart }
 
 test "a rule that would watch for nothing is refused, with its place in the table" {
   (pattern, flaw) = each(
@@ -25,3 +26,29 @@ test "the smallest rules of each kind are accepted, and so is an empty table" {
 
 expect "{InvalidRule { index: 0, name: "drift", flaw: :no_readings }}"
   == "the rule \"drift\" can't be used: its count is 0"
+
+test "the wait settles in a twentieth of the steps that it's allowed" (seed: u32) {
+  var rng = random.new(seed)
+  longest = [2, 4, 12][rng.below(3)]
+  chart = unit_chart(List.filled_by(rng.between(1, 3), _ => {
+    window = rng.between(1, longest)
+    rule(:zone(rng.between(1, window), window, some_region(edit rng, rng.below(4))))
+  }))
+
+  rarest = [1.0, 5.0, 330.0][rng.below(3)]
+  var weights = List.filled_by(9, _ => F64(rng.below(2)) * F64(10).pow(-rarest * rng.float()))
+  weights[rng.below(weights.size)] += 1.0
+  total = weights.sum()
+  p = weights.map(weight => weight / total)
+  probabilities = Probabilities { below: p[..4], on_center: p[4], above: p[5..] }
+
+  chain = chart.chain(probabilities, 300) catch NoWait.over_budget(_) { return }
+  if not chain.has_alarm() { return }
+  step_limit = windows_to_settle * chart.reach(chain) / 20
+  expect (markov.expected_wait(chain.states(), step_limit) catch :too_long { 1.0 }) >= 1.0 - 1e-9
+}
+
+test "a vast window that the chain never fills doesn't overflow the step limit" {
+  chart = unit_chart([rule(:zone(1, 1 << 56, :above(0)))])
+  expect is_close(chart.false_alarm_wait(Probabilities.normal(chart.zones, 0.0, 1.0)), 2.0)
+}

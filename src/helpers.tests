@@ -1,6 +1,7 @@
+import random
 import ./charts { Chart, OnMissing, Rule, Severity }
 import ./patterns { Pattern }
-import ./zones { Zones }
+import ./zones { Region, Zones }
 
 pub fn rule(pattern: Pattern, on_missing: OnMissing = :bridge, severity: Severity = :warn) -> Rule {
   Rule { name: "{pattern}", pattern, severity, on_missing }
@@ -11,3 +12,14 @@ pub fn unit_chart(rules: [Rule]) -> Chart { Chart.new(Zones.by_sigma(0.0, 1.0), 
 
 // Whether a wait is right to nine significant digits.
 pub fn is_close(found: F64, expected: F64) -> Bool { (found / expected).is_near(1.0, 1e-9) }
+
+pub fn some_region(edit rng: random.Rng, line: Size) -> Region {
+  regions: List<Region> = [
+    :above(line),
+    :below(line),
+    :same_side(line),
+    :either_side(line),
+    :within(line),
+  ]
+  regions[rng.below(regions.size)]
+}

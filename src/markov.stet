@@ -15,29 +15,41 @@ pub data State { alarm: F64, moves: List<Move> }
 // very next step raises the first.
 type Outlook { quiet: F64, alarm: F64 }
 
-// Returns the expected steps from state 0 up to and including the first alarm, or none if that's
-// more than longest_wait. Every state has to be able to lead to an alarm.
+pub type Unknown = too_long | not_settled
+
+// Returns the expected steps from state 0 up to and including the first alarm. Fails if that's more
+// than longest_wait, or isn't known after looking step_limit steps ahead. Every state has to be
+// able to lead to an alarm.
 //
 // The wait is the sum, over every number of steps, of the chance of staying quiet for that long.
 // This adds up terms until the rest are known to form a geometric series, which for run rules takes
 // a few times the longest window. Solving the chain's equations instead would take memory for every
 // pair of states. Nothing that's summed comes from a subtraction, so rare alarms lose no precision.
-pub fn expected_wait(states: [State]) -> F64? {
+pub fn expected_wait(states: [State], step_limit: Int) -> F64 fails Unknown {
   require states.size > 0
+
+  claim if succeeds { result <= longest_wait }
+  claim terminates
 
   var outlooks = states.map(state => Outlook { quiet: 1.0, alarm: state.alarm })
   var next = copy outlooks, total = 0.0
-  loop {
+  for _ in 0..=step_limit {
     // No later step has a greater chance of an alarm, so the wait is at least quiet / likeliest.
     var likeliest = 0.0
     for outlook in outlooks { likeliest = max(likeliest, outlook.alarm) }
-    if outlooks[0].quiet > likeliest * longest_wait { return none }
+    if outlooks[0].quiet > likeliest * longest_wait { fail :too_long }
 
-    if remaining_wait(outlooks) is some(rest) { return total + rest }
+    if remaining_wait(outlooks) is some(rest) {
+      if total + rest <= longest_wait { return total + rest }
+      fail :too_long
+    }
+
     total += outlooks[0].quiet
     for i, state in states { next[i] = one_step_longer(state, outlooks) }
     swap(edit outlooks, edit next)
   }
+
+  fail :not_settled
 }
 
 fn one_step_longer(state: State, outlooks: [Outlook]) -> Outlook {

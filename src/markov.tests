@@ -1,5 +1,7 @@
 import ./helpers { is_close }
 
+const enough_steps = 10_000
+
 // Counts heads in a row, and raises the alarm at the given length.
 fn coin_tosses(length: Size, heads: F64) -> List<State> {
   tails = Move { to: 0, probability: 1.0 - heads }
@@ -11,25 +13,40 @@ fn coin_tosses(length: Size, heads: F64) -> List<State> {
 
 test "the wait for heads in a row is that of the formula" {
   (length, heads) = (each(1, 2, 8, 90), each(0.001, 0.5, 0.99))
-  found = expected_wait(coin_tosses(length, heads))
-  expect found is some(wait) and is_close(wait, (heads.powi(-length) - 1.0) / (1.0 - heads))
+  wait = expected_wait(coin_tosses(length, heads), enough_steps)
+  expect is_close(wait, (heads.powi(-length) - 1.0) / (1.0 - heads))
 }
 
 test "an alarm that's certain comes exactly on time" {
-  expect expected_wait(coin_tosses(1, 1.0)) == 1.0
-  expect expected_wait(coin_tosses(7, 1.0)) == 7.0
+  expect expected_wait(coin_tosses(1, 1.0), enough_steps) == 1.0
+  expect expected_wait(coin_tosses(7, 1.0), enough_steps) == 7.0
 }
 
 test "a periodic chain has a wait too" {
-  found = expected_wait([
+  states = [
     State { alarm: 0.0, moves: [Move { to: 1, probability: 1.0 }] },
     State { alarm: 0.25, moves: [Move { to: 0, probability: 0.75 }] },
-  ])
+  ]
 
-  expect found is some(wait) and is_close(wait, 8.0)
+  expect is_close(expected_wait(states, enough_steps), 8.0)
 }
 
 test "a wait that's too long for a float isn't guessed" {
-  expect expected_wait(coin_tosses(99, 0.001)) is some(wait) and is_close(wait, 1e297 / 0.999)
-  expect expected_wait(coin_tosses(each(101, 200), 0.001)) is none
+  expect is_close(expected_wait(coin_tosses(99, 0.001), enough_steps), 1e297 / 0.999)
+  expect expected_wait(coin_tosses(each(101, 200), 0.001), enough_steps) fails :too_long
+}
+
+test "a wait that isn't known within the step limit isn't guessed" {
+  expect expected_wait(coin_tosses(7, 1.0), 6) == 7.0
+  expect expected_wait(coin_tosses(7, 1.0), 5) fails :not_settled
+}
+
+// No chart has such a chain, but it shows that the search can't go on forever.
+test "a chain that never settles ends the search" {
+  states = [
+    State { alarm: 0.0, moves: [Move { to: 1, probability: 1.0 }] },
+    State { alarm: 1e-30, moves: [Move { to: 0, probability: 1.0 }] },
+  ]
+
+  expect expected_wait(states, enough_steps) fails :not_settled
 }

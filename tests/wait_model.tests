@@ -2,8 +2,8 @@
 // recent values, asks a real monitor which of them fire, and solves the equations directly.
 
 import random
-import runrules { Chart, Monitor, NoWait, Probabilities, Region, Rule, Zones }
-import /src/helpers { is_close, rule }
+import runrules { Chart, Monitor, NoWait, Probabilities, Rule, Zones }
+import /src/helpers { is_close, rule, some_region }
 
 const longest_window = 4
 
@@ -62,14 +62,7 @@ fn first_unknown(rows: [List<(Int, F64)>]) -> F64 {
 
 fn some_zone_rule(edit rng: random.Rng) -> Rule {
   (line, window) = (rng.below(2), rng.between(2, longest_window))
-  regions: List<Region> = [
-    :above(line),
-    :below(line),
-    :same_side(line),
-    :either_side(line),
-    :within(line),
-  ]
-  region = regions[rng.below(regions.size)]
+  region = some_region(edit rng, line)
   rule(
     if rng.chance(0.3) {
       :run(window, region)
