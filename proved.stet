@@ -1,7 +1,8 @@
 // Laws about several calls. This file is only here for its proofs, and users can't import it.
 
-import ./src/charts { Chart }
+import ./src/charts { Chart, NoWait, as_log }
 import ./src/monitors { Monitor, NotANumber, Outcome }
+import ./src/probabilities { InvalidProbabilities, Probabilities }
 
 // Feeds the same readings to two copies of a monitor: singly, and cut into batches at the given
 // places. Both give every reading the same outcome, down to the readings that are cited.
@@ -14,6 +15,33 @@ pub fn batches_agree(monitor: Monitor, values: [F64?], cuts: [Size]) -> ProofOnl
   batched = feed_in_batches(monitor, values, cuts)
 
   proof_only(identical(single, batched))
+}
+
+// If the wait for normal readings is infinite, then a real monitor accepts all readings, however
+// wild. Only the center is left out, since a normal reading is never exactly on it.
+pub fn infinite_wait_is_safe(
+  chart: Chart,
+  mean: F64,
+  sigma: F64,
+  budget: Size,
+  values: List<F64>,
+) -> Bool fails InvalidProbabilities | NoWait | NotANumber {
+  require every value in values { value != chart.zones.center }
+
+  claim if succeeds { result }
+
+  normal = Probabilities.normal(chart.zones, mean, sigma)
+  if chart.false_alarm_wait(normal, budget) < F64.infinity() { return true }
+
+  var monitor = Monitor.new(chart)
+  log = values.map(value => some(value))
+  outcomes = monitor.add_all(log)
+  prove every i, value in values { log[i] is not none and not value.is_nan() }
+  prove every value in values { chart.zones.zone_of(value) != 0 }
+  prove normal.allows_all(chart.zones, values)
+  prove not chart.has_fired(values)
+  prove every at in 0..values.size { identical(log[..at + 1], as_log(values[..at + 1])) }
+  outcomes.all(outcome => outcome.verdict is :accept)
 }
 
 fn feed_singly(start: Monitor, values: [F64?]) -> List<Outcome> {

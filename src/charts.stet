@@ -101,10 +101,27 @@ pub fn Chart.false_alarm_wait(
   probabilities: Probabilities,
   state_budget: Size = 100_000,
 ) -> F64 fails InvalidProbabilities | NoWait {
+  // It's infinite only if no readings that can occur would ever set off a rule.
+  claim if succeeds and not (result <= markov.longest_wait) {
+    result == F64.infinity() and every history: List<F64> {
+      if probabilities.allows_all(@zones, history) { not @has_fired(history) }
+    }
+  }
+
   claim terminates
 
   chain = @chain(probabilities, state_budget)
-  if not chain.has_alarm() { return F64.infinity() }
+  if not chain.has_alarm() {
+    prove every history: List<F64> {
+      if probabilities.allows_all(@zones, history) {
+        chain.state_after(@zones, history) is not none
+      }
+    } by {
+      chains.stays_quiet(chain, @zones, history)
+    }
+
+    return F64.infinity()
+  }
 
   // A rule that can fire at all can do so from every state, given enough hits in a row.
   markov.expected_wait(chain.states(), windows_to_settle * @reach(chain)) catch problem {

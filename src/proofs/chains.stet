@@ -173,3 +173,12 @@ proof fn chain_follows(
     all_step_to(memories[state], counters, zones, newest, memories[to])
   }
 }
+
+pub proof fn stays_quiet(chain: Chain, zones: Zones, history: [F64]) {
+  require not chain.has_alarm(),
+    every value in history { chain.column_of(zones, value) is not none }
+
+  claim chain.state_after(zones, history) is some(state) and 0 <= state < chain.rows.size
+
+  if history.size > 0 { stays_quiet(chain, zones, history[..history.size - 1]) }
+}
