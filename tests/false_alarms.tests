@@ -33,6 +33,16 @@ test "n in a row on the same side takes 2^n - 1 readings" {
   expect is_close(normal_wait([:run(n, :same_side(0))]), F64(2).powi(n) - 1.0)
 }
 
+test "2 of a long window takes as long as the formula says" {
+  (window, p) = (each(2, 30, 500), each(1e-6, 0.01, 0.4))
+  chart = unit_chart([rule(:zone(2, window, :above(3)))])
+  given = Probabilities { below: [1.0 - p, 0.0, 0.0, 0.0], above: [0.0, 0.0, 0.0, p] }
+
+  // The chance that the next hit comes within the window of the one before.
+  in_time = -((-p).log1p() * F64(window - 1)).expm1()
+  expect is_close(chart.false_alarm_wait(given), (1.0 + 1.0 / in_time) / p)
+}
+
 test "a budget of exactly the states that are needed is enough, and one less isn't" {
   (patterns, needed) =
     each(([limit].list(), 1), ([eight_in_a_row].list(), 15), ([limit, two_of_three].list(), 7))

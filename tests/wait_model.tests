@@ -2,7 +2,9 @@
 // recent values, asks a real monitor which of them fire, and solves the equations directly.
 
 import random
-import runrules { Chart, Monitor, NoWait, Probabilities, Rule, Zones }
+import runrules {
+  Chart, Monitor, NoWait, OnMissing, Pattern, Probabilities, Region, Rule, Severity, Zones,
+}
 import /src/helpers { is_close, rule, some_region }
 
 const longest_window = 4
@@ -10,13 +12,14 @@ const longest_window = 4
 // One value from each zone, lowest first.
 const zone_values = [-1.5, -0.5, 0.0, 0.5, 1.5]
 
-fn ends_in_alarm(chart: Chart, history: [Int]) -> Bool {
+fn ends_in_alarm(chart: Chart, history: [F64]) -> Bool {
   var monitor = Monitor.new(chart)
-  outcomes = monitor.add_all(history.map(zone => some(zone_values[zone])))
+  outcomes = monitor.add_all(history.map(value => some(value)))
   outcomes[history.size - 1].verdict is not :accept
 }
 
-fn model_wait(chart: Chart, chances: [F64]) -> F64 {
+// Readings have the given values, each with the chance at the same index.
+fn model_wait(chart: Chart, values: [F64], chances: [F64], window: Size) -> F64 {
   // Each row holds the terms of one equation: wait - the expected wait after a reading = 1.
   var histories: List<List<Int>> = [[]], rows = List<List<(Int, F64)>>(), can_fire = false
   while rows.size < histories.size {
@@ -24,12 +27,12 @@ fn model_wait(chart: Chart, chances: [F64]) -> F64 {
     for zone, chance in chances {
       if chance == 0.0 { continue }
       longer = histories[rows.size] + [zone]
-      if ends_in_alarm(chart, longer) {
+      if ends_in_alarm(chart, longer.map(each => values[each])) {
         can_fire = true
         continue
       }
 
-      kept = copy longer.last_items(longest_window - 1)
+      kept = copy longer.last_items(window - 1)
       histories.push_unique(kept)
       terms.push((histories.find(kept) else panic("it was just added"), -chance))
     }
@@ -89,7 +92,37 @@ test "the wait is that of the rules as a monitor applies them" (seed: u32) {
     above: [p[3], p[4]],
   })
 
-  expected = model_wait(chart, p)
+  expected = model_wait(chart, zone_values, p, longest_window)
+  expect found == expected or is_close(found, expected)
+}
+
+// The model needs a state for every history, so the longer the windows, the fewer zones occur.
+test "it is with long windows and lopsided zones too" (seed: u32) {
+  var rng = random.new(seed)
+  (zones_in_use, longest) = [(2, 8), (3, 5), (7, 3)][rng.below(3)]
+  rules = List.filled_by(rng.between(1, 3), _ => {
+    (window, region) = (rng.between(1, longest), some_region(edit rng, rng.below(4)))
+    usable = if region is :below(line) { Region.below(min(line, 1)) } else { region }
+    pattern: Pattern = if rng.chance(0.3) {
+      :run(window, usable)
+    } else {
+      :zone(rng.between(1, window), window, usable)
+    }
+
+    rule(pattern, OnMissing.all[rng.below(2)], Severity.all[rng.below(2)])
+  })
+
+  chart = Chart.new(Zones.new(10.0, [8.0], [11.0, 13.0, 17.0]), rules)
+  values = [7.0, 9.0, 10.0, 10.5, 12.0, 15.0, 20.0]
+  var weights =
+    List.filled_by(values.size, i => if i < zones_in_use { 1.0 + rng.float() } else { 0.0 })
+  rng.shuffle(edit weights)
+  total = weights.sum()
+  p = weights.map(weight => weight / total)
+
+  found =
+    chart.false_alarm_wait(Probabilities { below: [p[1], p[0]], on_center: p[2], above: p[3..] })
+  expected = model_wait(chart, values, p, longest)
   expect found == expected or is_close(found, expected)
 }
 
