@@ -1,9 +1,15 @@
 // The verdict on the last value and the rules that it set off, after checking that none fired
-// sooner.
+// sooner. The values' mirror image has to get the same outcomes.
 fn first_alarm(rules: [Rule], values: [F64]) -> (Verdict, List<Text>) {
   var monitor = Monitor.new(Chart.new(Zones.by_sigma(0.0, 1.0), rules))
   outcomes = monitor.add_all(values.map(value => some(value)))
   expect outcomes[..values.size - 1].all(outcome => outcome.verdict is :accept)
+
+  var mirror = Monitor.new(monitor.chart)
+  for at, outcome in mirror.add_all(values.map(value => some(-value))) {
+    expect outcome.firings.map(f => f.rule) == outcomes[at].firings.map(f => f.rule)
+  }
+
   last = outcomes[values.size - 1]
   (last.verdict, last.firings.map(firing => firing.rule.name))
 }
@@ -30,6 +36,14 @@ test "each of Nelson's rules fires on its own example" {
   expect first_alarm(rules, [1.1, 1.1, 0.0, 1.1, 1.1]) == (:warn, ["4 of 5 beyond 1 sigma"])
   expect first_alarm(rules, cycle(15, [1.0, 1.0, -1.0])) == (:warn, ["15 within 1 sigma"])
   expect first_alarm(rules, cycle(8, [1.1, -1.1])) == (:warn, ["8 beyond 1 sigma"])
+}
+
+test "neither table fires on readings that are too far apart, or on both sides" {
+  rules = each(western_electric(:bridge), nelson(:bridge))
+  expect first_alarm(rules, [2.1, 0.0, 0.0, 2.1]).0 == :accept
+  expect first_alarm(rules, [1.1, 1.1, 0.0, 0.0, 1.1, 1.1]).0 == :accept
+  expect first_alarm(rules, [2.1, -2.1, 1.1, -1.1]).0 == :accept
+  expect first_alarm(rules, cycle(12, [0.1, -0.1])).0 == :accept
 }
 
 test "every rule of a table treats gaps as its caller declares" {
