@@ -133,10 +133,7 @@ fn row_for(
 
   memory = copy memories.key_at(state)
   var row = Row()
-  for done, chance in chances {
-    invariant (old memories).keys().is_prefix_of(memories.keys())
-    invariant is_row(row, memory, memories.keys(), counters, zones, chances[..done])
-
+  for chance in chances {
     next = memory_after(memory, counters, zones, chance.value) else {
       row.push(none)
       continue

@@ -169,9 +169,7 @@ fn Chart.counters(self) -> List<Counter> fails NoWait {
   claim if succeeds { are_counters_for(result, @rules) }
 
   var counters = List<Counter>()
-  for done, rule in @rules {
-    invariant are_counters_for(counters, @rules[..done])
-
+  for rule in @rules {
     counters.append(match rule.pattern {
       :run(count, region) => counters_for(region, count, count)
       :zone(count, window, region) => counters_for(region, count, window)

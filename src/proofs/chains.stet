@@ -51,23 +51,6 @@ proof fn alarm_is_right(counter: Counter, streaks: [Streak], zones: Zones, histo
 
   spare = counter.window - counter.count
   hits_in_window(zones, counter.region, history, counter.count, spare)
-  prove held(streaks, spare) == streaks.sum(streak => streak.hits)
-}
-
-// If it doesn't, then it goes on to remember the newest too.
-proof fn step_is_right(
-  counter: Counter,
-  streaks: [Streak],
-  next: [Streak],
-  zones: Zones,
-  history: [F64],
-) {
-  require history.size > 0, counter.remembers(streaks, zones, history[..history.size - 1])
-  require counter.steps_to(streaks, zones.is_in(counter.region, history[history.size - 1]), next)
-
-  claim counter.remembers(next, zones, history)
-
-  prove held(streaks, -1) == 0
 }
 
 spec fn all_remember(memory: Memory, counters: [Counter], zones: Zones, history: [F64]) -> Bool {
@@ -97,12 +80,6 @@ proof fn memory_is_enough(
       == counter.fires_on(zones, history)
   } by {
     alarm_is_right(counter, memory[i], zones, history)
-  }
-
-  if all_step_to(memory, counters, zones, newest, next) {
-    prove every i, counter in counters { counter.remembers(next[i], zones, history) } by {
-      step_is_right(counter, memory[i], next[i], zones, history)
-    }
   }
 }
 
@@ -165,13 +142,8 @@ proof fn chain_follows(
     zone_decides(zones, counter.region, value, newest)
   }
 
-  prove any_alarms(memories[state], counters, zones, value)
-    == any_alarms(memories[state], counters, zones, newest)
   to = chain.rows[state][column] else state
   memory_is_enough(memories[state], memories[to], counters, zones, history)
-  prove if chain.rows[state][column] is not none {
-    all_step_to(memories[state], counters, zones, newest, memories[to])
-  }
 }
 
 pub proof fn stays_quiet(chain: Chain, zones: Zones, history: [F64]) {

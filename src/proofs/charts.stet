@@ -44,20 +44,7 @@ proof fn run_is_history(history: [F64], on_missing: OnMissing) {
 
   if history.size > 0 {
     earlier = history[..history.size - 1]
-    prove identical(as_log(history)[..history.size - 1], as_log(earlier))
     run_is_history(earlier, on_missing)
-  }
-}
-
-proof fn same_hits(zones: Zones, region: Region, readings: [Reading], values: [F64]) {
-  require readings.size == values.size,
-    every i, reading in readings { identical(reading.value, values[i]) }
-
-  claim readings.count(r => zones.is_in(region, r.value))
-    == values.count(value => zones.is_in(region, value))
-
-  if values.size > 0 {
-    same_hits(zones, region, readings[..values.size - 1], values[..values.size - 1])
   }
 }
 
@@ -72,14 +59,6 @@ proof fn completes_on_a_side(pattern: Pattern, zones: Zones, window: [Reading], 
 
   claim completes(pattern, zones, window)
     == any side in sides_of(pattern) { has_enough(zones, side, count, window) }
-
-  sides = sides_of(pattern)
-  prove every side in sides {
-    (window.count(r => zones.is_in(side, r.value)) == window.size)
-      == every r in window { zones.is_in(side, r.value) }
-  }
-
-  prove sides.has(sides[0]) and sides.has(sides[sides.size - 1])
 }
 
 proof fn counter_has_enough(counter: Counter, zones: Zones, history: [F64], on_missing: OnMissing) {
@@ -90,7 +69,6 @@ proof fn counter_has_enough(counter: Counter, zones: Zones, history: [F64], on_m
   claim counter.fires_on(zones, history) == has_enough(zones, counter.region, counter.count, window)
 
   run_is_history(history, on_missing)
-  same_hits(zones, counter.region, window, history.last_items(counter.window))
 }
 
 proof fn rule_fires_alike(chart: Chart, rule: Rule, counters: [Counter], history: [F64]) {
@@ -114,7 +92,6 @@ proof fn rule_fires_alike(chart: Chart, rule: Rule, counters: [Counter], history
 
   window = run_of(as_log(history), rule.on_missing).last_items(size)
   completes_on_a_side(rule.pattern, chart.zones, window, count)
-  prove is_set_off(rule, chart, as_log(history)) == completes(rule.pattern, chart.zones, window)
   prove every counter in counters {
     if counter.count == count and counter.window == size {
       counter.fires_on(chart.zones, history)
@@ -140,9 +117,6 @@ proof fn newest_fires_alike(chart: Chart, counters: [Counter], history: [F64]) {
   } by {
     rule_fires_alike(chart, rule, counters, history)
   }
-
-  prove (rules_set_off(chart, as_log(history)).size > 0)
-    == any rule in chart.rules { is_set_off(rule, chart, as_log(history)) }
 }
 
 proof fn fire_alike(chart: Chart, counters: [Counter], history: [F64]) {
@@ -154,7 +128,5 @@ proof fn fire_alike(chart: Chart, counters: [Counter], history: [F64]) {
     earlier = history[..history.size - 1]
     fire_alike(chart, counters, earlier)
     newest_fires_alike(chart, counters, history)
-    prove every size in 1..history.size { identical(earlier[..size], history[..size]) }
-    prove identical(history[..history.size], history)
   }
 }
