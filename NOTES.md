@@ -8,14 +8,15 @@ SPEC.md is silent on these. Each has the answer that the package gives today.
 - **Can readings be missing during the wait for a false alarm?** No. The wait assumes that every reading arrives, and that each is independent of the others.
 
 ## Rules that must always hold
-1. Every firing cites readings that I really gave, and they really satisfy its rule.
+1. Every firing cites readings that I really gave, and they really satisfy its rule. It leaves out none of those responsible.
 2. No pattern is overlooked: if my latest reading completes a rule's pattern, that rule fires.
 3. The most severe firing sets the verdict, and a reading with no firing is accepted.
 4. A missing reading breaks a run or is bridged, just as I declared for that rule.
-5. I get the same verdicts whether I feed readings singly or in batches of any size.
+5. I get the same verdicts, citing the same readings, whether I feed readings singly or in batches of any size.
 6. The wait for a false alarm is that of the very rules that judge my readings. If it can't be worked out within my state budget, I'm told so, and never given a guess.
 7. The wait is infinite only if no rule can fire.
 8. Asking for a wait always comes to an end, with an answer or a refusal.
+9. A chart judges by just the rules and zones that I gave it. Each of its rules is usable, and each boundary is farther out than the one before.
 
 ## Other rules
 - A firing doesn't reset its rule, so a run that goes on fires on every further reading. To start afresh, make a new monitor.

@@ -55,26 +55,37 @@ Each rule has a severity, `:warn` or `:reject`, and says what a missing reading 
 A monitor keeps at most about twice its longest window, and a reading takes time in proportion to the rules' windows at worst. Nelson's eight rules judged about 10 million readings a second on one core.
 
 ## False alarms
-`chart.false_alarm_wait(probabilities, state_budget)` returns the *average run length*: the expected number of readings from a fresh start, up to and including the first on which any of the chart's rules fires. It assumes that readings are independent and that none is missing. It's good to about nine significant digits, and is infinite if no rule can fire.
+`chart.false_alarm_wait(probabilities, state_budget)` returns the *average run length*: the expected number of readings from a fresh start, up to and including the first on which any of the chart's rules fires. It assumes that readings are independent and that none is missing. It's good to about nine significant digits, and is infinite if no rule can fire. One that's finite but more than 1e300 fails with `:too_long`.
 
 - List each side's probabilities from the center outward, as in `Probabilities { below: [0.45, 0.05], above: [0.45, 0.05] }` for one boundary a side. Add `on_center` if readings can equal the center. `Probabilities.normal` works them out for a normal distribution.
 - How often a trend fires doesn't follow from the zones' probabilities, so a chart with one is refused. Leave those out with `rules.filter(rule => rule.pattern.is_about_zones())`. To get the wait for a rejection, leave out the rules that only warn.
 - A state is something that the rules may have to remember of past readings. If they need more than `state_budget`, which is 100,000 by default, the call fails with `:over_budget`. The time grows with the states times the longest window. Nelson's zone rules took a millisecond, 16 of 20 on one side took 50 ms, and a run of 100,000 took over two minutes.
 
 ## What's proved
-For every chart, and any readings given singly or in batches:
+For all zones and charts:
+- Zones are accepted exactly when their lines are finite and each boundary is farther out than the one before. `Zones.new` keeps the lines that it's given.
+- A chart keeps the zones and rules that it's given, in their order. It's accepted exactly when each rule is usable: its count is at least 1 (2 for a trend) and within its window, and its line exists.
+
+For any readings, given singly or in batches:
 - Each firing cites readings that were really given, at those positions, in order and ending with the one being judged. They satisfy the rule's pattern, and lie within its window.
+- None of those responsible is left out. A run or a trend cites its whole window. A zone rule cites every reading of its window that's in its region, which for `:same_side` means on the newest one's side.
 - A rule fires exactly when the newest reading completes its pattern.
 - A `:break_run` rule uses nothing from before a missing reading, and a `:bridge` rule looks past any number of them.
 - The most severe firing sets the verdict, and a reading with no firing is accepted.
-- However the readings are cut into batches, they get the verdicts that they get singly (proved.stet).
+- However the readings are cut into batches, they get the outcomes that they get singly, down to the readings cited (proved.stet).
 - A reading or a batch is refused only if it has a NaN, and then the monitor is unchanged.
+- A monitor keeps at most twice as many readings as its longest window, or one if it has no rules.
 
-It's also proved that the chain of states behind a wait is never larger than the budget.
+For the wait, which is worked out from a chain of states:
+- The chain raises its alarm on the very reading on which a new monitor first fires, for any readings in zones whose probability isn't 0, with none missing. It has each such zone once, with the probability given for it, divided by a total that's within a millionth of 1. This proof stops at the chain, and the number that's worked out from it is only tested.
+- The wait is infinite only if no such readings would ever set off a rule. `Probabilities.normal` gives no zone a probability of 0, so with it the wait is infinite only if a monitor accepts all readings that are off the center (proved.stet).
+- The chain is never larger than the budget.
+- The call always ends. That holds because the search has a limit of 1,000 windows ahead, which is checked on every call, and fails with `:not_settled` beyond it.
 
 ## What's only tested
-- The wait itself, and that a budget which is large enough is accepted. Waits are compared with published values, with formulas, and with a slow model that asks a real monitor.
-- That a zone rule cites *all* of the readings in its window and region, and so that batches cite the same ones as single readings. Whole outcomes are compared with a slow model.
-- Which zones, rules and probabilities are refused, `by_sigma`'s boundaries, the normal probabilities, the two ready-made tables and the limit on a monitor's memory.
+- The number that's given for a wait, and its nine digits. Waits are compared with published values, with formulas, and with a slow model that asks a real monitor, for windows of up to 8 and lopsided zones.
+- That a wait is given when it should be: a budget that's large enough is accepted, `:too_long` is only for waits beyond 1e300, and the wait is infinite whenever no rule can fire. No chart has been found that fails with `:not_settled`, or needs more than 25 windows.
+- Which probabilities are refused, and the reason that any refusal gives.
+- `by_sigma`'s boundaries, the values of the normal probabilities, and the two ready-made tables.
 
 Indexes and arithmetic are checked at run time where the compiler couldn't prove them safe.

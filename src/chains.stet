@@ -196,12 +196,15 @@ pub spec fn Chain.state_after(self, zones: Zones, history: [F64]) -> Int? {
   Int(to)
 }
 
+// Whether the chain raises the alarm just if a counter fires, given that it has each reading's
+// zone.
 pub spec fn Chain.follows(self, counters: [Counter], zones: Zones, history: [F64]) -> Bool {
   if every value in history { @column_of(zones, value) is not none } {
     (@state_after(zones, history) is none) == have_fired(counters, zones, history)
   }
 }
 
+// Whether these are just the counters for `count` of `window` in the region.
 pub spec fn watch_for(counters: [Counter], region: Region, count: Int, window: Int) -> Bool {
   (every counter in counters { counter.count == count and counter.window == window })
     and if region is :same_side(line) {
@@ -218,6 +221,7 @@ spec fn held(streaks: [Streak], misses: Int) -> Int {
   streaks.sum(streak => if streak.misses <= misses { streak.hits } else { 0 })
 }
 
+// Whether each streak is recent enough to be part of a firing.
 spec fn Counter.are_fresh(self, streaks: [Streak]) -> Bool {
   every streak in streaks { streak.misses <= @window - @count }
 }
@@ -226,6 +230,7 @@ spec fn alarms(counter: Counter, streaks: [Streak], is_hit: Bool) -> Bool {
   is_hit and streaks.sum(streak => streak.hits) + 1 >= counter.count
 }
 
+// A hit adds to the hits held, and a miss makes each of them one miss older.
 spec fn Counter.steps_to(self, streaks: [Streak], is_hit: Bool, next: [Streak]) -> Bool {
   (if @are_fresh(streaks) { @are_fresh(next) }) and every misses in 0..=@window - @count {
     held(next, misses) == if is_hit { held(streaks, misses) + 1 } else { held(streaks, misses - 1) }

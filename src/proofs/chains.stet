@@ -1,4 +1,4 @@
-// Why what a counter remembers is enough to fire just when a monitor would.
+// Why what a counter remembers is enough for the chain to raise the alarm just when one fires.
 
 part of chains
 
@@ -115,6 +115,7 @@ spec fn are_rows(
   }
 }
 
+// Readings always lead to a state whose memory is right for them.
 proof fn chain_follows(
   chain: Chain,
   memories: [Memory],
