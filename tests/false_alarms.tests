@@ -1,5 +1,5 @@
 import math
-import runrules { NoWait, Pattern, Probabilities }
+import runrules { Chart, NoWait, Pattern, Probabilities, Zones }
 import /src/helpers { is_close, rule, unit_chart }
 
 // Readings are normal, and their mean has moved by `shift` standard deviations.
@@ -33,14 +33,26 @@ test "n in a row on the same side takes 2^n - 1 readings" {
   expect is_close(normal_wait([:run(n, :same_side(0))]), F64(2).powi(n) - 1.0)
 }
 
+// The wait for 2 hits within a window, if each reading is a hit with probability p.
+fn wait_for_two(window: Size, p: F64) -> F64 {
+  // The chance that the next hit comes within the window of the one before.
+  in_time = -((-p).log1p() * F64(window - 1)).expm1()
+  (1.0 + 1.0 / in_time) / p
+}
+
 test "2 of a long window takes as long as the formula says" {
   (window, p) = (each(2, 30, 500), each(1e-6, 0.01, 0.4))
   chart = unit_chart([rule(:zone(2, window, :above(3)))])
   given = Probabilities { below: [1.0 - p, 0.0, 0.0, 0.0], above: [0.0, 0.0, 0.0, p] }
+  expect is_close(chart.false_alarm_wait(given), wait_for_two(window, p))
+}
 
-  // The chance that the next hit comes within the window of the one before.
-  in_time = -((-p).log1p() * F64(window - 1)).expm1()
-  expect is_close(chart.false_alarm_wait(given), (1.0 + 1.0 / in_time) / p)
+test "a chart with as many zones as a fine histogram has a wait" {
+  (lines, p) = (100_000, 1e-6)
+  zones = Zones.new(0.0, [], List.filled_by(lines, i => F64(i + 1)))
+  chart = Chart.new(zones, [rule(:zone(2, 10, :above(lines)))])
+  given = Probabilities { below: [0.0], above: List.filled(lines, (1.0 - p) / F64(lines)) + [p] }
+  expect is_close(chart.false_alarm_wait(given), wait_for_two(10, p))
 }
 
 test "a budget of exactly the states that are needed is enough, and one less isn't" {
