@@ -145,3 +145,42 @@ test "one more rule never makes the wait longer, even with very rare zones" (see
 
   expect 2.0 <= waits[1] <= waits[0] * (1.0 + 1e-9)
 }
+
+// The wait, when each zone of width 1 is cut into equally likely pieces. The outermost two are left
+// whole, and the rules name the same boundaries as before.
+fn wait_in_pieces(rules: [(Size, Size, Region)], p: [F64], pieces: Size) -> F64 {
+  lines = List.filled_by(pieces, i => F64(i + 1) / F64(pieces))
+  zones = Zones.new(0.0, lines.map(line => -line), lines)
+  chart = Chart.new(zones, rules.map(((count, window, region)) => {
+    moved: Region = match region {
+      :above(line) => :above(line * pieces)
+      :below(line) => :below(line * pieces)
+      :same_side(line) => :same_side(line * pieces)
+      :either_side(line) => :either_side(line * pieces)
+      :within(line) => :within(line * pieces)
+    }
+
+    rule(:zone(count, window, moved))
+  }))
+
+  chart.false_alarm_wait(Probabilities {
+    below: List.filled(pieces, p[1] / F64(pieces)) + [p[0]],
+    on_center: p[2],
+    above: List.filled(pieces, p[3] / F64(pieces)) + [p[4]],
+  })
+}
+
+// Dividing by a power of two is exact, so any difference is rounding that grows with the number of
+// zones. With enough of them, that would cost the wait its digits or keep it from settling.
+test "boundaries that no rule names make no difference to the wait" (seed: u32) {
+  var rng = random.new(seed)
+  rules = List.filled_by(rng.between(1, 3), _ => {
+    window = rng.between(1, longest_window)
+    (Size(rng.between(1, window)), Size(window), some_region(edit rng, rng.below(2)))
+  })
+
+  weights = List.filled_by(zone_values.size, _ => F64(10).pow(-6.0 * rng.float()))
+  total = weights.sum()
+  p = weights.map(weight => weight / total)
+  expect wait_in_pieces(rules, p, 1 << rng.between(1, 8)) == wait_in_pieces(rules, p, 1)
+}
