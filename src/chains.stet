@@ -2,6 +2,7 @@
 
 part proofs/chains
 
+import math
 import ./markov { Move, State }
 import ./probabilities { Chance }
 import ./zones { Region, Zones, zone_decides }
@@ -150,20 +151,24 @@ fn row_for(
 
 pub fn Chain.has_alarm(self) -> Bool { @rows.any(row => row.has(none)) }
 
-// The states with the probability of each step.
+// The states with the probability of each step. Zones that lead to the same state make one move, so
+// that neither the work nor the rounding in each step of the search grows with the number of zones.
 pub fn Chain.states(self) -> List<State> {
   @rows.map(row => {
-    var state = State { alarm: 0.0, moves: [] }
-    for i, chance in @chances {
-      if row[i] is some(to) {
-        state.moves.push(Move { to, probability: chance.probability })
-      } else {
-        state.alarm += chance.probability
-      }
-    }
-
-    state
+    next_states = Set.of(row.filter_map(entry => entry))
+    moves = next_states.map(to => Move { to, probability: @probability_of(row, to) })
+    State { alarm: @probability_of(row, none), moves }
   })
+}
+
+// The probability that a reading is in any of the zones for which the row has this entry.
+fn Chain.probability_of(self, row: Row, entry: Size?) -> F64 {
+  var probabilities = List<F64>()
+  for i, chance in @chances {
+    if row[i] == entry { probabilities.push(chance.probability) }
+  }
+
+  math.exact_sum(probabilities)
 }
 
 // The claims are written in terms of these definitions, which are never compiled.
