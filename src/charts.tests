@@ -27,7 +27,9 @@ test "the smallest rules of each kind are accepted, and so is an empty table" {
 expect "{InvalidRule { index: 0, name: "drift", flaw: :no_readings }}"
   == "the rule \"drift\" can't be used: its count is 0"
 
-test "the wait settles in a twentieth of the steps that it's allowed" (seed: u32) {
+// The states of a random chart's chain, and how far back its rules reach. Returns none if the chain
+// is large or has no alarm.
+fn some_states(seed: u32) -> (List<markov.State>, Size)? {
   var rng = random.new(seed)
   longest = [2, 4, 12][rng.below(3)]
   chart = unit_chart(List.filled_by(rng.between(1, 3), _ => {
@@ -42,10 +44,23 @@ test "the wait settles in a twentieth of the steps that it's allowed" (seed: u32
   p = weights.map(weight => weight / total)
   probabilities = Probabilities { below: p[..4], on_center: p[4], above: p[5..] }
 
-  chain = chart.chain(probabilities, 300) catch NoWait.over_budget(_) { return }
-  if not chain.has_alarm() { return }
-  step_limit = windows_to_settle * chart.reach(chain) / 20
-  expect (markov.expected_wait(chain.states(), step_limit) catch :too_long { 1.0 }) >= 1.0 - 1e-9
+  chain = chart.chain(probabilities, 300) catch NoWait.over_budget(_) { return none }
+  if chain.has_alarm() { (chain.states(), chart.reach(chain)) } else { none }
+}
+
+test "the wait settles in a twentieth of the steps that it's allowed" (seed: u32) {
+  (states, reach) = some_states(seed) else return
+  step_limit = windows_to_settle * reach / 20
+  expect (markov.expected_wait(states, step_limit) catch :too_long { 1.0 }) >= 1.0 - 1e-9
+}
+
+// In a very long window, rounding adds up to more than the usual tolerance. A tolerance of 0 puts a
+// short window in the same position.
+test "rounding never keeps the wait from settling" (seed: u32) {
+  (states, reach) = some_states(seed) else return
+  step_limit = windows_to_settle * reach
+  usual = markov.expected_wait(states, step_limit) catch :too_long { return }
+  expect is_close(markov.expected_wait(states, step_limit, tolerance: 0.0), usual)
 }
 
 test "a vast window that the chain never fills doesn't overflow the step limit" {

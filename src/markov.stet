@@ -1,7 +1,7 @@
 // The expected number of steps that a Markov chain takes to raise an alarm.
 
 // The largest relative error that's left when the search stops.
-const tolerance = 1e-11
+const usual_tolerance = 1e-11
 
 // Beyond this, the chance of an alarm nears the smallest number that an F64 can hold.
 pub const longest_wait = 1e300
@@ -25,7 +25,8 @@ pub type Unknown = too_long | not_settled
 // This adds up terms until the rest are known to form a geometric series, which for run rules takes
 // a few times the longest window. Solving the chain's equations instead would take memory for every
 // pair of states. Nothing that's summed comes from a subtraction, so rare alarms lose no precision.
-pub fn expected_wait(states: [State], step_limit: Int) -> F64 fails Unknown {
+pub fn expected_wait(states: [State], step_limit: Int, tolerance: F64 = usual_tolerance) -> F64
+    fails Unknown {
   require states.size > 0
 
   claim if succeeds { result <= longest_wait }
@@ -39,7 +40,7 @@ pub fn expected_wait(states: [State], step_limit: Int) -> F64 fails Unknown {
     for outlook in outlooks { likeliest = max(likeliest, outlook.alarm) }
     if outlooks[0].quiet > likeliest * longest_wait { fail :too_long }
 
-    if remaining_wait(outlooks) is some(rest) {
+    if remaining_wait(outlooks, tolerance) is some(rest) {
       if total + rest <= longest_wait { return total + rest }
       fail :too_long
     }
@@ -67,7 +68,7 @@ fn one_step_longer(state: State, outlooks: [Outlook]) -> Outlook {
 // Suppose that from here on, every state's alarms came once in `interval` steps. The waits that
 // follow from that miss each state's equation, wait = 1 + the expected wait after a move, by
 // alarm * interval - quiet. The largest such miss bounds the relative error of every wait.
-fn remaining_wait(outlooks: [Outlook]) -> F64? {
+fn remaining_wait(outlooks: [Outlook], tolerance: F64) -> F64? {
   // A periodic chain never settles on one interval, but its terms die out.
   if outlooks.all(outlook => outlook.quiet <= tolerance) { return 0.0 }
 
