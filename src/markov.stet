@@ -1,7 +1,10 @@
 // The expected number of steps that a Markov chain takes to raise an alarm.
 
-// The largest relative error that's left when the search stops.
+// The largest relative error that's left when the search stops, apart from rounding.
 const usual_tolerance = 1e-11
+
+// The most that's ever put down to rounding, which leaves a wait its nine digits.
+const most_rounding = 3e-10
 
 // Beyond this, the chance of an alarm nears the smallest number that an F64 can hold.
 pub const longest_wait = 1e300
@@ -34,13 +37,16 @@ pub fn expected_wait(states: [State], step_limit: Int, tolerance: F64 = usual_to
 
   var outlooks = states.map(state => Outlook { quiet: 1.0, alarm: state.alarm })
   var next = copy outlooks, total = 0.0
-  for _ in 0..=step_limit {
+  for step in 0..=step_limit {
     // No later step has a greater chance of an alarm, so the wait is at least quiet / likeliest.
     var likeliest = 0.0
     for outlook in outlooks { likeliest = max(likeliest, outlook.alarm) }
     if outlooks[0].quiet > likeliest * longest_wait { fail :too_long }
 
-    if remaining_wait(outlooks, tolerance) is some(rest) {
+    // Each step's rounding can set the states a little farther apart. Along a window of 100,000
+    // that's more than the tolerance, and no further steps would close the gap.
+    rounding = min(F64(step) * F64.epsilon(), most_rounding)
+    if remaining_wait(outlooks, tolerance + rounding) is some(rest) {
       if total + rest <= longest_wait { return total + rest }
       fail :too_long
     }

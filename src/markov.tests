@@ -50,3 +50,12 @@ test "a chain that never settles ends the search" {
 
   expect expected_wait(states, enough_steps) fails :not_settled
 }
+
+test "a gap in the ninth digit is never put down to rounding, however long the search" {
+  states = [
+    State { alarm: 1e-30, moves: [Move { to: 1, probability: 1.0 }] },
+    State { alarm: 1.000000001e-30, moves: [Move { to: 0, probability: 1.0 }] },
+  ]
+
+  expect expected_wait(states, 5_000_000) fails :not_settled
+}
