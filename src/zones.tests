@@ -29,6 +29,10 @@ test "sigma's boundaries are the decimals that a person would work out" {
   expect Zones.by_sigma(0.0, 1e-30).above == [1e-30, 2e-30, 3e-30]
 }
 
+test "a center of 0 has decimal boundaries, however large sigma is" {
+  expect Zones.by_sigma(0.0, 8.84e22).above == [8.84e22, 1.768e23, 2.652e23]
+}
+
 test "sigma's boundaries are still right when their digits don't fit in an Int" {
   zones = Zones.by_sigma(1e-30, 2.0)
   expect zones.above == [2.0, 4.0, 6.0] and zones.below == [-2.0, -4.0, -6.0]
