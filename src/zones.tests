@@ -33,6 +33,13 @@ test "a center of 0 has decimal boundaries, however large sigma is" {
   expect Zones.by_sigma(0.0, 8.84e22).above == [8.84e22, 1.768e23, 2.652e23]
 }
 
+test "sigma's boundaries have the same digits in any unit" (digits: i32, step: u16, scale: i8) {
+  (center, sigma, exponent) = (each(Int(digits), 0), Int(step) + 1, Int(scale) * 2)
+  zones = Zones.by_sigma(F64.from_decimal(center, exponent), F64.from_decimal(sigma, exponent))
+  expected = [-1, -2, -3, 1, 2, 3].map(n => F64.from_decimal(center + sigma * n, exponent))
+  expect zones.below + zones.above == expected
+}
+
 test "sigma's boundaries are still right when their digits don't fit in an Int" {
   zones = Zones.by_sigma(1e-30, 2.0)
   expect zones.above == [2.0, 4.0, 6.0] and zones.below == [-2.0, -4.0, -6.0]
