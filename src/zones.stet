@@ -66,6 +66,12 @@ pub fn Zones.by_sigma(center: F64, sigma: F64) -> Zones fails InvalidZones {
 fn decimal_offset(center: F64, sigma: F64, n: Int) -> F64? {
   (center_digits, center_exponent) = try center.decimal_digits()
   (sigma_digits, sigma_exponent) = try sigma.decimal_digits()
+
+  // A center of 0 has no last digit for sigma's to line up with.
+  if center_digits == 0 {
+    return F64.from_decimal(try sigma_digits.checked_mul(n), sigma_exponent)
+  }
+
   exponent = min(center_exponent, sigma_exponent)
   start = try with_zeros(center_digits, center_exponent - exponent)
   step = try with_zeros(sigma_digits, sigma_exponent - exponent)
@@ -73,7 +79,7 @@ fn decimal_offset(center: F64, sigma: F64, n: Int) -> F64? {
 }
 
 fn with_zeros(digits: Int, zeros: Size) -> Int? {
-  if digits == 0 { 0 } else { digits.checked_mul(try Int(10).checked_pow(zeros)) }
+  digits.checked_mul(try Int(10).checked_pow(zeros))
 }
 
 // Whether the region's line exists on at least one of the sides that it looks at.
