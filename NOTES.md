@@ -3,9 +3,12 @@
 ## Open questions
 SPEC.md is silent on these. Each has the answer that the package gives today.
 
-- **What is the verdict on a missing reading?** There are only three verdicts, and no rule fires on a reading that isn't there, so it's `accept`. Its outcome has no value, so a caller can tell it from a good reading.
+- **What is the verdict on a missing reading?** There are only three verdicts, and no rule fires on a reading that isn't there, so it's `accept`, however many are missing in a row. A dead sensor therefore raises no alarm. Its outcomes have no value, so a caller can tell them from good readings.
 - **Does "two of the last three far out" fire on far, far, normal?** It fires on the second reading, without waiting for a third, and not on the third. A reading is only warned about or rejected if it's one of those responsible.
 - **Can readings be missing during the wait for a false alarm?** No. The wait assumes that every reading arrives, and that each is independent of the others.
+- **Should the budget limit time as well as states?** It doesn't. A window of 100,000 fits the default budget and takes about two minutes, where one of 10,000 takes a second. The alternative is to refuse a chart whose states times its longest window pass a limit.
+- **May a rule about both sides name a line that only one side has?** Yes, and nothing on the other side is beyond it. So with only two boundaries below the center, the usual tables reject no low reading, however low. The alternative is to refuse the rule, and have a one-sided chart use `:above` or `:below`.
+- **Does Nelson's eighth rule need readings on both sides?** No. It fires on any 8 in a row beyond line 1, though Nelson asks for both sides. With his whole table the verdict is the same, since "4 of 5" fires on those too.
 
 ## Rules that must always hold
 1. Every firing cites readings that I really gave, and they really satisfy its rule. It leaves out none of those responsible.
@@ -22,9 +25,8 @@ SPEC.md is silent on these. Each has the answer that the package gives today.
 - A firing doesn't reset its rule, so a run that goes on fires on every further reading. To start afresh, make a new monitor.
 - An infinite reading is taken as beyond every boundary on its side. The center and the boundaries have to be finite.
 - `Zones.by_sigma` works out its boundaries in decimal, so 0.8 is exactly one sigma of 0.7 above 0.1. If that takes more than about 18 digits, it uses floats.
-- A chart refuses a rule with a count of 0, a count above its window, a trend of fewer than 2 readings, or a line that none of the sides it looks at has. If only one side has the line, nothing on the other is beyond it.
+- A chart refuses a rule with a count of 0, a count above its window, a trend of fewer than 2 readings, or a line that none of the sides it looks at has.
 - A chart may have no rules, and then accepts everything. Rules may share a name.
-- Nelson's eighth rule fires on 8 in a row beyond line 1, whether or not they're on both sides.
 - Probabilities have to add up to 1 within a millionth, and are then scaled to do so exactly.
 - A wait of more than about 1e300 readings fails with `:too_long`.
 - `Probabilities.normal` never gives a zone a probability of 0. One that's too small for a float is given as 5e-324.
