@@ -51,3 +51,16 @@ test "every rule of a table treats gaps as its caller declares" {
   rules = western_electric(on_missing) + nelson(on_missing)
   expect rules.all(rule => rule.on_missing == on_missing)
 }
+
+test "both tables are refused if a side lacks its third boundary" {
+  zones = each(
+    Zones.new(100.0, [98.0, 96.0], [102.0, 104.0, 106.0]),
+    Zones.new(100.0, [98.0, 96.0, 94.0], [102.0, 104.0]),
+  )
+
+  expect Chart.new(zones, each(western_electric(:bridge), nelson(:bridge))) fails InvalidRule {
+    index: 0,
+    name: "1 beyond 3 sigma",
+    flaw: :no_such_line,
+  }
+}
