@@ -63,8 +63,8 @@ fn flaw_in(pattern: Pattern, zones: Zones) -> Flaw? {
 
 spec fn is_usable(pattern: Pattern, zones: Zones) -> Bool {
   match pattern {
-    :run(count, region) => count >= 1 and zones.has_line_for(region)
-    :zone(count, window, region) => 1 <= count <= window and zones.has_line_for(region)
+    :run(count, region) => count >= 1 and zones.watches_its_sides(region)
+    :zone(count, window, region) => 1 <= count <= window and zones.watches_its_sides(region)
     :trend(count, _) => count >= 2
   }
 }

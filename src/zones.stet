@@ -140,6 +140,14 @@ spec fn are_in_order(center: F64, below: [F64], above: [F64]) -> Bool {
     }
 }
 
+// Whether, on each side that the region looks at, it tells the wildest reading from one on the
+// center. If it didn't, no drift to that side would ever be noticed.
+pub spec fn Zones.watches_its_sides(self, region: Region) -> Bool {
+  has_center = @is_in(region, @center)
+  (region is :below(_) or @is_in(region, F64.infinity()) != has_center)
+    and (region is :above(_) or @is_in(region, -F64.infinity()) != has_center)
+}
+
 spec fn Zones.is_over(self, line: Int, value: F64) -> Bool {
   ([@center] + @above).get(line) is some(limit) and value > limit
 }
