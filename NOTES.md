@@ -7,7 +7,6 @@ SPEC.md is silent on these. Each has the answer that the package gives today.
 - **Does "two of the last three far out" fire on far, far, normal?** It fires on the second reading, without waiting for a third, and not on the third. A reading is only warned about or rejected if it's one of those responsible.
 - **Can readings be missing during the wait for a false alarm?** No. The wait assumes that every reading arrives, and that each is independent of the others.
 - **Should the budget limit time as well as states?** It doesn't. A window of 100,000 fits the default budget and takes about two minutes, where one of 10,000 takes a second. The alternative is to refuse a chart whose states times its longest window pass a limit.
-- **May a rule about both sides name a line that only one side has?** Yes, and nothing on the other side is beyond it. So with only two boundaries below the center, the usual tables reject no low reading, however low. The alternative is to refuse the rule, and have a one-sided chart use `:above` or `:below`.
 - **Does Nelson's eighth rule need readings on both sides?** No. It fires on any 8 in a row beyond line 1, though Nelson asks for both sides. With his whole table the verdict is the same, since "4 of 5" fires on those too.
 
 ## Rules that must always hold
@@ -20,12 +19,13 @@ SPEC.md is silent on these. Each has the answer that the package gives today.
 7. The wait is infinite only if no rule can fire.
 8. Asking for a wait always comes to an end, with an answer or a refusal.
 9. A chart judges by just the rules and zones that I gave it. Each of its rules is usable, and each boundary is farther out than the one before.
+10. If my chart is accepted, each rule's line exists on every side that the rule looks at.
 
 ## Other rules
 - A firing doesn't reset its rule, so a run that goes on fires on every further reading. To start afresh, make a new monitor.
 - An infinite reading is taken as beyond every boundary on its side. The center and the boundaries have to be finite.
 - `Zones.by_sigma` works out its boundaries in decimal, so 0.8 is exactly one sigma of 0.7 above 0.1. If that takes more than about 18 digits, it uses floats.
-- A chart refuses a rule with a count of 0, a count above its window, a trend of fewer than 2 readings, or a line that none of the sides it looks at has.
+- A chart refuses a rule with a count of 0, a count above its window, a trend of fewer than 2 readings, or a line that's missing from a side that it looks at. It gives the place and name of the first such rule.
 - A chart may have no rules, and then accepts everything. Rules may share a name.
 - Probabilities have to add up to 1 within a millionth, and are then scaled to do so exactly.
 - A wait of more than about 1e300 readings fails with `:too_long`.

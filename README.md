@@ -45,9 +45,21 @@ demo/main.stet is a longer example, which `stet build demo/main.stet -o tmp/demo
 | `:either_side(line)` | Beyond the line, in any mix of above and below. |
 | `:within(line)` | Beyond the line on neither side. |
 
+A rule's line has to exist on every side that the rule looks at, which is both sides for `:same_side`, `:either_side` and `:within`. Otherwise `Chart.new` fails with `:no_such_line`, and gives the place and name of the first rule that can't be used.
+
+To chart something that has only an upper limit, give no boundaries below the center, and write its rules with `:above`. Line 0 is on both sides, so `:same_side(0)` works too. For only a lower limit, do the same with `:below`.
+
+```stet
+zones = Zones.new(center: 100.0, below: [], above: [102.0, 104.0, 106.0])
+chart = Chart.new(zones, [
+  Rule { name: "too high", pattern: :run(1, :above(3)), severity: :reject, on_missing: :bridge },
+  Rule { name: "high", pattern: :zone(2, 3, :above(2)), severity: :warn, on_missing: :bridge },
+])
+```
+
 Each rule has a severity, `:warn` or `:reject`, and says what a missing reading does. With `:break_run` the rule forgets everything before the gap, and with `:bridge` it carries on as if there were none.
 
-`runrules.western_electric(on_missing)` and `runrules.nelson(on_missing)` return the usual tables. They reject a reading beyond line 3, and warn of the other patterns.
+`runrules.western_electric(on_missing)` and `runrules.nelson(on_missing)` return the usual tables. They reject a reading beyond line 3, and warn of the other patterns. So they need three boundaries on each side.
 
 ## Readings
 `add` takes one reading and `add_all` takes a batch. Each outcome has the reading's position (from 0, counting missing ones), its value, its verdict and every rule that fired. A missing reading sets off no rule, so it's accepted. A NaN is refused, along with the rest of its batch.
@@ -64,7 +76,7 @@ A monitor keeps at most about twice its longest window, and a reading takes time
 ## What's proved
 For all zones and charts:
 - Zones are accepted exactly when their lines are finite and each boundary is farther out than the one before. `Zones.new` keeps the lines that it's given.
-- A chart keeps the zones and rules that it's given, in their order. It's accepted exactly when each rule is usable: its count is at least 1 (2 for a trend) and within its window, and its line exists.
+- A chart keeps the zones and rules that it's given, in their order. It's accepted exactly when each rule is usable: its count is at least 1 (2 for a trend) and within its window, and its line exists on every side that it looks at. So on each of those sides, a reading that's far enough out is beyond the line.
 
 For any readings, given singly or in batches:
 - Each firing cites readings that were really given, at those positions, in order and ending with the one being judged. They satisfy the rule's pattern, and lie within its window.

@@ -21,7 +21,7 @@ pub data Rule { name: Text, pattern: Pattern, severity: Severity, on_missing: On
 pub type Chart { pub readonly zones: Zones, pub readonly rules: List<Rule> }
   claim every rule in @rules { is_usable(rule.pattern, @zones) }
 
-// A rule with one of these flaws would never fire or always fire, and so would watch for nothing.
+// A rule with one of these flaws would watch for nothing, or be blind to a side that it looks at.
 pub table Flaw         | message: Str {
   no_readings          | "its count is 0"
   count_exceeds_window | "its count is more than its window"

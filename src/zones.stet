@@ -82,21 +82,21 @@ fn with_zeros(digits: Int, zeros: Size) -> Int? {
   digits.checked_mul(try Int(10).checked_pow(zeros))
 }
 
-// Whether the region's line exists on at least one of the sides that it looks at.
+// Whether the region's line exists on every side that it looks at.
 pub fn Zones.has_line_for(self, region: Region) -> Bool {
-  // It does just if some value is beyond that line.
+  // A side has the line just if some value is beyond it there.
   claim result == match region {
     :above(line) => @is_over(line, F64.infinity())
     :below(line) => @is_under(line, -F64.infinity())
     :same_side(line) | :either_side(line) | :within(line) => {
-      @is_over(line, F64.infinity()) or @is_under(line, -F64.infinity())
+      @is_over(line, F64.infinity()) and @is_under(line, -F64.infinity())
     }
   }
 
   match region {
     :above(line) => line <= @above.size
     :below(line) => line <= @below.size
-    :same_side(line) | :either_side(line) | :within(line) => line <= max(@above.size, @below.size)
+    :same_side(line) | :either_side(line) | :within(line) => line <= min(@above.size, @below.size)
   }
 }
 

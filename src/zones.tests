@@ -64,6 +64,7 @@ test "nothing is beyond a line that one side lacks" {
   zones = Zones.new(10.0, [], [12.0])
   expect values_in(zones, :same_side(1)) == [13.0]
   expect values_in(zones, :within(1)) == [7.0, 8.0, 9.0, 10.0, 11.0, 12.0]
-  expect zones.has_line_for(:same_side(1)) and zones.has_line_for(:below(0))
+  expect not zones.has_line_for(:same_side(1))
+  expect zones.has_line_for(:above(1)) and zones.has_line_for(:below(0))
   expect not zones.has_line_for(:below(1)) and not zones.has_line_for(:within(2))
 }

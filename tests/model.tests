@@ -6,9 +6,24 @@ import runrules {
 }
 
 // The zones are lopsided, and the values fall on lines, between them and on each other.
-const lines_above: List<F64> = [10.0, 11.0, 13.0]
-const lines_below: List<F64> = [10.0, 8.0]
-const some_values: List<F64?> = [none, 7.0, 8.0, 9.0, 10.0, 10.5, 11.0, 12.0, 13.0, 14.0]
+const lines_above: List<F64> = [10.0, 11.0, 13.0, 16.0]
+const lines_below: List<F64> = [10.0, 8.0, 5.0]
+
+const some_values: List<F64?> = [
+  none,
+  4.0,
+  5.0,
+  7.0,
+  8.0,
+  9.0,
+  10.0,
+  10.5,
+  11.0,
+  12.0,
+  13.0,
+  16.0,
+  17.0,
+]
 
 fn is_over(line: Int, value: F64) -> Bool { lines_above.count(each => value > each) > line }
 fn is_under(line: Int, value: F64) -> Bool { lines_below.count(each => value < each) > line }
@@ -65,8 +80,8 @@ fn cited(rule: Rule, log: [F64?]) -> List<(Int, F64)>? {
 fn some_rule(edit rng: random.Rng) -> Rule {
   (line, count) = (rng.below(3), rng.between(1, 5))
   regions: List<Region> = [
-    :above(line),
-    :below(min(line, 1)),
+    :above(rng.below(4)),
+    :below(line),
     :same_side(line),
     :either_side(line),
     :within(line),

@@ -99,29 +99,35 @@ test "the wait is that of the rules as a monitor applies them" (seed: u32) {
 // The model needs a state for every history, so the longer the windows, the fewer zones occur.
 test "it is with long windows and lopsided zones too" (seed: u32) {
   var rng = random.new(seed)
-  (zones_in_use, longest) = [(2, 8), (3, 5), (7, 3)][rng.below(3)]
+  (zones_in_use, longest) = [(2, 8), (3, 5), (10, 3)][rng.below(3)]
   rules = List.filled_by(rng.between(1, 3), _ => {
-    (window, region) = (rng.between(1, longest), some_region(edit rng, rng.below(4)))
-    usable = if region is :below(line) { Region.below(min(line, 1)) } else { region }
+    (window, drawn) = (rng.between(1, longest), some_region(edit rng, rng.below(4)))
+
+    // The side above has one more line.
+    region = if drawn is :above(_) { Region.above(rng.below(5)) } else { drawn }
     pattern: Pattern = if rng.chance(0.3) {
-      :run(window, usable)
+      :run(window, region)
     } else {
-      :zone(rng.between(1, window), window, usable)
+      :zone(rng.between(1, window), window, region)
     }
 
     rule(pattern, OnMissing.all[rng.below(2)], Severity.all[rng.below(2)])
   })
 
-  chart = Chart.new(Zones.new(10.0, [8.0], [11.0, 13.0, 17.0]), rules)
-  values = [7.0, 9.0, 10.0, 10.5, 12.0, 15.0, 20.0]
+  chart = Chart.new(Zones.new(10.0, [8.0, 5.0, 1.0], [11.0, 13.0, 17.0, 22.0]), rules)
+  values = [0.0, 3.0, 7.0, 9.0, 10.0, 10.5, 12.0, 15.0, 20.0, 25.0]
   var weights =
     List.filled_by(values.size, i => if i < zones_in_use { 1.0 + rng.float() } else { 0.0 })
   rng.shuffle(edit weights)
   total = weights.sum()
   p = weights.map(weight => weight / total)
 
-  found =
-    chart.false_alarm_wait(Probabilities { below: [p[1], p[0]], on_center: p[2], above: p[3..] })
+  found = chart.false_alarm_wait(Probabilities {
+    below: p[..4].reversed(),
+    on_center: p[4],
+    above: p[5..],
+  })
+
   expected = model_wait(chart, values, p, longest)
   expect found == expected or is_close(found, expected)
 }
