@@ -63,6 +63,22 @@ test "a budget of exactly the states that are needed is enough, and one less isn
   expect normal_wait(patterns, budget: needed - 1) fails NoWait.over_budget(_)
 }
 
+// It needs 167,960 states.
+const ten_of_twenty = Pattern.zone(10, 20, :above(0))
+
+test "a budget that's larger than the default is honored" {
+  expect normal_wait([ten_of_twenty], budget: 200_000).to_fixed(6) == "23.615576"
+}
+
+test "the default budget is 100,000" {
+  chart = unit_chart([rule(:zone(16, 20, :same_side(0)))])
+  normal = Probabilities.normal(chart.zones, 0.0, 1.0)
+  expect chart.false_alarm_wait(normal).to_fixed(4) == "356.3742"
+  expect unit_chart([rule(ten_of_twenty)]).false_alarm_wait(normal) fails NoWait.over_budget(
+    100_000
+  )
+}
+
 test "a rule with a vast number of states stops at the budget" {
   vast = each(Pattern.zone(500, 1000, :above(0)), Pattern.run(1 << 56, :above(0)))
   expect normal_wait([vast], budget: 1000) fails NoWait.over_budget(1000)
