@@ -20,6 +20,7 @@ SPEC.md is silent on these. Each has the answer that the package gives today.
 8. Asking for a wait always comes to an end, with an answer or a refusal.
 9. A chart judges by just the rules and zones that I gave it. Each of its rules is usable, and each boundary is farther out than the one before.
 10. If my chart is accepted, each rule's line exists on every side that the rule looks at.
+11. I'm told that I'm over budget only if the rules need more states than I allowed.
 
 ## Other rules
 - A firing doesn't reset its rule, so a run that goes on fires on every further reading. To start afresh, make a new monitor.

@@ -89,14 +89,15 @@ For any readings, given singly or in batches:
 - A monitor keeps at most twice as many readings as its longest window, or one if it has no rules.
 
 For the wait, which is worked out from a chain of states:
-- The chain raises its alarm on the very reading on which a new monitor first fires, for any readings in zones whose probability isn't 0, with none missing. It has each such zone once, with the probability given for it, divided by a total that's within a millionth of 1. This proof is about the chain alone. That `false_alarm_wait` hands it your probabilities and budget, and the number that's worked out from it, are only tested.
+- The chain raises its alarm on the very reading on which a new monitor first fires, for any readings in zones whose probability isn't 0, with none missing. It has each such zone once, with the probability given for it, divided by a total that's within a millionth of 1. This proof is about the chain alone. That `false_alarm_wait` hands it your probabilities, and the number that's worked out from it, are only tested.
 - The wait is infinite only if no such readings would ever set off a rule. `Probabilities.normal` gives no zone a probability of 0, so with it the wait is infinite only if a monitor accepts all readings that are off the center (proved.stet).
-- The chain is never larger than the budget.
+- The call fails with `:over_budget` only if readings that can occur lead to more states than you allowed, and the failure gives your own budget.
+- The chain is never larger than the budget that it's handed. That this is no larger than yours, and that the default is 100,000, are only tested.
 - The call always ends. That holds because the search has a limit of 1,000 windows ahead, which is checked on every call, and fails with `:not_settled` beyond it. For the longest windows, reaching that limit would take hours.
 
 ## What's only tested
 - The number that's given for a wait, and its nine digits. Waits are compared with published values, with formulas, and with a slow model that asks a real monitor, for windows of up to 8 and lopsided zones. The formulas go up to 100,000 zones, and slow/long_window.stet, which is run by hand, to a window of 100,000.
-- That a wait is given when it should be: a budget that's large enough is accepted, `:too_long` is only for waits beyond 1e300, and the wait is infinite whenever no rule can fire. No chart is known that fails with `:not_settled`, or needs more than 25 windows. Windows so long that they need more than the default budget haven't been tried.
+- That a wait is given when it should be: `:too_long` is only for waits beyond 1e300, and the wait is infinite whenever no rule can fire. No chart is known that fails with `:not_settled`, or needs more than 25 windows. Windows so long that they need more than the default budget haven't been tried.
 - Which probabilities are refused, and the reason that any refusal gives.
 - `by_sigma`'s boundaries, the values of the normal probabilities, and the two ready-made tables.
 

@@ -92,6 +92,7 @@ pub fn build(
   budget: Size,
 ) -> Chain? {
   claim if result is some(chain) { 1 <= chain.rows.size <= budget }
+  claim if result is none { need_more_than(budget, counters, zones, old chances) }
   claim if result is some(chain) { identical(chain.chances, old chances) }
   claim if result is some(chain) {
     every history: List<F64> { chain.follows(counters, zones, history) }
@@ -105,6 +106,7 @@ pub fn build(
   while rows.size < memories.size {
     invariant rows.size <= memories.size and is_blank(memories.key_at(0), counters)
     invariant are_rows(rows, memories.keys(), counters, zones, chances)
+    invariant are_reached(memories.keys(), counters, zones, chances)
     decreases budget - rows.size
 
     if memories.size > budget { return none }
@@ -131,6 +133,9 @@ fn row_for(
 
   claim (old memories).keys().is_prefix_of(memories.keys())
   claim is_row(result, (old memories).key_at(state), memories.keys(), counters, zones, chances)
+  claim every added in (old memories).size..memories.size {
+    leads_to((old memories).key_at(state), memories.key_at(added), counters, zones, chances)
+  }
 
   memory = copy memories.key_at(state)
   var row = Row()
@@ -221,6 +226,45 @@ pub spec fn watch_for(counters: [Counter], region: Region, count: Int, window: I
     }
 }
 
+// Whether readings can bring the counters to more different memories than this, with no alarm.
+pub spec fn need_more_than(
+  budget: Int,
+  counters: [Counter],
+  zones: Zones,
+  chances: [Chance],
+) -> Bool {
+  any memories: Set<Memory> {
+    memories.size > budget and are_reached(memories.keys(), counters, zones, chances)
+  }
+}
+
+// Whether the first memory is that of no readings, and each other follows from one before it.
+spec fn are_reached(
+  memories: [Memory],
+  counters: [Counter],
+  zones: Zones,
+  chances: [Chance],
+) -> Bool {
+  memories.size > 0 and is_blank(memories[0], counters) and every to in 1..memories.size {
+    any from in 0..to {
+      leads_to(memories[from], memories[to], counters, zones, chances)
+    }
+  }
+}
+
+spec fn leads_to(
+  memory: Memory,
+  next: Memory,
+  counters: [Counter],
+  zones: Zones,
+  chances: [Chance],
+) -> Bool {
+  any chance in chances {
+    not any_alarms(memory, counters, zones, chance.value)
+      and all_step_to(memory, counters, zones, chance.value, next)
+  }
+}
+
 // The remembered hits that have had at most this many misses since.
 spec fn held(streaks: [Streak], misses: Int) -> Int {
   streaks.sum(streak => if streak.misses <= misses { streak.hits } else { 0 })
@@ -231,15 +275,26 @@ spec fn Counter.are_fresh(self, streaks: [Streak]) -> Bool {
   every streak in streaks { streak.misses <= @window - @count }
 }
 
+// Whether no streak is empty, split in two or out of order. There's then just one way to hold the
+// same hits, so they can't take up two states.
+spec fn are_tidy(streaks: [Streak]) -> Bool {
+  every j, streak in streaks {
+    streak.hits >= 1 and every i in 0..j { streaks[i].misses > streak.misses }
+  }
+}
+
 spec fn alarms(counter: Counter, streaks: [Streak], is_hit: Bool) -> Bool {
   is_hit and streaks.sum(streak => streak.hits) + 1 >= counter.count
 }
 
 // A hit adds to the hits held, and a miss makes each of them one miss older.
 spec fn Counter.steps_to(self, streaks: [Streak], is_hit: Bool, next: [Streak]) -> Bool {
-  (if @are_fresh(streaks) { @are_fresh(next) }) and every misses in 0..=@window - @count {
-    held(next, misses) == if is_hit { held(streaks, misses) + 1 } else { held(streaks, misses - 1) }
-  }
+  (if @are_fresh(streaks) { @are_fresh(next) })
+    and (if are_tidy(streaks) { are_tidy(next) })
+    and every misses in 0..=@window - @count {
+      held(next, misses)
+        == if is_hit { held(streaks, misses) + 1 } else { held(streaks, misses - 1) }
+    }
 }
 
 spec fn any_alarms(memory: Memory, counters: [Counter], zones: Zones, value: F64) -> Bool {

@@ -2,11 +2,11 @@
 
 part proofs/charts
 
-import ./chains { Chain, Counter, counters_for, have_fired, watch_for }
+import ./chains { Chain, Counter, counters_for, have_fired, need_more_than, watch_for }
 import ./markov
 import ./monitors { is_set_off, rules_set_off, run_of }
 import ./patterns { Pattern, Reading, completes, has_enough }
-import ./probabilities { InvalidProbabilities, Probabilities, chances }
+import ./probabilities { Chance, InvalidProbabilities, Probabilities, chances, stand_for }
 import ./zones { Region, Zones }
 
 pub type Severity = warn | reject
@@ -108,6 +108,11 @@ pub fn Chart.false_alarm_wait(
     }
   }
 
+  // The budget is only blamed if the rules really need more states than the caller allowed.
+  claim if fails :over_budget(told) {
+    told == state_budget and @needs_more_than(state_budget, probabilities)
+  }
+
   claim terminates
 
   chain = @chain(probabilities, state_budget)
@@ -142,6 +147,10 @@ fn Chart.chain(self, probabilities: Probabilities, state_budget: Size) -> Chain
     fails InvalidProbabilities | NoWait {
   claim if succeeds { 1 <= result.rows.size <= state_budget }
   claim if succeeds { identical(result.chances, chances(@zones, probabilities)) }
+
+  claim if fails :over_budget(told) {
+    told == state_budget and @needs_more_than(state_budget, probabilities)
+  }
 
   // Whatever readings come, the chain raises the alarm on the very one that a monitor first does.
   claim if succeeds {
@@ -178,6 +187,16 @@ fn Chart.counters(self) -> List<Counter> fails NoWait {
   }
 
   counters
+}
+
+// Whether the rules' counters need more states than this, for readings in the zones that can occur.
+spec fn Chart.needs_more_than(self, states: Int, probabilities: Probabilities) -> Bool {
+  any counters: List<Counter> {
+    are_counters_for(counters, @rules) and any possible: List<Chance> {
+      stand_for(possible, @zones, probabilities)
+        and need_more_than(states, counters, @zones, possible)
+    }
+  }
 }
 
 // Whether a new monitor fires on any of these readings. Its own claims say that it fires just the

@@ -63,6 +63,19 @@ test "a budget of exactly the states that are needed is enough, and one less isn
   expect normal_wait(patterns, budget: needed - 1) fails NoWait.over_budget(_)
 }
 
+fn choose(n: Int, k: Int) -> Int {
+  if k == 0 { 1 } else { choose(n - 1, k - 1) * n / k }
+}
+
+test "k of the last n needs n choose k - 1 states, however unlikely they are" {
+  window = each(1..=9)
+  (count, p) = (each(1..=window), each(0.5, 1e-20))
+  chart = Chart.new(Zones.new(0.0, [], []), [rule(:zone(count, window, :above(0)))])
+  (given, needed) = (Probabilities { below: [1.0 - p], above: [p] }, choose(window, count - 1))
+  expect chart.false_alarm_wait(given, needed) == chart.false_alarm_wait(given)
+  expect chart.false_alarm_wait(given, needed - 1) fails NoWait.over_budget(_)
+}
+
 // It needs 167,960 states.
 const ten_of_twenty = Pattern.zone(10, 20, :above(0))
 
