@@ -1,13 +1,7 @@
 # Notes
 
 ## Open questions
-SPEC.md is silent on these. Each has the answer that the package gives today.
-
-- **What is the verdict on a missing reading?** There are only three verdicts, and no rule fires on a reading that isn't there, so it's `accept`, however many are missing in a row. A dead sensor therefore raises no alarm. Its outcomes have no value, so a caller can tell them from good readings.
-- **Does "two of the last three far out" fire on far, far, normal?** It fires on the second reading, without waiting for a third, and not on the third. A reading is only warned about or rejected if it's one of those responsible.
-- **Can readings be missing during the wait for a false alarm?** No. The wait assumes that every reading arrives, and that each is independent of the others.
-- **Should the budget limit time as well as states?** It doesn't. A window of 100,000 fits the default budget and takes about two minutes, where one of 10,000 takes a second. The alternative is to refuse a chart whose states times its longest window pass a limit.
-- **Does Nelson's eighth rule need readings on both sides?** No. It fires on any 8 in a row beyond line 1, though Nelson asks for both sides. With his whole table the verdict is the same, since "4 of 5" fires on those too.
+None.
 
 ## Rules that must always hold
 1. Every firing cites readings that I really gave, and they really satisfy its rule. It leaves out none of those responsible.
@@ -23,6 +17,11 @@ SPEC.md is silent on these. Each has the answer that the package gives today.
 11. I'm told that I'm over budget only if the rules need more states than I allowed.
 
 ## Other rules
+- A missing reading is accepted, however many come in a row.
+- "k of the last n" fires only on a reading that's one of the k, and needn't wait for n readings.
+- The wait assumes independent readings, with none missing.
+- The budget limits states, and not time. Every state that can be reached counts, however unlikely.
+- Nelson's eighth rule fires on any 8 in a row beyond line 1, even if all are on one side.
 - A firing doesn't reset its rule, so a run that goes on fires on every further reading. To start afresh, make a new monitor.
 - An infinite reading is taken as beyond every boundary on its side. The center and the boundaries have to be finite.
 - `Zones.by_sigma` works out its boundaries in decimal, so 0.8 is exactly one sigma of 0.7 above 0.1. If that takes more than about 18 digits, it uses floats.

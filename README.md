@@ -35,7 +35,7 @@ demo/main.stet is a longer example, which `stet build demo/main.stet -o tmp/demo
 | Pattern | Fires when |
 |-|-|
 | `:run(n, region)` | The last n readings are all in the region. |
-| `:zone(k, n, region)` | At least k of the last n are in the region, and the newest is one of them. |
+| `:zone(k, n, region)` | At least k of the last n are in the region, and the newest is one of them. It needn't wait for n readings. |
 | `:trend(n, direction)` | The last n are `:rising`, `:falling`, `:rising_or_falling` or `:alternating` up and down. A tie ends a trend. |
 
 | Region | The readings are |
@@ -59,10 +59,10 @@ chart = Chart.new(zones, [
 
 Each rule has a severity, `:warn` or `:reject`, and says what a missing reading does. With `:break_run` the rule forgets everything before the gap, and with `:bridge` it carries on as if there were none.
 
-`runrules.western_electric(on_missing)` and `runrules.nelson(on_missing)` return the usual tables. They reject a reading beyond line 3, and warn of the other patterns. So they need three boundaries on each side.
+`runrules.western_electric(on_missing)` and `runrules.nelson(on_missing)` return the usual tables. They reject a reading beyond line 3, and warn of the other patterns. So they need three boundaries on each side. Nelson's eighth rule fires on any 8 in a row beyond line 1, even if all are on one side, where he asks for both.
 
 ## Readings
-`add` takes one reading and `add_all` takes a batch. Each outcome has the reading's position (from 0, counting missing ones), its value, its verdict and every rule that fired. A missing reading sets off no rule, so it's accepted. A NaN is refused, along with the rest of its batch.
+`add` takes one reading and `add_all` takes a batch. Each outcome has the reading's position (from 0, counting missing ones), its value, its verdict and every rule that fired. A missing reading sets off no rule, so it's accepted, however many come in a row. A dead sensor therefore raises no alarm, and to notice one, look for outcomes with no value. A NaN is refused, along with the rest of its batch.
 
 A monitor keeps at most about twice its longest window, and a reading takes time in proportion to the rules' windows at worst. Nelson's eight rules judged about 10 million readings a second on one core.
 
@@ -71,7 +71,7 @@ A monitor keeps at most about twice its longest window, and a reading takes time
 
 - List each side's probabilities from the center outward, as in `Probabilities { below: [0.45, 0.05], above: [0.45, 0.05] }` for one boundary a side. Add `on_center` if readings can equal the center. `Probabilities.normal` works them out for a normal distribution.
 - How often a trend fires doesn't follow from the zones' probabilities, so a chart with one is refused. Leave those out with `rules.filter(rule => rule.pattern.is_about_zones())`. To get the wait for a rejection, leave out the rules that only warn.
-- A state is something that the rules may have to remember of past readings. If they need more than `state_budget`, which is 100,000 by default, the call fails with `:over_budget`. The budget doesn't limit the time, which grows with the states times the longest window. Nelson's zone rules took a millisecond, 16 of 20 on one side took 40 ms, and a window of 100,000 took about two minutes.
+- A state is something that the rules may have to remember of past readings. Every state that can be reached counts, however unlikely. If they need more than `state_budget`, which is 100,000 by default, the call fails with `:over_budget`. The budget doesn't limit the time, which grows with the states times the longest window. Nelson's zone rules took a millisecond, 16 of 20 on one side took 40 ms, and a window of 100,000 took about two minutes.
 
 ## What's proved
 For all zones and charts:

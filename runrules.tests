@@ -38,6 +38,10 @@ test "each of Nelson's rules fires on its own example" {
   expect first_alarm(rules, cycle(8, [1.1, -1.1])) == (:warn, ["8 beyond 1 sigma"])
 }
 
+test "Nelson's eighth rule fires even if all 8 are on one side" {
+  expect first_alarm(nelson(:bridge)[7..], cycle(8, [1.1])) == (:warn, ["8 beyond 1 sigma"])
+}
+
 test "neither table fires on readings that are too far apart, or on both sides" {
   rules = each(western_electric(:bridge), nelson(:bridge))
   expect first_alarm(rules, [2.1, 0.0, 0.0, 2.1]).0 == :accept

@@ -43,6 +43,11 @@ test "a missing reading is accepted, even while a rule keeps firing" {
     == Outcome { position: 1, value: none, verdict: :accept, firings: [] }
 }
 
+test "missing readings are accepted, however many come in a row" {
+  rules = [rule(:run(1, :within(3)), each(OnMissing.all))]
+  expect verdicts(rules, List.filled_by(1000, _ => none)) == List.filled(1000, Verdict.accept)
+}
+
 test "an infinite reading is beyond every boundary" {
   expect verdicts([rule(:run(1, :below(3)))], [-F64.infinity(), F64.infinity()]) == [:warn, :accept]
 }
