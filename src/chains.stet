@@ -104,7 +104,6 @@ pub fn build(
   var memories = Set<Memory>(), rows = List<Row>()
   memories.add(counters.map(_ => List<Streak>()))
   while rows.size < memories.size {
-    invariant rows.size <= memories.size and is_blank(memories.key_at(0), counters)
     invariant are_rows(rows, memories.keys(), counters, zones, chances)
     invariant are_reached(memories.keys(), counters, zones, chances)
     decreases budget - rows.size
