@@ -1,7 +1,7 @@
 # Notes
 
 ## Open questions
-None.
+1. Should a panel's budget count only what the rules remember between rounds? For now it also limits what they remember partway through a round, at each level separately, since with many levels that alone could use up the memory. So a spread needs a budget of 3, though it carries nothing to the next round.
 
 ## Rules that must always hold
 1. Every firing cites readings that I really gave, and they really satisfy its rule. It leaves out none of those responsible.
@@ -15,6 +15,12 @@ None.
 9. A chart judges by just the rules and zones that I gave it. Each of its rules is usable, and each boundary is farther out than the one before.
 10. If my chart is accepted, each rule's line exists on every side that the rule looks at.
 11. I'm told that I'm over budget only if the rules need more states than I allowed.
+12. Rules 1 to 11 hold for a panel too, with a round for a reading, and on every level.
+13. After a rejection, no rule uses a reading that I declared forgotten, or forgets any other. A round that only warns is always kept, and positions carry on regardless.
+14. A rule uses only the readings in its scope: one level's, all levels' or this round's. Each is judged against its own level's zones.
+15. A round with a NaN or the wrong number of readings is refused with its position, and nothing of its batch is taken.
+16. A panel's memory doesn't grow with the number of rounds.
+17. A one-level panel that keeps rejected rounds agrees with its chart.
 
 ## Other rules
 - A missing reading is accepted, however many come in a row.
@@ -22,7 +28,7 @@ None.
 - The wait assumes independent readings, with none missing.
 - The budget limits states, and not time. Every state that can be reached counts, however unlikely.
 - Nelson's eighth rule fires on any 8 in a row beyond line 1, even if all are on one side.
-- A firing doesn't reset its rule, so a run that goes on fires on every further reading. To start afresh, make a new monitor.
+- A firing doesn't reset its rule, so a run that goes on fires on every further reading. To start a chart afresh, make a new monitor. In a panel, only a rejection can reset the rules.
 - An infinite reading is taken as beyond every boundary on its side. The center and the boundaries have to be finite.
 - `Zones.by_sigma` works out its boundaries in decimal, so 0.8 is exactly one sigma of 0.7 above 0.1. If that takes more than about 18 digits, it uses floats.
 - A chart refuses a rule with a count of 0, a count above its window, a trend of fewer than 2 readings, or a line that's missing from a side that it looks at. It gives the place and name of the first such rule.
@@ -31,3 +37,9 @@ None.
 - A wait of more than about 1e300 readings fails with `:too_long`.
 - `Probabilities.normal` never gives a zone a probability of 0. One that's too small for a float is given as 5e-324.
 - The search for a wait looks at most 1,000 of the longest windows ahead, and then fails with `:not_settled`. No chart is known to need more than 25.
+- A spread has no scope to declare, since it's always about one round. It ignores what its rule says of missing readings.
+- Levels may share a name, so a cited reading gives its level by its place in the panel, from 0. A panel may have no rules.
+- In a rule for this round, only the count is limited by the number of levels. "2 of the last 5" is allowed with two levels.
+- If a panel's rule has several flaws, the reason is one that a chart would give, if there is one. A spread with one level is refused for that, whatever its line.
+- A batch is refused at its first bad round. One that has both a NaN and the wrong number of readings is refused for the number.
+- A panel's wait is refused unless it's given just one set of probabilities for each level.
