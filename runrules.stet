@@ -5,6 +5,7 @@ pub module
 
 import ./src/charts
 import ./src/monitors
+import ./src/panels
 import ./src/patterns
 import ./src/probabilities
 import ./src/zones
@@ -32,6 +33,13 @@ pub type NotANumber = monitors.NotANumber
 pub type Probabilities = probabilities.Probabilities
 pub type InvalidProbabilities = probabilities.InvalidProbabilities
 pub type NoWait = charts.NoWait
+
+pub type Level = panels.Level
+pub type PanelPattern = panels.PanelPattern
+pub type PanelRule = panels.PanelRule
+pub type Panel = panels.Panel
+pub type InvalidPanel = panels.InvalidPanel
+pub type PanelFlaw = panels.PanelFlaw
 
 // The tables below are for Zones.by_sigma. A reading beyond three sigma is rejected, and the other
 // patterns only warn. Each is a plain list, so a caller can change a severity or drop a rule.

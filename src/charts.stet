@@ -51,7 +51,7 @@ pub fn Chart.new(take zones: Zones, take rules: List<Rule>) -> Chart fails Inval
   Chart { zones, rules }
 }
 
-fn flaw_in(pattern: Pattern, zones: Zones) -> Flaw? {
+pub fn flaw_in(pattern: Pattern, zones: Zones) -> Flaw? {
   match pattern {
     :run(0, _) | :zone(0, _, _) => :no_readings
     :zone(count, window, _) if count > window => :count_exceeds_window

@@ -1,5 +1,6 @@
 import random
 import ./charts { Chart, OnMissing, Rule, Severity }
+import ./panels { Level, PanelPattern, PanelRule }
 import ./patterns { Pattern }
 import ./zones { Region, Zones }
 
@@ -22,4 +23,19 @@ pub fn some_region(edit rng: random.Rng, line: Size) -> Region {
     :within(line),
   ]
   regions[rng.below(regions.size)]
+}
+
+pub fn panel_rule(
+  pattern: PanelPattern,
+  on_missing: OnMissing = :bridge,
+  severity: Severity = :warn,
+) -> PanelRule {
+  PanelRule { name: "{pattern}", pattern, severity, on_missing }
+}
+
+pub fn low_and_high() -> List<Level> {
+  [
+    Level { name: "low", zones: Zones.by_sigma(100.0, 2.0) },
+    Level { name: "high", zones: Zones.by_sigma(200.0, 5.0) },
+  ]
 }

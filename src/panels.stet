@@ -1,0 +1,83 @@
+// A panel is one table of rules for several levels, which are measured together in rounds.
+
+import ./charts { Flaw, OnMissing, Severity, flaw_in }
+import ./patterns { Pattern }
+import ./zones { Zones }
+
+// A control material, with the zones that its readings are judged against.
+pub data Level { name: Text, zones: Zones }
+
+// A chart's pattern, together with the readings that it's tried on.
+pub type PanelPattern =
+  | each_level(Pattern)     // Every level's own readings, separately.
+  | across_levels(Pattern)  // All the readings as one sequence, by round and then by level.
+  | this_round(Pattern)     // The same, but none from an earlier round.
+
+pub data PanelRule { name: Text, pattern: PanelPattern, severity: Severity, on_missing: OnMissing }
+
+pub type Panel { pub readonly levels: List<Level>, pub readonly rules: List<PanelRule> }
+
+// The index is the rule's place in the table, from 0.
+pub type InvalidPanel = no_levels | unusable_rule(index: Size, name: Text, flaw: PanelFlaw)
+
+pub type PanelFlaw =
+  | bad_count(Flaw)                              // Any chart would refuse it, whatever its zones.
+  | no_such_line(level: Size, level_name: Text)  // This is the first level that lacks the line.
+  | trend_not_for_each_level
+  | count_exceeds_levels
+
+pub InvalidPanel is Shown {
+  fn text(self) -> Text {
+    match self {
+      :no_levels => "a panel needs at least one level"
+      :unusable_rule(_, name, flaw) => "the rule \"{name}\" can't be used: {flaw.message()}"
+    }
+  }
+}
+
+fn PanelFlaw.message(self) -> Text {
+  match self {
+    :bad_count(flaw) => flaw.message
+    :no_such_line(_, name) => "the level \"{name}\" doesn't have the line that it names"
+    :trend_not_for_each_level => "a trend has to be for each level"
+    :count_exceeds_levels => "its count is more than the readings in a round"
+  }
+}
+
+pub fn Panel.new(take levels: List<Level>, take rules: List<PanelRule>) -> Panel
+    fails InvalidPanel {
+  if levels.is_empty() { fail :no_levels }
+  for index, rule in rules {
+    if rule.pattern.flaw(levels) is some(flaw) { fail :unusable_rule(index, rule.name, flaw) }
+  }
+
+  Panel { levels, rules }
+}
+
+fn PanelPattern.flaw(self, levels: [Level]) -> PanelFlaw? {
+  match self {
+    :each_level(pattern) | :across_levels(pattern) | :this_round(pattern) => {
+      flaw_in_charts(pattern, levels) else @flaw_in_scope(levels.size)
+    }
+  }
+}
+
+// Why the first level whose chart would refuse the pattern would do so.
+fn flaw_in_charts(pattern: Pattern, levels: [Level]) -> PanelFlaw? {
+  for place, level in levels {
+    flaw = flaw_in(pattern, level.zones) else continue
+    return if flaw is :no_such_line { :no_such_line(place, level.name) } else { :bad_count(flaw) }
+  }
+
+  none
+}
+
+fn PanelPattern.flaw_in_scope(self, levels: Size) -> PanelFlaw? {
+  match self {
+    :across_levels(:trend(_, _)) | :this_round(:trend(_, _)) => :trend_not_for_each_level
+    :this_round(:run(count, _)) | :this_round(:zone(count, _, _)) if count > levels => {
+      :count_exceeds_levels
+    }
+    else => none
+  }
+}
