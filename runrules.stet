@@ -5,6 +5,7 @@ pub module
 
 import ./src/charts
 import ./src/monitors
+import ./src/panel_monitors
 import ./src/panels
 import ./src/patterns
 import ./src/probabilities
@@ -40,6 +41,13 @@ pub type PanelRule = panels.PanelRule
 pub type Panel = panels.Panel
 pub type InvalidPanel = panels.InvalidPanel
 pub type PanelFlaw = panels.PanelFlaw
+
+pub type PanelMonitor = panel_monitors.PanelMonitor
+pub type RoundOutcome = panel_monitors.RoundOutcome
+pub type PanelFiring = panel_monitors.PanelFiring
+pub type LevelReading = panel_monitors.LevelReading
+pub type InvalidRound = panel_monitors.InvalidRound
+pub type RoundFlaw = panel_monitors.RoundFlaw
 
 // The tables below are for Zones.by_sigma. A reading beyond three sigma is rejected, and the other
 // patterns only warn. Each is a plain list, so a caller can change a severity or drop a rule.

@@ -1,6 +1,6 @@
 // A monitor takes a chart's readings in order, and gives a verdict on each.
 
-import ./charts { Chart, OnMissing, Rule }
+import ./charts { Chart, OnMissing, Rule, Severity }
 import ./patterns {
   Reading, all_involved, completes, counts_with, is_drawn_from, is_in_order, responsible, satisfies,
   size_of_window,
@@ -84,7 +84,7 @@ pub fn Monitor.add_all(edit self, values: [F64?]) -> List<Outcome> fails NotANum
   outcomes
 }
 
-fn is_nan(value: F64?) -> Bool { value is some(number) and number.is_nan() }
+pub fn is_nan(value: F64?) -> Bool { value is some(number) and number.is_nan() }
 
 fn Monitor.judge(edit self, value: F64?) -> Outcome {
   claim identical(@log, old @log + [value]) and identical(@chart, old @chart)
@@ -93,7 +93,8 @@ fn Monitor.judge(edit self, value: F64?) -> Outcome {
   position = @next_position
   @remember(value)
   firings = if value is none { [] } else { @firings() }
-  Outcome { position, value, verdict: verdict_for(firings), firings }
+  verdict = verdict_for(firings, firing => firing.rule.severity)
+  Outcome { position, value, verdict, firings }
 }
 
 fn Monitor.remember(edit self, value: F64?) {
@@ -150,8 +151,8 @@ fn Monitor.seen_by(self, on_missing: OnMissing) -> [Reading] {
   }
 }
 
-fn verdict_for(firings: [Firing]) -> Verdict {
-  if firings.any(firing => firing.rule.severity is :reject) { return :reject }
+pub fn verdict_for<T>(firings: [T], severity_of: pure fn(T) -> Severity) -> Verdict {
+  if firings.any(firing => severity_of(firing) is :reject) { return :reject }
   if firings.is_empty() { :accept } else { :warn }
 }
 

@@ -59,12 +59,12 @@ pub fn responsible(pattern: Pattern, zones: Zones, recent: [Reading]) -> List<Re
 }
 
 // Narrows "the same side" to the side that the newest value is on.
-fn side_of(zones: Zones, region: Region, newest: F64) -> Region {
+pub fn side_of(zones: Zones, region: Region, newest: F64) -> Region {
   :same_side(line) = region else return region
   if zones.is_in(:above(line), newest) { :above(line) } else { :below(line) }
 }
 
-fn is_trend(direction: Direction, readings: [Reading]) -> Bool {
+pub fn is_trend(direction: Direction, readings: [Reading]) -> Bool {
   claim result == all_move(direction, readings)
 
   match direction {

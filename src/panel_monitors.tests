@@ -1,0 +1,109 @@
+import ./charts { OnMissing }
+import ./helpers { low_and_high, panel_rule }
+import ./panels { PanelPattern }
+
+fn monitor_of(rules: [PanelRule]) -> PanelMonitor {
+  PanelMonitor.new(Panel.new(low_and_high(), rules))
+}
+
+// The position and level of each reading that each firing cites, in the last of the rounds.
+fn cited(rule: PanelRule, rounds: [List<F64?>]) -> List<List<(Size, Size)>> {
+  var monitor = monitor_of([rule])
+  outcome = monitor.add_all(rounds)[rounds.size - 1]
+  outcome.firings.map(firing => firing.readings.map(r => (r.position, r.level)))
+}
+
+const two_high = Pattern.run(2, :above(2))
+
+test "an outcome has the round, its verdict, and the readings responsible" {
+  rule = panel_rule(:this_round(two_high))
+  readings: List<LevelReading> = [
+    LevelReading { position: 1, level: 0, value: 105.0 },
+    LevelReading { position: 1, level: 1, value: 211.0 },
+  ]
+
+  var monitor = monitor_of([rule])
+  expect monitor.add([none, 211.0])
+    == RoundOutcome { position: 0, values: [none, 211.0], verdict: :accept, firings: [] }
+  expect monitor.add([105.0, 211.0]) == RoundOutcome {
+    position: 1,
+    values: [105.0, 211.0],
+    verdict: :warn,
+    firings: [PanelFiring { rule, readings }],
+  }
+}
+
+test "a rule's scope says which readings are neighbors" {
+  rounds: List<List<F64?>> = [[105.0, 211.0], [105.0, 211.0]]
+  expect cited(panel_rule(:each_level(two_high)), rounds) == [[(0, 0), (1, 0)], [(0, 1), (1, 1)]]
+  expect cited(panel_rule(:across_levels(two_high)), rounds) == [[(0, 1), (1, 0)], [(1, 0), (1, 1)]]
+  expect cited(panel_rule(:this_round(two_high)), rounds) == [[(1, 0), (1, 1)]]
+}
+
+test "each reading is judged against its own level's zones" {
+  rule = panel_rule(:across_levels(:run(2, :same_side(0))))
+  expect cited(rule, [[150.0, 150.0]]).is_empty()
+  expect cited(rule, [[99.0, 150.0]]) == [[(0, 0), (0, 1)]]
+}
+
+test "a missing reading is a gap at its place, and in no other level's run" {
+  rounds: List<List<F64?>> = [[105.0, none], [105.0, 211.0]]
+  expect cited(panel_rule(:across_levels(two_high), :bridge), rounds)
+    == [[(0, 0), (1, 0)], [(1, 0), (1, 1)]]
+  expect cited(panel_rule(:across_levels(two_high), :break_run), rounds) == [[(1, 0), (1, 1)]]
+  expect cited(panel_rule(:each_level(two_high), each(OnMissing.all)), rounds) == [[(0, 0), (1, 0)]]
+}
+
+test "a trend follows one level's values" {
+  rounds: List<List<F64?>> = [[100.0, 203.0], [101.0, 202.0], [102.0, 202.0]]
+  expect cited(panel_rule(:each_level(:trend(3, :rising_or_falling))), rounds)
+    == [[(0, 0), (1, 0), (2, 0)]]
+}
+
+test "the most severe firing sets the round's verdict, and firings keep the table's order" {
+  var rules: List<PanelRule> = [
+    panel_rule(:each_level(:run(1, :below(2)))),
+    panel_rule(:each_level(:run(1, :above(2))), severity: :reject),
+  ]
+  if each(false, true) { rules.reverse() }
+  var monitor = monitor_of(rules)
+  outcome = monitor.add([105.0, 189.0])
+  expect outcome.verdict == :reject and outcome.firings.map(firing => firing.rule) == rules
+}
+
+test "a bad round is refused with its position, and nothing of its batch is taken" {
+  bad: List<List<F64?>> = [[], [105.0], [F64.nan(), none, none], [100.0, F64.nan()]]
+  at = each(0..4)
+  flaw: RoundFlaw = if at < 3 { :wrong_reading_count(2) } else { :not_a_number(1) }
+
+  var monitor = monitor_of([panel_rule(:each_level(two_high), :break_run)])
+  _ = monitor.add([105.0, 200.0])
+  expect monitor.add(bad[at]) fails e and e == InvalidRound { position: 1, flaw }
+  expect monitor.add_all([[none, none], bad[at], []]) fails later
+    and later == InvalidRound { position: 2, flaw }
+  expect monitor.add([105.0, 200.0]) is RoundOutcome { position: 1, verdict: :warn, .. }
+}
+
+expect "{InvalidRound { position: 4, flaw: :wrong_reading_count(2) }}"
+  == "the round at position 4 doesn't have 2 readings"
+
+test "memory doesn't grow with the rounds, even while a bridged level stays missing" {
+  patterns: List<PanelPattern> = [
+    :each_level(two_high),
+    :across_levels(:run(5, :below(0))),
+    :this_round(:zone(2, 99, :below(0))),
+  ]
+  var monitor = monitor_of(patterns.map(pattern => panel_rule(pattern)))
+  _ = monitor.add([100.0, 211.0])
+  for _ in 0..1000 {
+    expect monitor.add([100.0, none]).verdict == :accept
+    expect monitor.windows.sum(windows => windows.sum(window => window.size)) <= 2 * 2 + 5 + 2
+  }
+
+  expect monitor.add([100.0, 211.0]).firings[0].readings.map(r => r.position) == [0, 1001]
+}
+
+test "a window may be far longer than the rounds" {
+  rule = panel_rule(:across_levels(:zone(2, 1 << 56, :above(0))))
+  expect cited(rule, [[101.0, 200.0], [100.0, 201.0]]) == [[(0, 0), (1, 1)]]
+}
