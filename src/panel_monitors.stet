@@ -99,6 +99,10 @@ fn try_rule(
 ) -> List<PanelFiring> {
   pattern = match rule.pattern {
     :each_level(pattern) | :across_levels(pattern) | :this_round(pattern) => pattern
+    :spread(line) => {
+      readings = spread_beyond(line, levels, position, values) else return []
+      return [PanelFiring { rule, readings }]
+    }
   }
 
   if rule.pattern is :this_round(_) { windows[0].clear() }
@@ -136,4 +140,23 @@ fn responsible(pattern: Pattern, levels: [Level], window: [LevelReading]) -> Lis
       if is_trend(direction, readings) { copy window } else { none }
     }
   }
+}
+
+// If the round has readings beyond the line on both sides, returns all those that are beyond it.
+fn spread_beyond(
+  line: Size,
+  levels: [Level],
+  position: Size,
+  values: [F64?],
+) -> List<LevelReading>? {
+  var beyond = List<LevelReading>()
+  for level, entry in values {
+    if entry is some(value) and levels[level].zones.is_in(:either_side(line), value) {
+      beyond.push(LevelReading { position, level, value })
+    }
+  }
+
+  has_high = beyond.any(r => levels[r.level].zones.is_in(:above(line), r.value))
+  has_low = beyond.any(r => levels[r.level].zones.is_in(:below(line), r.value))
+  if has_high and has_low { beyond } else { none }
 }

@@ -1,6 +1,7 @@
 import ./charts { OnMissing }
 import ./helpers { low_and_high, panel_rule }
 import ./panels { PanelPattern }
+import ./zones { Zones }
 
 fn monitor_of(rules: [PanelRule]) -> PanelMonitor {
   PanelMonitor.new(Panel.new(low_and_high(), rules))
@@ -58,6 +59,20 @@ test "a trend follows one level's values" {
   rounds: List<List<F64?>> = [[100.0, 203.0], [101.0, 202.0], [102.0, 202.0]]
   expect cited(panel_rule(:each_level(:trend(3, :rising_or_falling))), rounds)
     == [[(0, 0), (1, 0), (2, 0)]]
+}
+
+test "a spread fires once and cites all that are beyond its line, whatever is missing" {
+  levels = low_and_high() + [Level { name: "third", zones: Zones.by_sigma(300.0, 10.0) }]
+  rule = panel_rule(:spread(2), each(OnMissing.all), :reject)
+  var monitor = PanelMonitor.new(Panel.new(levels, [rule]))
+  outcomes = monitor.add_all([[105.0, none, 279.0], [105.0, 211.0, 279.0], [105.0, 211.0, 280.0]])
+  expect outcomes.map(outcome => outcome.verdict) == [:reject, :reject, :accept]
+  expect outcomes.map(outcome => outcome.firings.map(f => f.readings.map(r => r.level)))
+    == [[[0, 2]], [[0, 1, 2]], []]
+}
+
+test "a spread never looks at an earlier round" {
+  expect cited(panel_rule(:spread(2)), [[100.0, 211.0], [95.0, none]]).is_empty()
 }
 
 test "the most severe firing sets the round's verdict, and firings keep the table's order" {

@@ -7,11 +7,13 @@ import ./zones { Zones }
 // A control material, with the zones that its readings are judged against.
 pub data Level { name: Text, zones: Zones }
 
-// A chart's pattern, together with the readings that it's tried on.
+// A chart's pattern, together with the readings that it's tried on. A spread has no scope to
+// declare, since it's always about one round.
 pub type PanelPattern =
   | each_level(Pattern)     // Every level's own readings, separately.
   | across_levels(Pattern)  // All the readings as one sequence, by round and then by level.
   | this_round(Pattern)     // The same, but none from an earlier round.
+  | spread(line: Size)      // The round has readings beyond the line on both sides.
 
 pub data PanelRule { name: Text, pattern: PanelPattern, severity: Severity, on_missing: OnMissing }
 
@@ -25,6 +27,7 @@ pub type PanelFlaw =
   | no_such_line(level: Size, level_name: Text)  // This is the first level that lacks the line.
   | trend_not_for_each_level
   | count_exceeds_levels
+  | spread_with_one_level
 
 pub InvalidPanel is Shown {
   fn text(self) -> Text {
@@ -41,6 +44,7 @@ fn PanelFlaw.message(self) -> Text {
     :no_such_line(_, name) => "the level \"{name}\" doesn't have the line that it names"
     :trend_not_for_each_level => "a trend has to be for each level"
     :count_exceeds_levels => "its count is more than the readings in a round"
+    :spread_with_one_level => "a spread needs at least 2 levels"
   }
 }
 
@@ -59,6 +63,8 @@ fn PanelPattern.flaw(self, levels: [Level]) -> PanelFlaw? {
     :each_level(pattern) | :across_levels(pattern) | :this_round(pattern) => {
       flaw_in_charts(pattern, levels) else @flaw_in_scope(levels.size)
     }
+    :spread(_) if levels.size == 1 => :spread_with_one_level
+    :spread(line) => flaw_in_charts(:run(1, :either_side(line)), levels)
   }
 }
 

@@ -62,6 +62,14 @@ test "a rule for this round can't count more readings than there are levels" {
   ]).rules.size == 2
 }
 
+test "a spread needs two levels, and its line on each side of every level" {
+  expect flaw_of(:spread(each(0, 9)), low_and_high()[..1]) == :spread_with_one_level
+  zones = each(Zones.new(0.0, [-1.0], [1.0, 2.0]), Zones.new(0.0, [-1.0, -2.0], [1.0]))
+  levels = low_and_high() + [Level { name: "short", zones }]
+  expect flaw_of(:spread(2), levels) == :no_such_line(2, "short")
+  expect panel_of(levels, [:spread(1)]).rules.size == 1
+}
+
 test "levels may share a name, and a panel may have no rules" {
   expect panel_of(low_and_high() + low_and_high(), []).levels.size == 4
 }
