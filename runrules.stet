@@ -38,6 +38,7 @@ pub type NoWait = charts.NoWait
 pub type Level = panels.Level
 pub type PanelPattern = panels.PanelPattern
 pub type PanelRule = panels.PanelRule
+pub type AfterRejection = panels.AfterRejection
 pub type Panel = panels.Panel
 pub type InvalidPanel = panels.InvalidPanel
 pub type PanelFlaw = panels.PanelFlaw

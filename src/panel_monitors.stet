@@ -1,7 +1,7 @@
 // A panel's monitor takes its rounds in order, and gives one verdict on each.
 
 import ./monitors { Verdict, is_nan, verdict_for }
-import ./panels { Level, Panel, PanelRule }
+import ./panels { AfterRejection, Level, Panel, PanelRule }
 import ./patterns { Pattern, Reading, is_trend, side_of }
 
 // The position is that of the reading's round, and the level is a place in the panel, from 0.
@@ -79,13 +79,19 @@ fn flaw_in(values: [F64?], panel: Panel) -> RoundFlaw? {
 
 fn PanelMonitor.judge(edit self, values: [F64?]) -> RoundOutcome {
   position = @next_position
-  var firings = List<PanelFiring>()
+  var windows = copy @windows, firings = List<PanelFiring>()
   for i, rule in @panel.rules {
-    firings.append(try_rule(rule, @panel.levels, edit @windows[i], position, values))
+    firings.append(try_rule(rule, @panel.levels, edit windows[i], position, values))
+  }
+
+  verdict = verdict_for(firings, firing => firing.rule.severity)
+  match if verdict is :reject { @panel.after_rejection } else { AfterRejection.keep } {
+    :keep => @windows = windows
+    :drop => {}
+    :start_afresh => @windows = empty_windows(@panel)
   }
 
   @next_position += 1
-  verdict = verdict_for(firings, firing => firing.rule.severity)
   RoundOutcome { position, values, verdict, firings }
 }
 

@@ -3,8 +3,8 @@ import ./helpers { low_and_high, panel_rule }
 import ./panels { PanelPattern }
 import ./zones { Zones }
 
-fn monitor_of(rules: [PanelRule]) -> PanelMonitor {
-  PanelMonitor.new(Panel.new(low_and_high(), rules))
+fn monitor_of(rules: [PanelRule], after_rejection: AfterRejection = :keep) -> PanelMonitor {
+  PanelMonitor.new(Panel.new(low_and_high(), rules, after_rejection))
 }
 
 // The position and level of each reading that each firing cites, in the last of the rounds.
@@ -64,7 +64,7 @@ test "a trend follows one level's values" {
 test "a spread fires once and cites all that are beyond its line, whatever is missing" {
   levels = low_and_high() + [Level { name: "third", zones: Zones.by_sigma(300.0, 10.0) }]
   rule = panel_rule(:spread(2), each(OnMissing.all), :reject)
-  var monitor = PanelMonitor.new(Panel.new(levels, [rule]))
+  var monitor = PanelMonitor.new(Panel.new(levels, [rule], :start_afresh))
   outcomes = monitor.add_all([[105.0, none, 279.0], [105.0, 211.0, 279.0], [105.0, 211.0, 280.0]])
   expect outcomes.map(outcome => outcome.verdict) == [:reject, :reject, :accept]
   expect outcomes.map(outcome => outcome.firings.map(f => f.readings.map(r => r.level)))
@@ -84,6 +84,31 @@ test "the most severe firing sets the round's verdict, and firings keep the tabl
   var monitor = monitor_of(rules)
   outcome = monitor.add([105.0, 189.0])
   expect outcome.verdict == :reject and outcome.firings.map(firing => firing.rule) == rules
+}
+
+// A round is rejected if it has a reading beyond line 3. Before that comes a round that only warns.
+test "after a rejection, every scope and level sees just the rounds that were declared" {
+  (after_rejection, expected) = each(
+    (AfterRejection.keep, [0, 1, 2].list()),
+    (AfterRejection.drop, [0, 2].list()),
+    (AfterRejection.start_afresh, [2].list()),
+  )
+
+  high = Pattern.zone(1, 9, :above(0))
+  rules = [
+    panel_rule(:each_level(high)),
+    panel_rule(:across_levels(high)),
+    panel_rule(:each_level(:run(1, :above(3))), severity: :reject),
+  ]
+
+  var monitor = monitor_of(rules, after_rejection)
+  outcomes = monitor.add_all([[101.0, 201.0], [107.0, 201.0], [101.0, 201.0]])
+  expect outcomes.map(outcome => outcome.verdict) == [:warn, :reject, :warn]
+  expect outcomes[1].firings.map(firing => firing.readings.size) == [2, 2, 3, 4, 1]
+  expect outcomes[2].position == 2 and outcomes[2].firings.size == 4
+  for firing in outcomes[2].firings {
+    expect Set.of(firing.readings.map(r => Int(r.position))).keys() == expected
+  }
 }
 
 test "a bad round is refused with its position, and nothing of its batch is taken" {

@@ -17,7 +17,17 @@ pub type PanelPattern =
 
 pub data PanelRule { name: Text, pattern: PanelPattern, severity: Severity, on_missing: OnMissing }
 
-pub type Panel { pub readonly levels: List<Level>, pub readonly rules: List<PanelRule> }
+// A rejected round is judged in full. This says what later rounds see of it.
+pub type AfterRejection =
+  | keep          // They see it like any other.
+  | drop          // They're judged as if it had never come.
+  | start_afresh  // Every rule forgets it and all before it.
+
+pub type Panel {
+  pub readonly levels: List<Level>,
+  pub readonly rules: List<PanelRule>,
+  pub readonly after_rejection: AfterRejection,
+}
 
 // The index is the rule's place in the table, from 0.
 pub type InvalidPanel = no_levels | unusable_rule(index: Size, name: Text, flaw: PanelFlaw)
@@ -48,14 +58,18 @@ fn PanelFlaw.message(self) -> Text {
   }
 }
 
-pub fn Panel.new(take levels: List<Level>, take rules: List<PanelRule>) -> Panel
-    fails InvalidPanel {
+// after_rejection has no default, so that a reading is only ever forgotten as someone declared.
+pub fn Panel.new(
+  take levels: List<Level>,
+  take rules: List<PanelRule>,
+  after_rejection: AfterRejection,
+) -> Panel fails InvalidPanel {
   if levels.is_empty() { fail :no_levels }
   for index, rule in rules {
     if rule.pattern.flaw(levels) is some(flaw) { fail :unusable_rule(index, rule.name, flaw) }
   }
 
-  Panel { levels, rules }
+  Panel { levels, rules, after_rejection }
 }
 
 fn PanelPattern.flaw(self, levels: [Level]) -> PanelFlaw? {

@@ -1,7 +1,7 @@
 import ./helpers { low_and_high, panel_rule }
 
 fn panel_of(levels: [Level], patterns: [PanelPattern]) -> Panel {
-  Panel.new(levels, patterns.map(pattern => panel_rule(pattern)))
+  Panel.new(levels, patterns.map(pattern => panel_rule(pattern)), :keep)
 }
 
 // The flaw of a rule that comes between a usable one and one that's unusable.
