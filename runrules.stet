@@ -50,8 +50,9 @@ pub type LevelReading = panel_monitors.LevelReading
 pub type InvalidRound = panel_monitors.InvalidRound
 pub type RoundFlaw = panel_monitors.RoundFlaw
 
-// The tables below are for Zones.by_sigma. A reading beyond three sigma is rejected, and the other
-// patterns only warn. Each is a plain list, so a caller can change a severity or drop a rule.
+// The tables below are for Zones.by_sigma. In a chart's, a reading beyond three sigma is rejected,
+// and the other patterns only warn. Each is a plain list, so a caller can change a severity or drop
+// a rule.
 
 // The four rules of Western Electric's handbook (1956).
 pub fn western_electric(on_missing: OnMissing) -> List<Rule> {
@@ -75,6 +76,27 @@ pub fn nelson(on_missing: OnMissing) -> List<Rule> {
     warning("15 within 1 sigma", :run(15, :within(1)), on_missing),
     warning("8 beyond 1 sigma", :run(8, :either_side(1)), on_missing),
   ]
+}
+
+// Westgard's rules (1981), for a panel of two levels. The first warns, and the rest reject whether
+// or not it fired.
+pub fn westgard(on_missing: OnMissing) -> List<PanelRule> {
+  two_far = Pattern.run(2, :same_side(2))
+  four_off = Pattern.run(4, :same_side(1))
+  ten_on_a_side = Pattern.run(10, :same_side(0))
+  rows: List<(Str, PanelPattern, Severity)> = [
+    ("1 beyond 2 sigma", :each_level(:run(1, :either_side(2))), :warn),
+    ("1 beyond 3 sigma", :each_level(:run(1, :either_side(3))), :reject),
+    ("2 beyond 2 sigma on a level", :each_level(two_far), :reject),
+    ("2 beyond 2 sigma in a round", :this_round(two_far), :reject),
+    ("spread beyond 2 sigma", :spread(2), :reject),
+    ("4 beyond 1 sigma on a level", :each_level(four_off), :reject),
+    ("4 beyond 1 sigma across levels", :across_levels(four_off), :reject),
+    ("10 on one side on a level", :each_level(ten_on_a_side), :reject),
+    ("10 on one side across levels", :across_levels(ten_on_a_side), :reject),
+  ]
+
+  rows.map(((name, pattern, severity)) => PanelRule { name, pattern, severity, on_missing })
 }
 
 fn beyond_limits(on_missing: OnMissing) -> Rule {
