@@ -1,0 +1,180 @@
+// Compares a panel's monitor with a slow model, which keeps whole rounds and calls none of the
+// package, and with the chart of a panel that has one level.
+
+import random
+import runrules {
+  AfterRejection, Chart, Direction, Level, Monitor, OnMissing, Panel, PanelMonitor, PanelPattern,
+  PanelRule, Pattern, Region, Rule, Severity, Verdict, Zones,
+}
+import /src/helpers { panel_rule, some_region }
+
+// Each level's lines, from the center outward. They overlap, so that a reading would often be
+// judged differently against another level's zones.
+const lines_above: List<List<F64>> = [
+  [10.0, 11.0, 13.0],
+  [8.0, 9.0, 12.0, 14.0],
+  [11.0, 12.0, 13.0],
+]
+
+const lines_below: List<List<F64>> = [[10.0, 8.0, 6.0], [8.0, 7.0, 6.0], [11.0, 10.0, 7.0, 6.0]]
+
+// A reading's position, level and value.
+type Entry = (Int, Int, F64?)
+
+fn is_over(line: Int, entry: Entry) -> Bool {
+  entry.2 is some(value) and lines_above[entry.1].count(each => value > each) > line
+}
+
+fn is_under(line: Int, entry: Entry) -> Bool {
+  entry.2 is some(value) and lines_below[entry.1].count(each => value < each) > line
+}
+
+// Each of the groups of readings that could make up a pattern in the region.
+fn groups(region: Region, window: [Entry]) -> List<List<Entry>> {
+  match region {
+    :above(line) => [window.filter(e => is_over(line, e))]
+    :below(line) => [window.filter(e => is_under(line, e))]
+    :same_side(line) => groups(:above(line), window) + groups(:below(line), window)
+    :either_side(line) => [window.filter(e => is_over(line, e) or is_under(line, e))]
+    :within(line) => [window.filter(e => not is_over(line, e) and not is_under(line, e))]
+  }
+}
+
+fn moves(direction: Direction, window: [Entry]) -> Bool {
+  values = window.filter_map(entry => entry.2)
+  var steps = ""
+  for i in 1..values.size {
+    steps.add(
+      if values[i] > values[i - 1] { "u" } else if values[i] < values[i - 1] { "d" } else { "=" }
+    )
+  }
+
+  not steps.contains("=") and match direction {
+    :rising => not steps.contains("d")
+    :falling => not steps.contains("u")
+    :rising_or_falling => not steps.contains("ud") and not steps.contains("du")
+    :alternating => not steps.contains("uu") and not steps.contains("dd")
+  }
+}
+
+// The readings that are cited if the sequence's last entry completes the pattern.
+fn cited(pattern: Pattern, on_missing: OnMissing, sequence: [Entry]) -> List<Entry>? {
+  gap = if on_missing is :break_run { sequence.find_last_where(e => e.2 is none) else 0 } else { 0 }
+  run = sequence[gap..].filter(e => e.2 is not none)
+  (needed, candidates) = match pattern {
+    :run(count, region) => (count, groups(region, run.last_items(count)))
+    :zone(count, size, region) => (count, groups(region, run.last_items(size)))
+    :trend(count, direction) => {
+      (count, [run.last_items(count).list()].filter(window => moves(direction, window)))
+    }
+  }
+
+  candidates.first_where(group => group.size >= needed and group.has(sequence[sequence.size - 1]))
+}
+
+// What each of a rule's firings cites.
+fn citations(rule: PanelRule, kept: [Entry], round: [Entry]) -> List<List<Entry>> {
+  levels = List.filled_by(round.size, level => level)
+  match rule.pattern {
+    :each_level(pattern) => levels.filter_map(level => {
+      cited(pattern, rule.on_missing, (kept + round).filter(entry => entry.1 == level))
+    })
+    :across_levels(pattern) => {
+      levels.filter_map(level => cited(pattern, rule.on_missing, kept + round[..level + 1]))
+    }
+    :this_round(pattern) => {
+      levels.filter_map(level => cited(pattern, rule.on_missing, round[..level + 1]))
+    }
+    :spread(line) if groups(:same_side(line), round).any(side => side.is_empty()) => []
+    :spread(line) => groups(:either_side(line), round)
+  }
+}
+
+fn some_rule(edit rng: random.Rng, levels: Size) -> PanelRule {
+  kind = rng.below(if levels == 1 { 4 } else { 5 })
+  (count, region) =
+    (rng.between(1, if kind == 2 { levels } else { 5 }), some_region(edit rng, rng.below(3)))
+  about_zones: Pattern = if rng.chance(0.5) {
+    :run(count, region)
+  } else {
+    :zone(count, count + rng.below(5), region)
+  }
+
+  pattern: PanelPattern = match kind {
+    0 => :each_level(about_zones)
+    1 => :across_levels(about_zones)
+    2 => :this_round(about_zones)
+    3 => :each_level(:trend(count + 1, Direction.all[rng.below(4)]))
+    else => :spread(rng.below(3))
+  }
+
+  panel_rule(pattern, OnMissing.all[rng.below(2)], Severity.all[rng.below(2)])
+}
+
+fn first_levels(count: Size) -> List<Level> {
+  List.filled_by(count, i => {
+    Level {
+      name: "{i}",
+      zones: Zones.new(lines_above[i][0], lines_below[i][1..], lines_above[i][1..]),
+    }
+  })
+}
+
+fn some_round(edit rng: random.Rng, levels: Size) -> List<F64?> {
+  List.filled_by(levels, _ => if rng.chance(0.15) { none } else { F64(rng.between(10, 29)) / 2.0 })
+}
+
+test "single rounds and batches both get the model's outcomes" (seed: u32) {
+  var rng = random.new(seed)
+  (levels, after_rejection) = (rng.between(1, 3), each(AfterRejection.all))
+  rules = List.filled_by(rng.below(7), _ => some_rule(edit rng, levels))
+  rounds = List.filled_by(60, _ => some_round(edit rng, levels))
+  panel = Panel.new(first_levels(levels), rules, after_rejection)
+
+  var single = PanelMonitor.new(panel), batched = PanelMonitor.new(panel), kept = List<Entry>()
+  outcomes = rounds.map(values => single.add(values))
+  for position, outcome in outcomes {
+    round: List<Entry> = List.filled_by(levels, level => (position, level, rounds[position][level]))
+    expected =
+      rules.flat_map(rule => citations(rule, kept, round).map(readings => (rule, readings)))
+    expect outcome.position == position and outcome.values == rounds[position]
+    expect expected == outcome.firings.map(firing => {
+      (firing.rule, firing.readings.map(r => (Int(r.position), Int(r.level), some(r.value))))
+    })
+
+    worst = expected.map(((rule, _)) => Int(rule.severity) + 1).max() else 0
+    expect outcome.verdict == Verdict.all[worst]
+    if worst < 2 or after_rejection is :keep {
+      kept.append(round)
+    } else if after_rejection is :start_afresh {
+      kept.clear()
+    }
+  }
+
+  while batched.next_position < rounds.size {
+    start = batched.next_position
+    end = min(start + rng.below(20), rounds.size)
+    expect batched.add_all(rounds[start..end]) == outcomes[start..end]
+  }
+}
+
+test "a one-level panel that keeps rejected rounds agrees with its chart" (seed: u32) {
+  var rng = random.new(seed)
+  rules = List
+    .filled_by(rng.below(7), _ => some_rule(edit rng, 1))
+    .filter(rule => rule.pattern is not :this_round(_))
+  chart = Chart.new(first_levels(1)[0].zones, rules.map(rule => {
+    (:each_level(pattern) | :across_levels(pattern)) = rule.pattern else panic("it has one level")
+    Rule { name: rule.name, pattern, severity: rule.severity, on_missing: rule.on_missing }
+  }))
+
+  var of_panel = PanelMonitor.new(Panel.new(first_levels(1), rules, :keep))
+  var of_chart = Monitor.new(chart)
+  for _ in 0..100 {
+    round = some_round(edit rng, 1)
+    (found, expected) = (of_panel.add(round), of_chart.add(round[0]))
+    expect found.position == expected.position and found.verdict == expected.verdict
+    expect found.firings.map(f => (f.rule.name, f.readings.map(r => (r.position, r.value))))
+      == expected.firings.map(f => (f.rule.name, f.readings.map(r => (r.position, r.value))))
+  }
+}
