@@ -129,7 +129,7 @@ pub fn Chart.false_alarm_wait(
   }
 
   // A rule that can fire at all can do so from every state, given enough hits in a row.
-  markov.expected_wait(chain.states(), windows_to_settle * @reach(chain)) catch problem {
+  markov.expected_wait([chain.states()], windows_to_settle * @reach(chain)) catch problem {
     match problem {
       :too_long => fail NoWait.too_long
       :not_settled => fail NoWait.not_settled

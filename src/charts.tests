@@ -51,7 +51,7 @@ fn some_states(seed: u32) -> (List<markov.State>, Size)? {
 test "the wait settles in a twentieth of the steps that it's allowed" (seed: u32) {
   (states, reach) = some_states(seed) else return
   step_limit = windows_to_settle * reach / 20
-  expect (markov.expected_wait(states, step_limit) catch :too_long { 1.0 }) >= 1.0 - 1e-9
+  expect (markov.expected_wait([states], step_limit) catch :too_long { 1.0 }) >= 1.0 - 1e-9
 }
 
 // In a very long window, rounding adds up to more than the usual tolerance. A tolerance of 0 puts a
@@ -59,8 +59,8 @@ test "the wait settles in a twentieth of the steps that it's allowed" (seed: u32
 test "rounding never keeps the wait from settling" (seed: u32) {
   (states, reach) = some_states(seed) else return
   step_limit = windows_to_settle * reach
-  usual = markov.expected_wait(states, step_limit) catch :too_long { return }
-  expect is_close(markov.expected_wait(states, step_limit, tolerance: 0.0), usual)
+  usual = markov.expected_wait([states], step_limit) catch :too_long { return }
+  expect is_close(markov.expected_wait([states], step_limit, tolerance: 0.0), usual)
 }
 
 test "a vast window that the chain never fills doesn't overflow the step limit" {
