@@ -1,7 +1,7 @@
 # Notes
 
 ## Open questions
-1. Should a panel's budget count only what the rules remember between rounds? For now it also limits what they remember partway through a round, at each level separately, since with many levels that alone could use up the memory. So a spread needs a budget of 3, though it carries nothing to the next round.
+1. Should a panel's budget count only what the rules remember between rounds? For now it also limits what they remember partway through a round, at each level separately, since with many levels that alone could use up the memory. So a spread can need a budget of 3, though it carries nothing to the next round.
 
 ## Rules that must always hold
 1. Every firing cites readings that I really gave, and they really satisfy its rule. It leaves out none of those responsible.

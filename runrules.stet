@@ -42,6 +42,7 @@ pub type AfterRejection = panels.AfterRejection
 pub type Panel = panels.Panel
 pub type InvalidPanel = panels.InvalidPanel
 pub type PanelFlaw = panels.PanelFlaw
+pub type WrongLevelCount = panels.WrongLevelCount
 
 pub type PanelMonitor = panel_monitors.PanelMonitor
 pub type RoundOutcome = panel_monitors.RoundOutcome

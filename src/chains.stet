@@ -11,10 +11,10 @@ import ./zones { Region, Zones, zone_decides }
 pub data Counter { region: Region, count: Size, window: Size } where 1 <= count <= window
 
 // Some hits that came in a row, and the number of misses since then.
-type Streak { hits: Size, misses: Size }
+pub data Streak { hits: Size, misses: Size }
 
 // The streaks that each counter remembers, oldest first.
-type Memory = List<List<Streak>>
+pub type Memory = List<List<Streak>>
 
 // Which state follows which, kept apart from how likely that is so that it can be proved exactly.
 pub type Chain { pub readonly chances: List<Chance>, pub readonly rows: List<Row> }
@@ -48,7 +48,7 @@ pub fn counters_for(region: Region, count: Size, window: Size) -> List<Counter> 
 //
 // A hit is forgotten as soon as too many misses have followed for it to be part of a firing. So
 // histories with the same future share a state, and a run of n needs n states and not 2^n.
-fn Counter.after(self, streaks: [Streak], is_hit: Bool) -> List<Streak>? {
+pub fn Counter.after(self, streaks: [Streak], is_hit: Bool) -> List<Streak>? {
   claim if result is some(next) { @steps_to(streaks, is_hit, next) }
   claim (result is none) == alarms(self, streaks, is_hit)
 
@@ -144,31 +144,38 @@ fn row_for(
       continue
     }
 
-    row.push(memories.position(next) else {
-      _ = memories.put(next)
-      memories.size - 1
-    })
+    row.push(number_of(next, edit memories))
   }
 
   row
 }
 
+// The number of the memory's state, which is added if it's new.
+pub fn number_of(take memory: Memory, edit memories: Set<Memory>) -> Size {
+  memories.position(memory) else {
+    _ = memories.put(memory)
+    memories.size - 1
+  }
+}
+
 pub fn Chain.has_alarm(self) -> Bool { @rows.any(row => row.has(none)) }
+
+pub fn Chain.states(self) -> List<State> { states_of(@rows, @chances) }
 
 // The states with the probability of each step. Zones that lead to the same state make one move, so
 // that neither the work nor the rounding in each step of the search grows with the number of zones.
-pub fn Chain.states(self) -> List<State> {
-  @rows.map(row => {
+pub fn states_of(rows: [Row], chances: [Chance]) -> List<State> {
+  rows.map(row => {
     next_states = Set.of(row.filter_map(entry => entry))
-    moves = next_states.map(to => Move { to, probability: @probability_of(row, to) })
-    State { alarm: @probability_of(row, none), moves }
+    moves = next_states.map(to => Move { to, probability: probability_of(row, to, chances) })
+    State { alarm: probability_of(row, none, chances), moves }
   })
 }
 
 // The probability that a reading is in any of the zones for which the row has this entry.
-fn Chain.probability_of(self, row: Row, entry: Size?) -> F64 {
+fn probability_of(row: Row, entry: Size?, chances: [Chance]) -> F64 {
   var probabilities = List<F64>()
-  for i, chance in @chances {
+  for i, chance in chances {
     if row[i] == entry { probabilities.push(chance.probability) }
   }
 

@@ -129,7 +129,13 @@ pub fn Chart.false_alarm_wait(
   }
 
   // A rule that can fire at all can do so from every state, given enough hits in a row.
-  markov.expected_wait([chain.states()], windows_to_settle * @reach(chain)) catch problem {
+  wait_for_alarm([chain.states()], @reach(chain))
+}
+
+// The wait of a chain whose every state can lead to an alarm, which depends on at most `reach`
+// steps.
+pub fn wait_for_alarm(stages: [markov.Stage], reach: Size) -> F64 fails NoWait {
+  markov.expected_wait(stages, windows_to_settle * reach) catch problem {
     match problem {
       :too_long => fail NoWait.too_long
       :not_settled => fail NoWait.not_settled
@@ -179,14 +185,18 @@ fn Chart.counters(self) -> List<Counter> fails NoWait {
 
   var counters = List<Counter>()
   for rule in @rules {
-    counters.append(match rule.pattern {
-      :run(count, region) => counters_for(region, count, count)
-      :zone(count, window, region) => counters_for(region, count, window)
-      :trend(_, _) => fail NoWait.has_trend_rule(rule.name)
-    })
+    counters.append(counters_of(rule.pattern) else fail NoWait.has_trend_rule(rule.name))
   }
 
   counters
+}
+
+pub fn counters_of(pattern: Pattern) -> List<Counter>? {
+  match pattern {
+    :run(count, region) => counters_for(region, count, count)
+    :zone(count, window, region) => counters_for(region, count, window)
+    :trend(_, _) => none
+  }
 }
 
 // Whether the rules' counters need more states than this, for readings in the zones that can occur.

@@ -1,7 +1,10 @@
 // A panel is one table of rules for several levels, which are measured together in rounds.
 
-import ./charts { Flaw, OnMissing, Severity, flaw_in }
+import ./chains { Counter }
+import ./charts { Flaw, NoWait, OnMissing, Severity, counters_of, flaw_in, wait_for_alarm }
+import ./panel_chains { PanelChain, Trigger }
 import ./patterns { Pattern }
+import ./probabilities { Chance, InvalidProbabilities, Probabilities, chances }
 import ./zones { Zones }
 
 // A control material, with the zones that its readings are judged against.
@@ -14,6 +17,17 @@ pub type PanelPattern =
   | across_levels(Pattern)  // All the readings as one sequence, by round and then by level.
   | this_round(Pattern)     // The same, but none from an earlier round.
   | spread(line: Size)      // The round has readings beyond the line on both sides.
+
+// The chart's pattern that it's made from. A spread has none.
+pub fn PanelPattern.inner(self) -> Pattern? {
+  match self {
+    :each_level(pattern) | :across_levels(pattern) | :this_round(pattern) => pattern
+    :spread(_) => none
+  }
+}
+
+// Whether the pattern only depends on which zone each reading is in, as all but a trend do.
+pub fn PanelPattern.is_about_zones(self) -> Bool { @inner() is not some(:trend(_, _)) }
 
 pub data PanelRule { name: Text, pattern: PanelPattern, severity: Severity, on_missing: OnMissing }
 
@@ -100,4 +114,67 @@ fn PanelPattern.flaw_in_scope(self, levels: Size) -> PanelFlaw? {
     }
     else => none
   }
+}
+
+pub data WrongLevelCount { expected: Size }
+
+pub WrongLevelCount is Shown {
+  fn text(self) -> Text {
+    "the panel needs probabilities for each of its levels, and has {@expected}"
+  }
+}
+
+// The expected number of rounds that a new monitor takes, up to and including the first with any
+// firing, if all readings are independent and none is missing. The probabilities are those of each
+// level in turn. The rest is as for a chart, and what follows a rejection makes no difference.
+pub fn Panel.false_alarm_wait(
+  self,
+  probabilities: [Probabilities],
+  state_budget: Size = 100_000,
+) -> F64 fails WrongLevelCount | InvalidProbabilities | NoWait {
+  chain = @chain(probabilities, state_budget)
+  if not chain.has_alarm() { return F64.infinity() }
+  wait_for_alarm(chain.stages(), @reach(chain))
+}
+
+// How many rounds back an alarm can depend on, which is no more than there are states to hold them.
+fn Panel.reach(self, chain: PanelChain) -> Size {
+  longest = @rules.map(rule => rule.pattern.inner()?.window() else 1).max() else 0
+  min(longest, chain.rows[0].size)
+}
+
+fn Panel.chain(self, probabilities: [Probabilities], state_budget: Size) -> PanelChain
+    fails WrongLevelCount | InvalidProbabilities | NoWait {
+  var triggers = List<Trigger>()
+  for rule in @rules { triggers.append(rule.triggers(@levels.size)) }
+
+  if probabilities.size != @levels.size { fail WrongLevelCount { expected: @levels.size } }
+  var possible = List<List<Chance>>()
+  for i, level in @levels { possible.push(chances(level.zones, probabilities[i])) }
+
+  panel_chains.build(triggers, @levels, possible, state_budget)
+    else fail NoWait.over_budget(state_budget)
+}
+
+fn PanelRule.triggers(self, levels: Size) -> List<Trigger> fails NoWait {
+  match @pattern {
+    :each_level(pattern) => {
+      @counters(pattern)
+        .flat_map(counter => List.filled_by(levels, at => Trigger.on_level(at, counter)))
+    }
+    :across_levels(pattern) => @counters(pattern).map(counter => Trigger.across_levels(counter))
+    :this_round(pattern) => @counters(pattern).map(counter => trigger_in_round(counter, levels))
+    :spread(line) => [:tally(1, :above(line), :below(line)), :tally(1, :below(line), :above(line))]
+  }
+}
+
+fn PanelRule.counters(self, pattern: Pattern) -> List<Counter> fails NoWait {
+  counters_of(pattern) else fail NoWait.has_trend_rule(@name)
+}
+
+// If the window holds a whole round, it only matters how many hits there were, and not where. That
+// needs far fewer states.
+fn trigger_in_round(counter: Counter, levels: Size) -> Trigger {
+  if counter.window < levels { return :in_round(counter) }
+  :tally(counter.count - 1, counter.region, counter.region)
 }
