@@ -3,9 +3,10 @@
 
 import random
 import runrules {
-  Chart, Monitor, NoWait, OnMissing, Pattern, Probabilities, Region, Rule, Severity, Zones,
+  AfterRejection, Chart, Level, Monitor, NoWait, OnMissing, Panel, PanelMonitor, PanelPattern,
+  Pattern, Probabilities, Region, Rule, Severity, Zones,
 }
-import /src/helpers { is_close, rule, some_region }
+import /src/helpers { is_close, panel_rule, rule, some_region }
 
 const longest_window = 4
 
@@ -20,6 +21,11 @@ fn ends_in_alarm(chart: Chart, history: [F64]) -> Bool {
 
 // Readings have the given values, each with the chance at the same index.
 fn model_wait(chart: Chart, values: [F64], chances: [F64], window: Size) -> F64 {
+  solved_wait(chances, window, history => ends_in_alarm(chart, history.map(each => values[each])))
+}
+
+// A history gives each reading, or each round, as the index of its chance.
+fn solved_wait(chances: [F64], window: Size, is_alarm: fn([Int]) -> Bool) -> F64 {
   // Each row holds the terms of one equation: wait - the expected wait after a reading = 1.
   var histories: List<List<Int>> = [[]], rows = List<List<(Int, F64)>>(), can_fire = false
   while rows.size < histories.size {
@@ -27,7 +33,7 @@ fn model_wait(chart: Chart, values: [F64], chances: [F64], window: Size) -> F64 
     for zone, chance in chances {
       if chance == 0.0 { continue }
       longer = histories[rows.size] + [zone]
-      if ends_in_alarm(chart, longer.map(each => values[each])) {
+      if is_alarm(longer) {
         can_fire = true
         continue
       }
@@ -189,4 +195,81 @@ test "boundaries that no rule names make no difference to the wait" (seed: u32) 
   total = weights.sum()
   p = weights.map(weight => weight / total)
   expect wait_in_pieces(rules, p, 1 << rng.between(1, 8)) == wait_in_pieces(rules, p, 1)
+}
+
+// A pattern that spans at most this many rounds.
+fn some_panel_pattern(edit rng: random.Rng, levels: Size, rounds: Size) -> PanelPattern {
+  kind = rng.below(if levels == 1 { 3 } else { 4 })
+  window = rng.between(1, [rounds, (rounds - 1) * levels + 1, levels + 1, 1][kind])
+  count = rng.between(min(2, window), window)
+  region = some_region(edit rng, rng.below(2))
+  match kind {
+    0 => :each_level(:zone(count, window, region))
+    1 if count == window => :across_levels(:run(count, region))
+    1 => :across_levels(:zone(count, window, region))
+    2 => :this_round(:zone(min(count, levels), window, region))
+    else => :spread(rng.below(2))
+  }
+}
+
+// The model takes each combination of the levels' zones as one reading. So the more levels there
+// are, the fewer zones occur, and the shorter the windows.
+test "a panel's wait is that of the rules as its monitor applies them" (seed: u32) {
+  var rng = random.new(seed)
+  (size, zones_in_use, span) = [(1, 5, 3), (2, 2, 4), (2, 3, 3), (3, 3, 2), (5, 2, 2)][rng.below(5)]
+  rules = List.filled_by(rng.between(1, 3), _ => {
+    pattern = some_panel_pattern(edit rng, size, span)
+    panel_rule(pattern, OnMissing.all[rng.below(2)], Severity.all[rng.below(2)])
+  })
+
+  var levels = List<Level>(), given = List<Probabilities>()
+  var rounds: List<(List<F64?>, F64)> = [([], 1.0)]
+  for level in 0..size {
+    center = F64(level)
+    levels.push(Level { name: "{level}", zones: Zones.new(center, [center - 1.0], [center + 1.0]) })
+    var weights = List.filled_by(5, i => if i < zones_in_use { 1.0 + rng.float() } else { 0.0 })
+    rng.shuffle(edit weights)
+    total = weights.sum()
+    p = weights.map(weight => weight / total)
+    given.push(Probabilities { below: [p[1], p[0]], on_center: p[2], above: [p[3], p[4]] })
+    rounds = rounds
+      .flat_map(((values, chance)) => {
+        List.filled_by(5, i => (values + [some(center + zone_values[i])], chance * p[i]))
+      })
+      .filter(round => round.1 > 0.0)
+  }
+
+  panel = Panel.new(levels, rules, AfterRejection.all[rng.below(3)])
+  expected = solved_wait(rounds.map(round => round.1), span, history => {
+    var monitor = PanelMonitor.new(panel)
+    monitor.add_all(history.map(each => rounds[each].0)).any(o => o.verdict is not :accept)
+  })
+
+  found = panel.false_alarm_wait(given)
+  expect found == expected or is_close(found, expected)
+}
+
+test "a one-level panel has its chart's wait, and needs the same budget" (seed: u32) {
+  var rng = random.new(seed)
+  rules = List.filled_by(rng.between(1, 4), _ => some_zone_rule(edit rng))
+  chart = Chart.new(Zones.new(0.0, [-1.0], [1.0]), rules)
+  panel_rules = rules.map(each => {
+    panel_rule(
+      if rng.chance(0.5) { :each_level(each.pattern) } else { :across_levels(each.pattern) }
+    )
+  })
+
+  panel = Panel.new([Level { name: "only", zones: chart.zones }], panel_rules, :keep)
+  normal = Probabilities.normal(chart.zones, rng.float(), 1.0)
+  for budget in 0..1000 {
+    wait = chart.false_alarm_wait(normal, budget) catch NoWait.over_budget(_) {
+      expect panel.false_alarm_wait([normal], budget) fails NoWait.over_budget(_)
+      continue
+    }
+
+    expect panel.false_alarm_wait([normal], budget) == wait
+    return
+  }
+
+  panic("these rules need far fewer states")
 }
