@@ -61,7 +61,7 @@ pub fn flaw_in(pattern: Pattern, zones: Zones) -> Flaw? {
   }
 }
 
-spec fn is_usable(pattern: Pattern, zones: Zones) -> Bool {
+pub spec fn is_usable(pattern: Pattern, zones: Zones) -> Bool {
   match pattern {
     :run(count, region) => count >= 1 and zones.watches_its_sides(region)
     :zone(count, window, region) => 1 <= count <= window and zones.watches_its_sides(region)

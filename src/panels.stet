@@ -1,7 +1,9 @@
 // A panel is one table of rules for several levels, which are measured together in rounds.
 
 import ./chains { Counter }
-import ./charts { Flaw, NoWait, OnMissing, Severity, counters_of, flaw_in, wait_for_alarm }
+import ./charts {
+  Flaw, NoWait, OnMissing, Severity, counters_of, flaw_in, is_usable, wait_for_alarm,
+}
 import ./panel_chains { PanelChain, Trigger }
 import ./patterns { Pattern }
 import ./probabilities { Chance, InvalidProbabilities, Probabilities, chances }
@@ -42,6 +44,8 @@ pub type Panel {
   pub readonly rules: List<PanelRule>,
   pub readonly after_rejection: AfterRejection,
 }
+  claim @levels.size >= 1
+  claim every rule in @rules { rule.pattern.suits(@levels) }
 
 // The index is the rule's place in the table, from 0.
 pub type InvalidPanel = no_levels | unusable_rule(index: Size, name: Text, flaw: PanelFlaw)
@@ -78,6 +82,24 @@ pub fn Panel.new(
   take rules: List<PanelRule>,
   after_rejection: AfterRejection,
 ) -> Panel fails InvalidPanel {
+  spec given = old levels
+  spec listed = old rules
+
+  claim succeeds == (given.size >= 1 and every rule in listed { rule.pattern.suits(given) })
+  claim if succeeds {
+    identical(result.levels, given)
+      and result.rules == listed
+      and result.after_rejection == after_rejection
+  }
+
+  claim if given.size == 0 { fails :no_levels }
+  claim if fails :no_levels { given.size == 0 }
+
+  // A refusal names the first rule that can't be used.
+  claim if fails :unusable_rule(index, name, _) {
+    listed.find_where(rule => not rule.pattern.suits(given)) == index and name == listed[index].name
+  }
+
   if levels.is_empty() { fail :no_levels }
   for index, rule in rules {
     if rule.pattern.flaw(levels) is some(flaw) { fail :unusable_rule(index, rule.name, flaw) }
@@ -87,6 +109,8 @@ pub fn Panel.new(
 }
 
 fn PanelPattern.flaw(self, levels: [Level]) -> PanelFlaw? {
+  claim if levels.size >= 1 { (result is none) == @suits(levels) }
+
   match self {
     :each_level(pattern) | :across_levels(pattern) | :this_round(pattern) => {
       flaw_in_charts(pattern, levels) else @flaw_in_scope(levels.size)
@@ -177,4 +201,22 @@ fn PanelRule.counters(self, pattern: Pattern) -> List<Counter> fails NoWait {
 fn trigger_in_round(counter: Counter, levels: Size) -> Trigger {
   if counter.window < levels { return :in_round(counter) }
   :tally(counter.count - 1, counter.region, counter.region)
+}
+
+// The claims are written in terms of these definitions, which are never compiled.
+
+spec fn PanelPattern.suits(self, levels: [Level]) -> Bool {
+  (if @inner() is some(pattern) {
+    every level in levels { is_usable(pattern, level.zones) }
+  })
+    and match self {
+      :each_level(_) => true
+      :across_levels(pattern) => pattern is not :trend(_, _)
+      :this_round(:trend(_, _)) => false
+      :this_round(:run(count, _)) | :this_round(:zone(count, _, _)) => count <= levels.size
+      :spread(line) => {
+        levels.size >= 2
+          and every level in levels { level.zones.watches_its_sides(:either_side(line)) }
+      }
+    }
 }
