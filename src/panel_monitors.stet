@@ -1,8 +1,12 @@
 // A panel's monitor takes its rounds in order, and gives one verdict on each.
 
+part proofs/panel_monitors
+
+import ./charts { OnMissing }
 import ./monitors { Verdict, is_nan, verdict_for }
-import ./panels { AfterRejection, Level, Panel, PanelRule }
-import ./patterns { Pattern, Reading, is_trend, side_of }
+import ./panels { AfterRejection, Level, Panel, PanelPattern, PanelRule }
+import ./patterns { Pattern, Reading, all_move, is_trend, side_of, size_of_window }
+import ./zones { Region }
 
 // The position is that of the reading's round, and the level is a place in the panel, from 0.
 pub data LevelReading { position: Size, level: Size, value: F64 }
@@ -37,15 +41,23 @@ type Windows = List<List<LevelReading>>
 pub type PanelMonitor {
   pub readonly panel: Panel,
   pub readonly next_position: Size = 0,
-  windows: List<Windows>,  // For each of the panel's rules.
+  windows: List<Windows>,                                          // For each of the panel's rules.
+  pub readonly log: ProofOnly<List<List<F64?>>> = proof_only([]),  // Every round so far.
 }
+  claim @log.size == @next_position
+  claim every values in @log { values.size == @panel.levels.size }
+  claim all_hold(@windows, @panel, kept_of(@panel, @log))
 
 pub fn PanelMonitor.new(take panel: Panel) -> PanelMonitor {
+  claim identical(result.panel, old panel) and result.log.size == 0
+
   windows = empty_windows(panel)
   PanelMonitor { panel, windows }
 }
 
 fn empty_windows(panel: Panel) -> List<Windows> {
+  claim all_hold(result, panel, [])
+
   panel.rules.map(rule => {
     sequences = if rule.pattern is :each_level(_) { panel.levels.size } else { 1 }
     List.filled(sequences, List<LevelReading>())
@@ -54,6 +66,15 @@ fn empty_windows(panel: Panel) -> List<Windows> {
 
 // Judges the next round, which has a reading for each level in turn, or none if that's missing.
 pub fn PanelMonitor.add(edit self, values: [F64?]) -> RoundOutcome fails InvalidRound {
+  claim fails == is_bad(values, @panel)
+  claim if fails InvalidRound { position, .. } { position == @log.size }
+  claim if fails { identical(self, old self) }
+  claim if succeeds {
+    identical(@log, old @log + [values]) and is_right(result, @panel, @log)
+  }
+
+  claim identical(@panel, old @panel)
+
   if flaw_in(values, @panel) is some(flaw) { fail InvalidRound { position: @next_position, flaw } }
   @judge(values)
 }
@@ -61,6 +82,22 @@ pub fn PanelMonitor.add(edit self, values: [F64?]) -> RoundOutcome fails Invalid
 // Judges each of the rounds in turn. If any of them is refused, none of them is taken.
 pub fn PanelMonitor.add_all(edit self, rounds: [List<F64?>]) -> List<RoundOutcome>
     fails InvalidRound {
+  claim fails == any values in rounds { is_bad(values, @panel) }
+  claim if fails InvalidRound { position, .. } {
+    rounds.find_where(values => is_bad(values, @panel)) == position - @log.size
+  }
+
+  claim if fails { identical(self, old self) }
+  claim if succeeds {
+    identical(@log, old @log + rounds) and result.size == rounds.size
+  }
+
+  claim if succeeds {
+    every at, outcome in result { is_right(outcome, @panel, old @log + rounds[..at + 1]) }
+  }
+
+  claim identical(@panel, old @panel)
+
   for at, values in rounds {
     if flaw_in(values, @panel) is some(flaw) {
       fail InvalidRound { position: @next_position + at, flaw }
@@ -68,7 +105,12 @@ pub fn PanelMonitor.add_all(edit self, rounds: [List<F64?>]) -> List<RoundOutcom
   }
 
   var outcomes = List<RoundOutcome>()
-  for values in rounds { outcomes.push(@judge(values)) }
+  for done, values in rounds {
+    invariant identical(@log, old @log + rounds[..done]) and outcomes.size == done
+
+    outcomes.push(@judge(values))
+  }
+
   outcomes
 }
 
@@ -78,10 +120,29 @@ fn flaw_in(values: [F64?], panel: Panel) -> RoundFlaw? {
 }
 
 fn PanelMonitor.judge(edit self, values: [F64?]) -> RoundOutcome {
+  proved require values.size == @panel.levels.size
+
+  claim identical(@log, old @log + [values]) and identical(@panel, old @panel)
+  claim is_right(result, @panel, @log)
+
+  spec kept = kept_of(@panel, @log)
+  spec round = entries_of(@next_position, values)
   position = @next_position
   var windows = copy @windows, firings = List<PanelFiring>()
   for i, rule in @panel.rules {
-    firings.append(try_rule(rule, @panel.levels, edit windows[i], position, values))
+    invariant identical(as_due(firings), all_due(@panel.rules[..i], @panel.levels, kept, round))
+    invariant windows.size == @windows.size
+    invariant every j, each in @panel.rules {
+      if j < i {
+        hold(windows[j], each, @panel.levels, kept + round)
+      } else {
+        identical(windows[j], @windows[j])
+      }
+    }
+
+    firings.append(
+      try_rule(rule, @panel.levels, edit windows[i], position, values, proof_only(kept))
+    )
   }
 
   verdict = verdict_for(firings, firing => firing.rule.severity)
@@ -92,6 +153,7 @@ fn PanelMonitor.judge(edit self, values: [F64?]) -> RoundOutcome {
   }
 
   @next_position += 1
+  @log = proof_only(@log + [values])
   RoundOutcome { position, values, verdict, firings }
 }
 
@@ -102,7 +164,17 @@ fn try_rule(
   edit windows: Windows,
   position: Size,
   values: [F64?],
+  kept: ProofOnly<List<Entry>>,
 ) -> List<PanelFiring> {
+  proved require values.size == levels.size and levels.size >= 1 and rule.pattern.suits(levels)
+  proved require hold(windows, rule, levels, kept)
+  proved require every entry in kept { entry.position < position and entry.level < levels.size }
+
+  spec round = entries_of(position, values)
+
+  claim hold(windows, rule, levels, kept + round)
+  claim identical(as_due(result), due(rule, levels, kept, round))
+
   pattern = match rule.pattern {
     :each_level(pattern) | :across_levels(pattern) | :this_round(pattern) => pattern
     :spread(line) => {
@@ -113,7 +185,16 @@ fn try_rule(
 
   if rule.pattern is :this_round(_) { windows[0].clear() }
   var firings = List<PanelFiring>()
+  proof run_is_from_entries(kept, :of_round(position), rule.on_missing)
   for level, entry in values {
+    invariant identical(as_due(firings), due_along(rule, pattern, levels, kept, round[..level]))
+    invariant windows.size == (old windows).size
+    invariant every lane, window in windows {
+      identical(window, window_of(rule, pattern, position, lane, kept + round[..level]))
+    }
+
+    spec entries = kept + round[..level + 1]
+    prove identical(entries[..entries.size - 1], kept + round[..level])
     edit window = windows[if rule.pattern is :each_level(_) { level } else { 0 }]
     if entry is some(value) {
       if window.size == pattern.window() { window.remove(0) }
@@ -132,6 +213,11 @@ fn try_rule(
 // If the window's newest reading completes the pattern, returns the readings responsible. Unlike a
 // chart's, each is judged against the zones of its own level.
 fn responsible(pattern: Pattern, levels: [Level], window: [LevelReading]) -> List<LevelReading>? {
+  proved require window.size <= size_of_window(pattern)
+
+  claim (result is not none) == completes(pattern, levels, window)
+  claim if result is some(cited) { identical(cited, involved(pattern, levels, window)) }
+
   newest = try window.last()
   match pattern {
     :run(count, region) | :zone(count, _, region) => {
@@ -155,8 +241,17 @@ fn spread_beyond(
   position: Size,
   values: [F64?],
 ) -> List<LevelReading>? {
+  proved require values.size == levels.size
+
+  spec round = entries_of(position, values)
+
+  claim (result is not none) == is_spread(line, levels, round)
+  claim if result is some(cited) { identical(cited, all_beyond(line, levels, round)) }
+
   var beyond = List<LevelReading>()
   for level, entry in values {
+    invariant identical(beyond, all_beyond(line, levels, round[..level]))
+
     if entry is some(value) and levels[level].zones.is_in(:either_side(line), value) {
       beyond.push(LevelReading { position, level, value })
     }
@@ -165,4 +260,213 @@ fn spread_beyond(
   has_high = beyond.any(r => levels[r.level].zones.is_in(:above(line), r.value))
   has_low = beyond.any(r => levels[r.level].zones.is_in(:below(line), r.value))
   if has_high and has_low { beyond } else { none }
+}
+
+// The claims are written in terms of these definitions, which are never compiled. A log is every
+// round that a monitor has been given, up to and including the one that's being judged.
+
+pub spec fn is_bad(values: [F64?], panel: Panel) -> Bool {
+  values.size != panel.levels.size
+    or any value in values { value is some(number) and number.is_nan() }
+}
+
+pub spec fn is_right(outcome: RoundOutcome, panel: Panel, log: [List<F64?>]) -> Bool {
+  outcome.position == log.size - 1
+    and identical(outcome.values, log[outcome.position])
+    and identical(as_due(outcome.firings), due_at_end(panel, log))
+    and outcome.verdict == most_severe(as_due(outcome.firings))
+}
+
+// A level's place in a round, with its reading unless that's missing.
+pub spec data Entry { position: Int, level: Int, value: F64? }
+
+// A firing that's called for.
+pub spec data Due { rule: PanelRule, readings: List<LevelReading> }
+
+pub spec fn as_due(firings: [PanelFiring]) -> [Due] {
+  firings.map(firing => Due { rule: firing.rule, readings: firing.readings })
+}
+
+pub spec fn most_severe(firings: [Due]) -> Verdict {
+  if any firing in firings { firing.rule.severity is :reject } { return :reject }
+  if any firing in firings { firing.rule.severity is :warn } { :warn } else { :accept }
+}
+
+pub spec fn entries_of(position: Int, values: [F64?]) -> [Entry] {
+  range_list(0, values.size).map(level => Entry { position, level, value: values[level] })
+}
+
+// The entries of the log that the round after it may use.
+pub spec fn kept_of(panel: Panel, log: [List<F64?>]) -> [Entry] {
+  claim every entry in result {
+    0 <= entry.position < log.size
+      and 0 <= entry.level < log[entry.position].size
+      and identical(entry.value, log[entry.position][entry.level])
+  }
+
+  values = log.last() else return []
+  kept = kept_of(panel, log[..log.size - 1])
+  round = entries_of(log.size - 1, values)
+  if most_severe(all_due(panel.rules, panel.levels, kept, round)) is not :reject {
+    return kept + round
+  }
+
+  match panel.after_rejection {
+    :keep => kept + round
+    :drop => kept
+    :start_afresh => []
+  }
+}
+
+// The firings of the log's last round.
+pub spec fn due_at_end(panel: Panel, log: [List<F64?>]) -> [Due] {
+  values = log.last() else return []
+  kept = kept_of(panel, log[..log.size - 1])
+  all_due(panel.rules, panel.levels, kept, entries_of(log.size - 1, values))
+}
+
+pub spec fn all_due(rules: [PanelRule], levels: [Level], kept: [Entry], round: [Entry]) -> [Due] {
+  rules.flat_map(rule => due(rule, levels, kept, round))
+}
+
+pub spec fn due(rule: PanelRule, levels: [Level], kept: [Entry], round: [Entry]) -> [Due] {
+  match rule.pattern {
+    :each_level(pattern) | :across_levels(pattern) | :this_round(pattern) => {
+      due_along(rule, pattern, levels, kept, round)
+    }
+    :spread(line) if is_spread(line, levels, round) => [
+      Due { rule, readings: all_beyond(line, levels, round) },
+    ]
+    :spread(_) => []
+  }
+}
+
+// A rule is tried on each of the round's readings in turn.
+pub spec fn due_along(
+  rule: PanelRule,
+  pattern: Pattern,
+  levels: [Level],
+  kept: [Entry],
+  round: [Entry],
+) -> [Due] {
+  newest = round.last() else return []
+  earlier = due_along(rule, pattern, levels, kept, round[..round.size - 1])
+  window = window_of(rule, pattern, newest.position, newest.level, kept + round)
+  if newest.value is none or not completes(pattern, levels, window) { return earlier }
+  earlier + [Due { rule, readings: involved(pattern, levels, window) }]
+}
+
+// Which entries a rule takes as one sequence.
+pub spec type Sequence = of_level(Int) | of_all | of_round(Int)
+
+pub spec fn Sequence.takes(self, entry: Entry) -> Bool {
+  match self {
+    :of_level(level) => entry.level == level
+    :of_all => true
+    :of_round(position) => entry.position == position
+  }
+}
+
+pub spec fn sequence_of(rule: PanelRule, position: Int, level: Int) -> Sequence {
+  match rule.pattern {
+    :each_level(_) => :of_level(level)
+    :across_levels(_) => :of_all
+    :this_round(_) | :spread(_) => :of_round(position)
+  }
+}
+
+// The sequence's readings that are taken as one unbroken run, up to the end of the entries.
+pub spec fn run_of(entries: [Entry], sequence: Sequence, on_missing: OnMissing) -> [LevelReading] {
+  entry = entries.last() else return []
+  earlier = run_of(entries[..entries.size - 1], sequence, on_missing)
+  if not sequence.takes(entry) { return earlier }
+  if entry.reading() is some(reading) { return earlier + [reading] }
+  if on_missing is :bridge { earlier } else { [] }
+}
+
+pub spec fn Entry.reading(self) -> LevelReading? {
+  LevelReading { position: try Size.of(@position), level: try Size.of(@level), value: try @value }
+}
+
+// What the rule looks at when it's tried on the reading at this position and level.
+pub spec fn window_of(
+  rule: PanelRule,
+  pattern: Pattern,
+  position: Int,
+  level: Int,
+  entries: [Entry],
+) -> [LevelReading] {
+  run_of(entries, sequence_of(rule, position, level), rule.on_missing)
+    .last_items(size_of_window(pattern))
+}
+
+// Whether the window holds the pattern, with its newest reading as part of it.
+pub spec fn completes(pattern: Pattern, levels: [Level], window: [LevelReading]) -> Bool {
+  newest = window.last() else return false
+  match pattern {
+    :run(count, region) => {
+      window.size == count and every r in window { counts_with(levels, region, newest, r) }
+    }
+    :zone(count, _, region) => {
+      counts_with(levels, region, newest, newest)
+        and window.count(r => counts_with(levels, region, newest, r)) >= count
+    }
+    :trend(count, direction) => window.size == count and all_move(direction, without_levels(window))
+  }
+}
+
+// Every reading of the window that has a part in the pattern which its newest completes.
+pub spec fn involved(pattern: Pattern, levels: [Level], window: [LevelReading]) -> [LevelReading] {
+  :zone(_, _, region) = pattern else return window
+  newest = window.last() else return []
+  window.filter(r => counts_with(levels, region, newest, r))
+}
+
+// Whether a reading counts toward the same pattern in the region as the newest one does.
+pub spec fn counts_with(
+  levels: [Level],
+  region: Region,
+  newest: LevelReading,
+  reading: LevelReading,
+) -> Bool {
+  :same_side(line) = region else return lies_in(levels, region, reading)
+  (lies_in(levels, :above(line), newest) and lies_in(levels, :above(line), reading))
+    or (lies_in(levels, :below(line), newest) and lies_in(levels, :below(line), reading))
+}
+
+pub spec fn lies_in(levels: [Level], region: Region, reading: LevelReading) -> Bool {
+  levels.get(reading.level) is some(level) and level.zones.is_in(region, reading.value)
+}
+
+pub spec fn without_levels(readings: [LevelReading]) -> [Reading] {
+  readings.map(r => Reading { position: r.position, value: r.value })
+}
+
+pub spec fn is_spread(line: Size, levels: [Level], round: [Entry]) -> Bool {
+  readings = run_of(round, :of_all, :bridge)
+  (any r in readings { lies_in(levels, :above(line), r) })
+    and any r in readings { lies_in(levels, :below(line), r) }
+}
+
+pub spec fn all_beyond(line: Size, levels: [Level], round: [Entry]) -> [LevelReading] {
+  run_of(round, :of_all, :bridge).filter(r => lies_in(levels, :either_side(line), r))
+}
+
+spec fn all_hold(windows: [Windows], panel: Panel, kept: [Entry]) -> Bool {
+  windows.size == panel.rules.size
+    and every i, rule in panel.rules { hold(windows[i], rule, panel.levels, kept) }
+}
+
+// Whether these are the windows that the rule needs for the round after the entries. However many
+// those are, no window is longer than the rule's own.
+spec fn hold(windows: Windows, rule: PanelRule, levels: [Level], kept: [Entry]) -> Bool {
+  windows.size == (if rule.pattern is :each_level(_) { levels.size } else { 1 })
+    and every level, window in windows {
+      match rule.pattern {
+        :each_level(pattern) | :across_levels(pattern) =>
+          identical(window, window_of(rule, pattern, 0, level, kept))
+        :this_round(pattern) => window.size <= size_of_window(pattern)
+        :spread(_) => window.size == 0
+      }
+    }
 }

@@ -205,7 +205,7 @@ fn trigger_in_round(counter: Counter, levels: Size) -> Trigger {
 
 // The claims are written in terms of these definitions, which are never compiled.
 
-spec fn PanelPattern.suits(self, levels: [Level]) -> Bool {
+pub spec fn PanelPattern.suits(self, levels: [Level]) -> Bool {
   (if @inner() is some(pattern) {
     every level in levels { is_usable(pattern, level.zones) }
   })

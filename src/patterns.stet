@@ -148,7 +148,7 @@ spec fn all_lie_in(zones: Zones, region: Region, cited: [Reading]) -> Bool {
   }
 }
 
-spec fn all_move(direction: Direction, cited: [Reading]) -> Bool {
+pub spec fn all_move(direction: Direction, cited: [Reading]) -> Bool {
   rises = every i in 1..cited.size { goes_up(cited, i) }
   falls = every i in 1..cited.size { goes_down(cited, i) }
   match direction {
