@@ -2,6 +2,7 @@
 
 import ./src/charts { Chart, NoWait, as_log }
 import ./src/monitors { Monitor, NotANumber, Outcome }
+import ./src/panel_monitors { InvalidRound, PanelMonitor, RoundOutcome, is_bad }
 import ./src/probabilities { InvalidProbabilities, Probabilities }
 
 // Feeds the same readings to two copies of a monitor: singly, and cut into batches at the given
@@ -13,6 +14,29 @@ pub fn batches_agree(monitor: Monitor, values: [F64?], cuts: [Size]) -> ProofOnl
 
   single = feed_singly(monitor, values)
   batched = feed_in_batches(monitor, values, cuts)
+
+  proof_only(identical(single, batched))
+}
+
+// The same for a panel: however its rounds are cut into batches, each gets the same outcome.
+pub fn panel_batches_agree(
+  monitor: PanelMonitor,
+  rounds: [List<F64?>],
+  cuts: [Size],
+) -> ProofOnly<Bool> fails InvalidRound {
+  claim succeeds == not rounds.any(values => is_bad(values, monitor.panel))
+  claim if succeeds { result }
+
+  single = feed_rounds_singly(monitor, rounds)
+  batched = feed_rounds_in_batches(monitor, rounds, cuts)
+  prove every at in 0..rounds.size { identical(single[at], batched[at]) } by {
+    panel_monitors.only_one_is_right(
+      single[at],
+      batched[at],
+      monitor.panel,
+      monitor.log + rounds[..at + 1],
+    )
+  }
 
   proof_only(identical(single, batched))
 }
@@ -86,5 +110,55 @@ spec fn has_taken(monitor: Monitor, start: Monitor, values: [F64?]) -> Bool {
 spec fn are_right(outcomes: [Outcome], start: Monitor, values: [F64?]) -> Bool {
   outcomes.size == values.size and every at, outcome in outcomes {
     monitors.is_right(outcome, start.chart, start.log + values[..at + 1])
+  }
+}
+
+fn feed_rounds_singly(start: PanelMonitor, rounds: [List<F64?>]) -> List<RoundOutcome> {
+  claim succeeds == not rounds.any(values => is_bad(values, start.panel))
+  claim if succeeds { are_right_rounds(result, start, rounds) }
+
+  var monitor = copy start, outcomes = List<RoundOutcome>()
+  for done, values in rounds {
+    invariant has_taken_rounds(monitor, start, rounds[..done])
+      and are_right_rounds(outcomes, start, rounds[..done])
+
+    outcomes.push(monitor.add(values))
+  }
+
+  outcomes
+}
+
+fn feed_rounds_in_batches(
+  start: PanelMonitor,
+  rounds: [List<F64?>],
+  cuts: [Size],
+) -> List<RoundOutcome> {
+  claim if fails { rounds.any(values => is_bad(values, start.panel)) }
+  claim if succeeds { are_right_rounds(result, start, rounds) }
+
+  var monitor = copy start, outcomes = List<RoundOutcome>(), done = 0
+  for cut in cuts {
+    invariant has_taken_rounds(monitor, start, rounds[..done])
+      and are_right_rounds(outcomes, start, rounds[..done])
+
+    if not (done <= cut <= rounds.size) { continue }
+    outcomes.append(monitor.add_all(rounds[done..cut]))
+    done = cut
+  }
+
+  outcomes + monitor.add_all(rounds[done..])
+}
+
+spec fn has_taken_rounds(monitor: PanelMonitor, start: PanelMonitor, rounds: [List<F64?>]) -> Bool {
+  identical(monitor.panel, start.panel) and identical(monitor.log, start.log + rounds)
+}
+
+spec fn are_right_rounds(
+  outcomes: [RoundOutcome],
+  start: PanelMonitor,
+  rounds: [List<F64?>],
+) -> Bool {
+  outcomes.size == rounds.size and every at, outcome in outcomes {
+    panel_monitors.is_right(outcome, start.panel, start.log + rounds[..at + 1])
   }
 }

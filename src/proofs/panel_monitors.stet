@@ -36,6 +36,16 @@ pub proof fn forgets_just_as_declared(panel: Panel, log: [List<F64?>], position:
   }
 }
 
+pub proof fn only_one_is_right(a: RoundOutcome, b: RoundOutcome, panel: Panel, log: [List<F64?>]) {
+  require is_right(a, panel, log), is_right(b, panel, log)
+
+  claim identical(a, b)
+
+  prove every i, firing in a.firings {
+    identical(as_due(a.firings)[i], as_due(b.firings)[i]) and identical(firing, b.firings[i])
+  }
+}
+
 // What someone would check by hand against the log, to see that no firing is a false accusation.
 pub proof fn firings_are_honest(outcome: RoundOutcome, panel: Panel, log: [List<F64?>]) {
   require is_right(outcome, panel, log), every values in log { values.size == panel.levels.size }
