@@ -181,7 +181,7 @@ pub spec fn is_set_off(rule: Rule, chart: Chart, log: [F64?]) -> Bool {
   log.last() is some(some(_)) and completes(rule.pattern, chart.zones, window_of(rule, log))
 }
 
-spec fn window_of(rule: Rule, log: [F64?]) -> [Reading] {
+pub spec fn window_of(rule: Rule, log: [F64?]) -> [Reading] {
   run_of(log, rule.on_missing).last_items(size_of_window(rule.pattern))
 }
 

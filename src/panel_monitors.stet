@@ -1,9 +1,9 @@
 // A panel's monitor takes its rounds in order, and gives one verdict on each.
 
-part proofs/panel_monitors
+part proofs/one_level, proofs/panel_monitors
 
-import ./charts { OnMissing }
-import ./monitors { Verdict, is_nan, verdict_for }
+import ./charts { Chart, OnMissing, Rule }
+import ./monitors { Outcome, Verdict, is_nan, verdict_for }
 import ./panels { AfterRejection, Level, Panel, PanelPattern, PanelRule }
 import ./patterns { Pattern, Reading, all_move, is_trend, side_of, size_of_window }
 import ./zones { Region }
