@@ -2,60 +2,85 @@
 
 part of chains
 
-// The hits in the history that have had at most this many misses since.
-spec fn recent_hits(zones: Zones, region: Region, history: [F64], misses: Int) -> Int {
+// The hits that have had at most this many misses since. Each reading is true if it's a hit.
+spec fn recent_hits(readings: [Bool], misses: Int) -> Int {
   claim result >= 0
 
-  newest = history.last() else return 0
+  is_hit = readings.last() else return 0
   if misses < 0 { return 0 }
-  earlier = history[..history.size - 1]
-  if zones.is_in(region, newest) {
-    recent_hits(zones, region, earlier, misses) + 1
-  } else {
-    recent_hits(zones, region, earlier, misses - 1)
+  earlier = readings[..readings.size - 1]
+  if is_hit { recent_hits(earlier, misses) + 1 } else { recent_hits(earlier, misses - 1) }
+}
+
+pub spec fn Counter.remembers(self, streaks: [Streak], readings: [Bool]) -> Bool {
+  @are_fresh(streaks) and every misses in 0..=@window - @count {
+    held(streaks, misses) == recent_hits(readings, misses)
   }
 }
 
-spec fn Counter.remembers(self, streaks: [Streak], zones: Zones, history: [F64]) -> Bool {
-  @are_fresh(streaks) and every misses in 0..=@window - @count {
-    held(streaks, misses) == recent_hits(zones, @region, history, misses)
-  }
+pub spec fn Counter.is_set_off_by(self, readings: [Bool]) -> Bool {
+  readings.last() == true and readings.last_items(@window).count(is_hit => is_hit) >= @count
 }
 
 // A window has enough hits just if that many come before too many misses, counting back.
-proof fn hits_in_window(zones: Zones, region: Region, history: [F64], hits: Int, misses: Int) {
+proof fn hits_in_window(readings: [Bool], hits: Int, misses: Int) {
   require hits >= 0, misses >= -1
 
-  spec window = history[history.size - min(max(hits + misses, 0), history.size)..]
+  spec window = readings[readings.size - min(max(hits + misses, 0), readings.size)..]
 
-  claim (window.count(value => zones.is_in(region, value)) >= hits)
-    == (recent_hits(zones, region, history, misses) >= hits)
+  claim (window.count(is_hit => is_hit) >= hits) == (recent_hits(readings, misses) >= hits)
 
-  if history.last() is some(newest) and hits > 0 and misses >= 0 {
-    earlier = history[..history.size - 1]
-    if zones.is_in(region, newest) {
-      hits_in_window(zones, region, earlier, hits - 1, misses)
+  if readings.last() is some(is_hit) and hits > 0 and misses >= 0 {
+    earlier = readings[..readings.size - 1]
+    if is_hit {
+      hits_in_window(earlier, hits - 1, misses)
     } else {
-      hits_in_window(zones, region, earlier, hits, misses - 1)
+      hits_in_window(earlier, hits, misses - 1)
     }
   }
 }
 
-// A counter that remembers the earlier readings raises the alarm just if the newest sets it off.
-proof fn alarm_is_right(counter: Counter, streaks: [Streak], zones: Zones, history: [F64]) {
-  require history.size > 0, counter.remembers(streaks, zones, history[..history.size - 1])
+// A counter that remembers the earlier readings raises the alarm just if the newest sets it off,
+// and otherwise remembers that one too.
+pub proof fn step_is_right(
+  counter: Counter,
+  streaks: [Streak],
+  next: [Streak],
+  earlier: [Bool],
+  is_hit: Bool,
+) {
+  require counter.remembers(streaks, earlier)
 
-  spec is_hit = zones.is_in(counter.region, history[history.size - 1])
+  spec readings = earlier + [is_hit]
 
-  claim alarms(counter, streaks, is_hit) == counter.fires_on(zones, history)
+  claim alarms(counter, streaks, is_hit) == counter.is_set_off_by(readings)
+  claim if counter.steps_to(streaks, is_hit, next) { counter.remembers(next, readings) }
 
-  spare = counter.window - counter.count
-  hits_in_window(zones, counter.region, history, counter.count, spare)
+  prove readings[..readings.size - 1] == earlier
+  hits_in_window(readings, counter.count, counter.window - counter.count)
+}
+
+spec fn Counter.hits_in(self, zones: Zones, history: [F64]) -> [Bool] {
+  history.map(value => zones.is_in(@region, value))
+}
+
+proof fn hits_decide(counter: Counter, zones: Zones, history: [F64]) {
+  require history.size > 0
+
+  spec earlier = counter.hits_in(zones, history[..history.size - 1])
+  spec readings = counter.hits_in(zones, history)
+
+  claim readings == earlier + [zones.is_in(counter.region, history[history.size - 1])]
+  claim counter.fires_on(zones, history) == counter.is_set_off_by(readings)
+
+  prove readings.last_items(counter.window)
+    == counter.hits_in(zones, history.last_items(counter.window))
 }
 
 spec fn all_remember(memory: Memory, counters: [Counter], zones: Zones, history: [F64]) -> Bool {
-  memory.size == counters.size
-    and every i, counter in counters { counter.remembers(memory[i], zones, history) }
+  memory.size == counters.size and every i, counter in counters {
+    counter.remembers(memory[i], counter.hits_in(zones, history))
+  }
 }
 
 proof fn memory_is_enough(
@@ -79,7 +104,19 @@ proof fn memory_is_enough(
     alarms(counter, memory[i], zones.is_in(counter.region, newest))
       == counter.fires_on(zones, history)
   } by {
-    alarm_is_right(counter, memory[i], zones, history)
+    hits_decide(counter, zones, history)
+    earlier = counter.hits_in(zones, history[..history.size - 1])
+    step_is_right(counter, memory[i], [], earlier, zones.is_in(counter.region, newest))
+  }
+
+  if all_step_to(memory, counters, zones, newest, next) {
+    prove every i, counter in counters {
+      counter.remembers(next[i], counter.hits_in(zones, history))
+    } by {
+      hits_decide(counter, zones, history)
+      earlier = counter.hits_in(zones, history[..history.size - 1])
+      step_is_right(counter, memory[i], next[i], earlier, zones.is_in(counter.region, newest))
+    }
   }
 }
 
