@@ -289,12 +289,12 @@ spec fn are_tidy(streaks: [Streak]) -> Bool {
   }
 }
 
-spec fn alarms(counter: Counter, streaks: [Streak], is_hit: Bool) -> Bool {
+pub spec fn alarms(counter: Counter, streaks: [Streak], is_hit: Bool) -> Bool {
   is_hit and streaks.sum(streak => streak.hits) + 1 >= counter.count
 }
 
 // A hit adds to the hits held, and a miss makes each of them one miss older.
-spec fn Counter.steps_to(self, streaks: [Streak], is_hit: Bool, next: [Streak]) -> Bool {
+pub spec fn Counter.steps_to(self, streaks: [Streak], is_hit: Bool, next: [Streak]) -> Bool {
   (if @are_fresh(streaks) { @are_fresh(next) })
     and (if are_tidy(streaks) { are_tidy(next) })
     and every misses in 0..=@window - @count {

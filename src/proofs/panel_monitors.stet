@@ -149,7 +149,7 @@ spec fn is_in_order(readings: [LevelReading]) -> Bool {
   }
 }
 
-proof fn run_is_from_entries(entries: [Entry], sequence: Sequence, on_missing: OnMissing) {
+pub proof fn run_is_from_entries(entries: [Entry], sequence: Sequence, on_missing: OnMissing) {
   claim every reading in run_of(entries, sequence, on_missing) {
     any entry in entries {
       sequence.takes(entry) and identical(entry.reading(), some(reading))
