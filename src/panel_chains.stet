@@ -89,7 +89,7 @@ pub fn build(
   claim if result is none { need_more_than(budget, triggers, levels, old chances) }
   claim if result is some(chain) { identical(chain.chances, old chances) }
   claim if result is some(chain) {
-    every entries: List<Entry> { chain.follows(triggers, levels, entries) }
+    every history: History { chain.follows(triggers, levels, history.entries) }
   }
 
   claim terminates
@@ -129,9 +129,9 @@ pub fn build(
   }
 
   chain = PanelChain { chances, rows }
-  prove every entries: List<Entry> { chain.follows(triggers, levels, entries) } by {
-    if are_in_turn(entries, levels.size) {
-      chain_follows(chain, memories, triggers, levels, entries)
+  prove every history: History { chain.follows(triggers, levels, history.entries) } by {
+    if are_in_turn(history.entries, levels.size) {
+      chain_follows(chain, memories, triggers, levels, history.entries)
     }
   }
 
@@ -177,6 +177,9 @@ pub fn PanelChain.stages(self) -> List<Stage> {
 }
 
 // The claims are written in terms of these definitions, which are never compiled.
+
+// Any number of readings, which may be more than a list in the code can hold.
+pub spec data History { entries: List<Entry> }
 
 pub spec fn level_following(level: Int, levels: Int) -> Int {
   if level + 1 < levels { level + 1 } else { 0 }

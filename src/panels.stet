@@ -1,13 +1,23 @@
 // A panel is one table of rules for several levels, which are measured together in rounds.
 
+part proofs/panels
+
 import ./chains { Counter }
 import ./charts {
-  Flaw, NoWait, OnMissing, Severity, counters_of, flaw_in, is_usable, wait_for_alarm,
+  Flaw, NoWait, OnMissing, Severity, counters_of, flaw_in, is_counter_for, is_usable, sides_of,
+  wait_for_alarm,
 }
-import ./panel_chains { PanelChain, Trigger }
-import ./patterns { Pattern }
-import ./probabilities { Chance, InvalidProbabilities, Probabilities, chances }
-import ./zones { Zones }
+import ./markov
+import ./panel_chains {
+  History, PanelChain, Trigger, are_in_turn, have_fired, hits_of, need_more_than, place_after,
+}
+import ./panel_monitors {
+  Entry, LevelReading, Sequence, all_due, completes, due, due_along, due_at_end, entries_of,
+  is_spread, kept_of, lies_in, run_is_from_entries, run_of, sequence_of, window_of,
+}
+import ./patterns { Pattern, size_of_window }
+import ./probabilities { Chance, InvalidProbabilities, Probabilities, chances, stand_for }
+import ./zones { Region, Zones }
 
 // A control material, with the zones that its readings are judged against.
 pub data Level { name: Text, zones: Zones }
@@ -156,8 +166,33 @@ pub fn Panel.false_alarm_wait(
   probabilities: [Probabilities],
   state_budget: Size = 100_000,
 ) -> F64 fails WrongLevelCount | InvalidProbabilities | NoWait {
+  // It's infinite only if no rounds that can occur would ever set off a rule.
+  claim if succeeds and not (result <= markov.longest_wait) {
+    result == F64.infinity() and every log: List<List<F64?>> {
+      if @can_occur(log, probabilities) { not @has_fired(log) }
+    }
+  }
+
+  // The budget is only blamed if the rules really need more states than the caller allowed.
+  claim if fails NoWait.over_budget(told) {
+    told == state_budget and @needs_more_than(state_budget, probabilities)
+  }
+
+  claim terminates
+
   chain = @chain(probabilities, state_budget)
-  if not chain.has_alarm() { return F64.infinity() }
+  if not chain.has_alarm() {
+    prove every log: List<List<F64?>> {
+      if @can_occur(log, probabilities) { chain.state_after(@levels, all_entries(log)) is not none }
+    } by {
+      has_columns(self, chain, probabilities, log)
+      panel_chains.stays_quiet(chain, @levels, all_entries(log))
+    }
+
+    return F64.infinity()
+  }
+
+  // As in a chart, a rule that can fire at all can do so from every state.
   wait_for_alarm(chain.stages(), @reach(chain))
 }
 
@@ -169,18 +204,75 @@ fn Panel.reach(self, chain: PanelChain) -> Size {
 
 fn Panel.chain(self, probabilities: [Probabilities], state_budget: Size) -> PanelChain
     fails WrongLevelCount | InvalidProbabilities | NoWait {
-  var triggers = List<Trigger>()
-  for rule in @rules { triggers.append(rule.triggers(@levels.size)) }
+  claim if succeeds {
+    every rows in result.rows { rows.size <= state_budget }
+  }
 
+  claim if succeeds { @are_chances(result.chances, probabilities) }
+  claim if succeeds {
+    every i, level in @levels {
+      identical(result.chances[i], chances(level.zones, probabilities[i]))
+    }
+  }
+
+  claim if fails NoWait.over_budget(told) {
+    told == state_budget and @needs_more_than(state_budget, probabilities)
+  }
+
+  // Whatever rounds come, the chain raises the alarm in the very one that a monitor first does.
+  claim if succeeds {
+    every log: List<List<F64?>> {
+      if @can_occur(log, probabilities) {
+        (result.state_after(@levels, all_entries(log)) is none) == @has_fired(log)
+      }
+    }
+  }
+
+  triggers = @triggers()
   if probabilities.size != @levels.size { fail WrongLevelCount { expected: @levels.size } }
   var possible = List<List<Chance>>()
   for i, level in @levels { possible.push(chances(level.zones, probabilities[i])) }
+  prove @are_chances(possible, probabilities)
 
-  panel_chains.build(triggers, @levels, possible, state_budget)
+  chain = panel_chains.build(triggers, @levels, possible, state_budget)
     else fail NoWait.over_budget(state_budget)
+  prove every log: List<List<F64?>> {
+    if @can_occur(log, probabilities) {
+      (chain.state_after(@levels, all_entries(log)) is none) == @has_fired(log)
+    }
+  } by {
+    has_columns(self, chain, probabilities, log)
+    fire_alike(self, triggers, log)
+    history = History { entries: all_entries(log) }
+    prove chain.follows(triggers, @levels, history.entries)
+  }
+
+  chain
+}
+
+fn Panel.triggers(self) -> List<Trigger> fails NoWait {
+  claim fails == any rule in @rules { not rule.pattern.is_about_zones() }
+  claim if fails { fails :has_trend_rule(_) }
+  claim if succeeds { are_triggers_for(result, @rules, @levels.size) }
+
+  var triggers = List<Trigger>()
+  for done, rule in @rules {
+    invariant are_triggers_for(triggers, @rules[..done], @levels.size)
+
+    triggers.append(rule.triggers(@levels.size))
+  }
+
+  triggers
 }
 
 fn PanelRule.triggers(self, levels: Size) -> List<Trigger> fails NoWait {
+  claim fails == not @pattern.is_about_zones()
+  claim if fails { fails :has_trend_rule(_) }
+  claim if succeeds { cover(result, self, levels) }
+  claim if succeeds {
+    every trigger in result { is_trigger_for(trigger, self, levels) }
+  }
+
   match @pattern {
     :each_level(pattern) => {
       @counters(pattern)
@@ -219,4 +311,39 @@ pub spec fn PanelPattern.suits(self, levels: [Level]) -> Bool {
           and every level in levels { level.zones.watches_its_sides(:either_side(line)) }
       }
     }
+}
+
+// Whether a new monitor fires in any of these rounds. Its own claims say that it gives just the
+// firings that are due.
+pub spec fn Panel.has_fired(self, log: [List<F64?>]) -> Bool {
+  any size in 1..=log.size { due_at_end(self, log[..size]).size > 0 }
+}
+
+// Whether each round has a reading for every level, in a zone whose probability isn't 0.
+pub spec fn Panel.can_occur(self, log: [List<F64?>], probabilities: [Probabilities]) -> Bool {
+  probabilities.size == @levels.size and every values in log {
+    values.size == @levels.size and every i, level in @levels {
+      values[i] is some(value) and probabilities[i].allows(level.zones, value)
+    }
+  }
+}
+
+// Whether the rules' triggers need more states than this at some level, for readings in the zones
+// that can occur.
+spec fn Panel.needs_more_than(self, states: Int, probabilities: [Probabilities]) -> Bool {
+  any triggers: List<Trigger> {
+    are_triggers_for(triggers, @rules, @levels.size) and any possible: List<List<Chance>> {
+      @are_chances(possible, probabilities) and need_more_than(states, triggers, @levels, possible)
+    }
+  }
+}
+
+spec fn Panel.are_chances(self, possible: [List<Chance>], probabilities: [Probabilities]) -> Bool {
+  possible.size == probabilities.size == @levels.size
+    and every i, level in @levels { stand_for(possible[i], level.zones, probabilities[i]) }
+}
+
+spec fn all_entries(log: [List<F64?>]) -> [Entry] {
+  values = log.last() else return []
+  all_entries(log[..log.size - 1]) + entries_of(log.size - 1, values)
 }

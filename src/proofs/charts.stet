@@ -2,7 +2,7 @@
 
 part of charts
 
-spec fn is_counter_for(counter: Counter, pattern: Pattern, region: Region) -> Bool {
+pub spec fn is_counter_for(counter: Counter, pattern: Pattern, region: Region) -> Bool {
   counter.region == region and match pattern {
     :run(count, _) => counter.count == count and counter.window == count
     :zone(count, window, _) => counter.count == count and counter.window == window
@@ -11,7 +11,7 @@ spec fn is_counter_for(counter: Counter, pattern: Pattern, region: Region) -> Bo
 }
 
 // The regions that a pattern counts readings in.
-spec fn sides_of(pattern: Pattern) -> [Region] {
+pub spec fn sides_of(pattern: Pattern) -> [Region] {
   match pattern {
     :run(_, :same_side(line)) | :zone(_, _, :same_side(line)) => [:above(line), :below(line)]
     :run(_, region) | :zone(_, _, region) => [region]
