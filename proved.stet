@@ -29,14 +29,6 @@ pub fn panel_batches_agree(
 
   single = feed_rounds_singly(monitor, rounds)
   batched = feed_rounds_in_batches(monitor, rounds, cuts)
-  prove every at in 0..rounds.size { identical(single[at], batched[at]) } by {
-    panel_monitors.only_one_is_right(
-      single[at],
-      batched[at],
-      monitor.panel,
-      monitor.log + rounds[..at + 1],
-    )
-  }
 
   proof_only(identical(single, batched))
 }

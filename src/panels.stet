@@ -9,7 +9,7 @@ import ./charts {
 }
 import ./markov
 import ./panel_chains {
-  History, PanelChain, Trigger, are_in_turn, have_fired, hits_of, need_more_than, place_after,
+  PanelChain, Trigger, are_in_turn, have_fired, hits_of, need_more_than, place_after,
 }
 import ./panel_monitors {
   Entry, LevelReading, Sequence, all_due, completes, due, due_along, due_at_end, entries_of,
@@ -232,7 +232,6 @@ fn Panel.chain(self, probabilities: [Probabilities], state_budget: Size) -> Pane
   if probabilities.size != @levels.size { fail WrongLevelCount { expected: @levels.size } }
   var possible = List<List<Chance>>()
   for i, level in @levels { possible.push(chances(level.zones, probabilities[i])) }
-  prove @are_chances(possible, probabilities)
 
   chain = panel_chains.build(triggers, @levels, possible, state_budget)
     else fail NoWait.over_budget(state_budget)
@@ -243,8 +242,6 @@ fn Panel.chain(self, probabilities: [Probabilities], state_budget: Size) -> Pane
   } by {
     has_columns(self, chain, probabilities, log)
     fire_alike(self, triggers, log)
-    history = History { entries: all_entries(log) }
-    prove chain.follows(triggers, @levels, history.entries)
   }
 
   chain
@@ -256,11 +253,7 @@ fn Panel.triggers(self) -> List<Trigger> fails NoWait {
   claim if succeeds { are_triggers_for(result, @rules, @levels.size) }
 
   var triggers = List<Trigger>()
-  for done, rule in @rules {
-    invariant are_triggers_for(triggers, @rules[..done], @levels.size)
-
-    triggers.append(rule.triggers(@levels.size))
-  }
+  for rule in @rules { triggers.append(rule.triggers(@levels.size)) }
 
   triggers
 }

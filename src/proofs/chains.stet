@@ -72,9 +72,6 @@ proof fn hits_decide(counter: Counter, zones: Zones, history: [F64]) {
 
   claim readings == earlier + [zones.is_in(counter.region, history[history.size - 1])]
   claim counter.fires_on(zones, history) == counter.is_set_off_by(readings)
-
-  prove readings.last_items(counter.window)
-    == counter.hits_in(zones, history.last_items(counter.window))
 }
 
 spec fn all_remember(memory: Memory, counters: [Counter], zones: Zones, history: [F64]) -> Bool {
@@ -112,10 +109,6 @@ proof fn memory_is_enough(
   if all_step_to(memory, counters, zones, newest, next) {
     prove every i, counter in counters {
       counter.remembers(next[i], counter.hits_in(zones, history))
-    } by {
-      hits_decide(counter, zones, history)
-      earlier = counter.hits_in(zones, history[..history.size - 1])
-      step_is_right(counter, memory[i], next[i], earlier, zones.is_in(counter.region, newest))
     }
   }
 }

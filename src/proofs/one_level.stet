@@ -24,13 +24,8 @@ pub proof fn agrees_with_chart(
   rules_agree(panel, chart, rounds, log, panel.rules.size)
   found = as_due(of_panel.firings)
   rules = monitors.rules_set_off(chart, log)
-  prove are_due_for(found, rules, chart, log)
   prove every i, firing in of_chart.firings {
     firing.rule == rules[i] and found[i].rule.severity == rules[i].severity
-  }
-
-  prove every i, firing in of_panel.firings {
-    identical(found[i].readings, firing.readings) and found[i].rule == firing.rule
   }
 }
 
@@ -84,12 +79,6 @@ proof fn runs_agree(
   if log.size > 0 {
     last = log.size - 1
     runs_agree(panel, rounds[..last], log[..last], sequence, on_missing)
-    kept = kept_of(panel, rounds)
-    prove identical(
-      kept,
-      kept_of(panel, rounds[..last]) + [Entry { position: last, level: 0, value: log[last] }],
-    )
-    prove identical(kept[..kept.size - 1], kept_of(panel, rounds[..last]))
   }
 }
 
@@ -129,7 +118,6 @@ proof fn rule_agrees(panel: Panel, chart: Chart, rounds: [List<F64?>], log: [F64
   prove identical(kept_of(panel, rounds), kept + round)
   prove identical(without_levels(window), monitors.window_of(rule, log))
   patterns_agree(rule.pattern, panel.levels, window)
-  prove due_along(panel.rules[index], rule.pattern, panel.levels, kept, round[..0]).size == 0
 }
 
 proof fn rules_agree(panel: Panel, chart: Chart, rounds: [List<F64?>], log: [F64?], count: Int) {

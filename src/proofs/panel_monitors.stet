@@ -23,26 +23,11 @@ pub proof fn forgets_just_as_declared(panel: Panel, log: [List<F64?>], position:
     == not is_forgotten(position, panel, log)
 
   earlier = log[..log.size - 1]
-  prove every at in 0..earlier.size {
-    identical(earlier[..at + 1], log[..at + 1])
-      and was_rejected(at, panel, earlier) == was_rejected(at, panel, log)
-  }
 
-  prove identical(log[..log.size], log)
   if position < earlier.size {
     forgets_just_as_declared(panel, earlier, position, level)
   } else {
     prove entries_of(position, log[position])[level].level == level
-  }
-}
-
-pub proof fn only_one_is_right(a: RoundOutcome, b: RoundOutcome, panel: Panel, log: [List<F64?>]) {
-  require is_right(a, panel, log), is_right(b, panel, log)
-
-  claim identical(a, b)
-
-  prove every i, firing in a.firings {
-    identical(as_due(a.firings)[i], as_due(b.firings)[i]) and identical(firing, b.firings[i])
   }
 }
 
@@ -64,10 +49,6 @@ pub proof fn firings_are_honest(outcome: RoundOutcome, panel: Panel, log: [List<
     forgets_just_as_declared(panel, earlier, entry.position, entry.level)
   }
 
-  prove every entry in kept + round {
-    if entry.reading() is some(r) { may_cite(r, panel, log) }
-  }
-
   prove every rule in panel.rules {
     every firing in due(rule, panel.levels, kept, round) {
       firing.rule == rule
@@ -81,11 +62,6 @@ pub proof fn firings_are_honest(outcome: RoundOutcome, panel: Panel, log: [List<
   prove every firing in as_due(outcome.firings) {
     panel.rules.has(firing.rule)
       and is_well_cited(firing.rule, firing.readings, panel.levels, outcome.position)
-      and are_among(firing.readings, kept + round)
-  }
-
-  prove every i, firing in outcome.firings {
-    identical(as_due(outcome.firings)[i].readings, firing.readings)
       and are_among(firing.readings, kept + round)
   }
 }
@@ -189,7 +165,6 @@ proof fn run_is_in_order(entries: [Entry], sequence: Sequence, on_missing: OnMis
 
   if entries.size > 0 {
     run_is_in_order(entries[..entries.size - 1], sequence, on_missing)
-    run_is_from_entries(entries[..entries.size - 1], sequence, on_missing)
   }
 }
 
@@ -265,9 +240,7 @@ proof fn due_is_honest(
     along_is_honest(rule, pattern, levels, kept, round, position)
   } else if rule.pattern is :spread(line) and is_spread(line, levels, round) {
     prove every i, entry in round { identical((kept + round)[kept.size + i], entry) }
-    prove come_in_order(round)
     spread_is_honest(rule, line, levels, round, position)
-    prove are_among(all_beyond(line, levels, round), kept + round)
   }
 }
 
@@ -288,11 +261,7 @@ proof fn spread_is_honest(
   run_is_from_entries(round, :of_all, :bridge)
   run_is_in_order(round, :of_all, :bridge)
   prove are_among(cited, round)
-  prove every r in cited { r.position == position }
   prove is_in_order(cited)
   prove any r in cited { lies_in(levels, :above(line), r) }
   prove any r in cited { lies_in(levels, :below(line), r) }
-  prove every r in cited {
-    not (lies_in(levels, :above(line), r) and lies_in(levels, :below(line), r))
-  }
 }

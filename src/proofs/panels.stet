@@ -81,7 +81,6 @@ proof fn round_so_far(entries: [Entry], levels: Int) {
 
   claim run_of(entries, :of_round(place.0), :bridge).size == place.1
 
-  run_is_from_entries(entries, :of_round(place.0), :bridge)
   if place.1 > 0 { round_so_far(entries[..entries.size - 1], levels) }
 }
 
@@ -97,11 +96,6 @@ proof fn completes_on_a_side(pattern: Pattern, levels: [Level], window: [LevelRe
 
   claim completes(pattern, levels, window)
     == any side in sides_of(pattern) { has_enough(levels, side, count_of(pattern), window) }
-
-  newest = window.last() else return
-  if pattern is :run(_, :same_side(line)) | :zone(_, _, :same_side(line)) {
-    prove not (lies_in(levels, :above(line), newest) and lies_in(levels, :below(line), newest))
-  }
 }
 
 proof fn trigger_has_enough(
@@ -153,7 +147,6 @@ proof fn pattern_fires_alike(
 
   newest = round.last() else return
   entries = kept + round
-  prove identical(entries[..entries.size - 1], kept + round[..round.size - 1])
   pattern_fires_alike(rule, pattern, triggers, levels, kept, round[..round.size - 1])
   window = window_of(rule, pattern, newest.position, newest.level, entries)
   completes_on_a_side(pattern, levels, window)
@@ -184,9 +177,7 @@ proof fn round_starts_empty(kept: [Entry], round: [Entry], position: Int) {
 
   if round.size == 0 {
     run_is_from_entries(kept, :of_round(position), :bridge)
-    prove identical(kept + round, kept)
   } else {
-    prove identical((kept + round)[..kept.size + round.size - 1], kept + round[..round.size - 1])
     round_starts_empty(kept, round[..round.size - 1], position)
   }
 }
@@ -260,10 +251,7 @@ proof fn fire_in_round(triggers: [Trigger], levels: [Level], kept: [Entry], roun
     == (have_fired(triggers, levels, kept)
       or any trigger in triggers { fires_during(trigger, levels, kept, round) })
 
-  if round.size == 0 {
-    prove identical(kept + round, kept)
-  } else {
-    prove identical((kept + round)[..kept.size + round.size - 1], kept + round[..round.size - 1])
+  if round.size > 0 {
     fire_in_round(triggers, levels, kept, round[..round.size - 1])
   }
 }
@@ -284,12 +272,7 @@ proof fn round_is_in_turn(kept: [Entry], position: Size, values: [F64?], size: I
 
   claim are_in_turn(kept + round[..size], values.size)
 
-  if size == 0 {
-    prove identical(kept + round[..size], kept)
-  } else {
-    prove identical((kept + round[..size])[..kept.size + size - 1], kept + round[..size - 1])
-    round_is_in_turn(kept, position, values, size - 1)
-  }
+  if size > 0 { round_is_in_turn(kept, position, values, size - 1) }
 }
 
 proof fn log_is_in_turn(log: [List<F64?>], levels: Int) {
@@ -304,7 +287,6 @@ proof fn log_is_in_turn(log: [List<F64?>], levels: Int) {
   values = log.last() else return
   log_is_in_turn(log[..log.size - 1], levels)
   round_is_in_turn(all_entries(log[..log.size - 1]), log.size - 1, values, levels)
-  prove identical(entries_of(log.size - 1, values)[..levels], entries_of(log.size - 1, values))
 }
 
 proof fn has_columns(
@@ -348,7 +330,4 @@ proof fn fire_alike(panel: Panel, triggers: [Trigger], log: [List<F64?>]) {
 
   prove (all_due(panel.rules, levels, kept, round).size > 0)
     == any rule in panel.rules { due(rule, levels, kept, round).size > 0 }
-  prove every size in 1..=earlier.size { identical(earlier[..size], log[..size]) }
-  prove identical(log[..log.size], log)
-  prove panel.has_fired(log) == (panel.has_fired(earlier) or due_at_end(panel, log).size > 0)
 }
