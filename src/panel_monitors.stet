@@ -219,12 +219,18 @@ fn responsible(pattern: Pattern, levels: [Level], window: [LevelReading]) -> Lis
   claim if result is some(cited) { identical(cited, involved(pattern, levels, window)) }
 
   newest = try window.last()
+  zones = levels[newest.level].zones
   match pattern {
-    :run(count, region) | :zone(count, _, region) => {
-      side = side_of(levels[newest.level].zones, region, newest.value)
-      if not levels[newest.level].zones.is_in(side, newest.value) { return none }
-      hits = window.filter(r => levels[r.level].zones.is_in(side, r.value))
-      if hits.size < count { none } else { hits }
+    :run(count, region) => {
+      side = side_of(zones, region, newest.value)
+      if window.size < count or not window.all(r => r.is_in(side, levels)) { return none }
+      copy window
+    }
+    :zone(count, _, region) => {
+      side = side_of(zones, region, newest.value)
+      if not newest.is_in(side, levels) { return none }
+      if window.count(r => r.is_in(side, levels)) < count { return none }
+      window.filter(r => r.is_in(side, levels))
     }
     :trend(count, direction) => {
       if window.size < count { return none }
@@ -257,9 +263,13 @@ fn spread_beyond(
     }
   }
 
-  has_high = beyond.any(r => levels[r.level].zones.is_in(:above(line), r.value))
-  has_low = beyond.any(r => levels[r.level].zones.is_in(:below(line), r.value))
+  has_high = beyond.any(r => r.is_in(:above(line), levels))
+  has_low = beyond.any(r => r.is_in(:below(line), levels))
   if has_high and has_low { beyond } else { none }
+}
+
+fn LevelReading.is_in(self, region: Region, levels: [Level]) -> Bool {
+  levels[@level].zones.is_in(region, @value)
 }
 
 // The claims are written in terms of these definitions, which are never compiled. A log is every
