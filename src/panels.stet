@@ -154,7 +154,7 @@ pub data WrongLevelCount { expected: Size }
 
 pub WrongLevelCount is Shown {
   fn text(self) -> Text {
-    "the panel needs probabilities for each of its levels, and has {@expected}"
+    "the panel needs {@expected.with_noun("set", "sets")} of probabilities, one for each level"
   }
 }
 

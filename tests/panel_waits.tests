@@ -120,3 +120,6 @@ test "each level needs probabilities of its own, which fit its zones" {
     Probabilities { below: [0.5], above: [0.5] },
   ]) fails InvalidProbabilities.wrong_zone_count(4, 4)
 }
+
+expect "{WrongLevelCount { expected: 2 }}"
+  == "the panel needs 2 sets of probabilities, one for each level"
