@@ -1,5 +1,5 @@
 # runrules
-A Stet package that notices a process drifting while every single reading stays within its limits. You give it a center, zone boundaries and a table of rules. It gives each reading a verdict of `accept`, `warn` or `reject`, with the readings responsible. It also works out how long zone rules take to fire by chance.
+A Stet package that notices a process drifting while every single reading stays within its limits. You give it a center, zone boundaries and a table of rules. It gives each reading a verdict of `accept`, `warn` or `reject`, with the readings responsible. It also works out how long zone rules take to fire by chance. A [panel](#panels) does the same for several control levels that are measured together.
 
 Add it to your project with `stet add PATH_TO_THIS_FOLDER quality/runrules`, and then:
 
@@ -73,6 +73,74 @@ A monitor keeps at most about twice its longest window, and a reading takes time
 - How often a trend fires doesn't follow from the zones' probabilities, so a chart with one is refused. Leave those out with `rules.filter(rule => rule.pattern.is_about_zones())`. To get the wait for a rejection, leave out the rules that only warn.
 - A state is something that the rules may have to remember of past readings. Every state that can be reached counts, however unlikely. If they need more than `state_budget`, which is 100,000 by default, the call fails with `:over_budget`. The budget doesn't limit the time, which grows with the states times the longest window. Nelson's zone rules took a millisecond, 16 of 20 on one side took 40 ms, and a window of 100,000 took about two minutes.
 
+## Panels
+A laboratory measures two or three control materials at a time, and needs one verdict. A *panel* has named *levels*, each with its own zones, and one table of rules. A *round* gives one reading for each level, in the panel's order, and any may be missing.
+
+```stet
+import quality/runrules { Level, Panel, PanelMonitor, Probabilities, Zones }
+
+fn main() {
+  low = Level { name: "low", zones: Zones.by_sigma(center: 100.0, sigma: 2.0) }
+  high = Level { name: "high", zones: Zones.by_sigma(center: 200.0, sigma: 5.0) }
+  rules = runrules.westgard(on_missing: :bridge)
+  panel = Panel.new([low, high], rules, after_rejection: :start_afresh)
+
+  var monitor = PanelMonitor.new(panel)
+  _ = monitor.add_all([[101.0, 198.0], [none, 203.0]])
+  outcome = monitor.add([105.0, 189.0])
+  Console.print(outcome.verdict.name)  // reject
+  for firing in outcome.firings {
+    cited = firing.readings.map(r => "{r.position} {panel.levels[r.level].name}").join(", ")
+    Console.print("{firing.rule.name}: {cited}")  // The last is "spread beyond 2 sigma: 2 low, 2 high".
+  }
+
+  // The first rule only warns, so it's left out of the wait for a rejection.
+  wait = Panel.new([low, high], rules[1..], :start_afresh).false_alarm_wait([
+    Probabilities.normal(low.zones, mean: 100.0, sigma: 2.0),
+    Probabilities.normal(high.zones, mean: 200.0, sigma: 5.0),
+  ])
+  Console.print("a false rejection after {wait.to_fixed(0)} rounds")  // 64, on average
+}
+```
+
+A `PanelRule` is like a chart's rule, but its pattern also declares its scope, as in `:across_levels(:run(4, :same_side(1)))`.
+
+| Pattern | What it judges |
+|-|-|
+| `:each_level(pattern)` | Every level's own readings separately, as a chart does. |
+| `:across_levels(pattern)` | All readings as one sequence, by round and then by level, each against its own level's zones. It's tried on every reading, so it can fire twice in a round. A missing reading is a gap at its place. |
+| `:this_round(pattern)` | The same, but it never looks at an earlier round. |
+| `:spread(line)` | This round alone. It fires once if there are readings beyond the line on both sides, whatever is missing, and cites all that are beyond it. |
+
+Each outcome has the round's position (from 0), its values, its verdict and its firings, in the table's order and then by the level that set them off. A cited reading gives its round's position, its level's place in the panel, and its value. A round with a NaN or the wrong number of readings fails with `InvalidRound`, which gives its position, and nothing of its batch is taken.
+
+A rejected round is judged in full, and the panel declares what follows. Positions carry on regardless, and a round that only warns is always kept.
+
+| After a rejection | Later rounds |
+|-|-|
+| `:keep` | See it, as on a chart. |
+| `:drop` | Are judged as if it had never come, so its missing readings break nothing. The rounds before it still count. |
+| `:start_afresh` | See neither it nor anything before it, in any rule or on any level. |
+
+`Panel.new` fails with `:no_levels`, or with `:unusable_rule` and the first such rule's place, name and flaw. If a level lacks the rule's line, the flaw names the first that does. A rule is unusable if any level's chart would refuse it, or if it's a trend that isn't for each level, a rule for this round whose count exceeds the number of levels, or a spread with only one level or without its line on each side of every level.
+
+`runrules.westgard(on_missing)` returns Westgard's table for two levels, which need three boundaries on each side. The first rule warns, and the rest reject whether or not it fired.
+1. One beyond line 2, each level.
+2. One beyond line 3, each level.
+3. Two in a row beyond line 2 on one side, each level.
+4. The same, this round.
+5. A spread at line 2.
+6. Four in a row beyond line 1 on one side, each level.
+7. The same, across levels.
+8. Ten in a row on one side, each level.
+9. The same, across levels.
+
+A monitor keeps one window of readings for each rule, or one on every level for a rule about each level. A round takes time in proportion to the levels times the rules' windows at worst. Westgard's table judged about 2 million rounds a second on one core.
+
+`panel.false_alarm_wait(probabilities, state_budget)` takes a list with each level's probabilities, and fails with `WrongLevelCount` if there are more or fewer. It returns the expected number of rounds up to and including the first with any firing, taking the levels as independent, so what follows a rejection makes no difference. Its precision, its default budget and its other refusals are a chart's.
+
+The budget limits the states that the rules can be in when any one level's reading comes, counting what they remember of the round so far. Rules for each level multiply their states with every level. Westgard's rejecting rules took 40 ms for two levels. For three they're over the default budget, and with one of 3 million they took 10 s and 3.4 GB. A state also takes more memory with every level, so lower the budget if you have dozens: with 100 levels, those rules took 4 GB to reach the default.
+
 ## What's proved
 For all zones and charts:
 - Zones are accepted exactly when their lines are finite and each boundary is farther out than the one before. `Zones.new` keeps the lines that it's given.
@@ -95,10 +163,23 @@ For the wait, which is worked out from a chain of states:
 - The chain is never larger than the budget that it's handed. That this is no larger than yours, and that the default is 100,000, are only tested.
 - The call always ends. That holds because the search has a limit of 1,000 windows ahead, which is checked on every call, and fails with `:not_settled` beyond it. For the longest windows, reaching that limit would take hours.
 
+For all panels, and any rounds, given singly or in batches:
+- A panel keeps the levels, rules and choice after a rejection that it's given. It's accepted exactly when it has a level and each rule is usable, and a refusal gives the place and name of the first that isn't.
+- A round gets exactly the firings that its rules call for, in their scopes and with gaps treated as declared, in the table's order and then by level. Each cites all the readings responsible, and the most severe sets the verdict.
+- Each cited reading was really given, at that position and level. A firing's readings are in order, end in the round being judged, are in the rule's scope and satisfy its pattern.
+- No firing cites a reading that was declared forgotten. The rules are tried on a history that has every other reading and gap.
+- However the rounds are cut into batches, they get the outcomes that they get singly (proved.stet).
+- A batch is refused exactly when a round has a NaN or the wrong number of readings. The refusal gives the first such round's position, and the monitor is unchanged.
+- No window that a monitor keeps is longer than its rule's, however many rounds have come.
+- A one-level panel that keeps rejected rounds, with a chart's rules for each level or across levels, gives that chart's positions, verdicts, firings and cited readings.
+- The wait's chain raises its alarm in the very round in which a new monitor first fires, for any rounds whose readings are in zones whose probability isn't 0, with none missing. It has no more states at any level than the budget that it's handed. As for a chart, that it's handed your probabilities and no more than your budget, and the number that's worked out from it, are only tested.
+- The wait is infinite only if no such rounds would ever set off a rule. It fails with `:over_budget` only if they lead to more states at some level than you allowed. The call always ends, by the same limit as a chart's.
+
 ## What's only tested
 - The number that's given for a wait, and its nine digits. Waits are compared with published values, with formulas, and with a slow model that asks a real monitor, for windows of up to 8 and lopsided zones. The formulas go up to 100,000 zones, and slow/long_window.stet, which is run by hand, to a window of 100,000.
-- That a wait is given when it should be: `:too_long` is only for waits beyond 1e300, and the wait is infinite whenever no rule can fire. No chart is known that fails with `:not_settled`, or needs more than 25 windows. Windows so long that they need more than the default budget haven't been tried.
-- Which probabilities are refused, and the reason that any refusal gives.
-- `by_sigma`'s boundaries, the values of the normal probabilities, and the two ready-made tables.
+- The number that's given for a panel's wait. It's compared with Westgard's table's known values, with formulas for up to 61 levels, and with a slow model that asks a real monitor, for up to 5 levels. A one-level panel's wait, and the budget that it needs, are compared with its chart's.
+- That a wait is given when it should be, for a chart or a panel: `:too_long` is only for waits beyond 1e300, and the wait is infinite whenever no rule can fire. No chart or panel is known that fails with `:not_settled`, and no chart that needs more than 25 windows. Windows so long that they need more than the default budget haven't been tried.
+- Which probabilities are refused, and the reason that any refusal gives, including the level that it names.
+- `by_sigma`'s boundaries, the values of the normal probabilities, and the three ready-made tables.
 
 Indexes and arithmetic are checked at run time where the compiler couldn't prove them safe.
