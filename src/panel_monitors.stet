@@ -5,8 +5,8 @@ part proofs/one_level, proofs/panel_monitors
 import ./charts { Chart, OnMissing, Rule }
 import ./monitors { Outcome, Verdict, is_nan, verdict_for }
 import ./panels { AfterRejection, Level, Panel, PanelPattern, PanelRule }
-import ./patterns { Pattern, Reading, all_move, is_trend, side_of, size_of_window }
-import ./zones { Region }
+import ./patterns { Pattern, Reading, all_move, is_trend, size_of_window }
+import ./zones { Region, Zones }
 
 // The position is that of the reading's round, and the level is a place in the panel, from 0.
 pub data LevelReading { position: Size, level: Size, value: F64 }
@@ -36,7 +36,14 @@ pub InvalidRound is Shown {
 
 // The latest readings of each sequence that a rule judges, oldest first. A rule for each level has
 // a window for every level, and any other has just one.
-type Windows = List<List<LevelReading>>
+type Windows = List<List<Marked>>
+
+// A reading is judged against its level's zones just once, as it comes, and keeps that mark.
+data Marked { reading: LevelReading, mark: Mark }
+
+// Whether a reading is in a rule's region. Readings only count together if their marks are equal,
+// so a rule about the same side has one for each side.
+type Mark = miss | hit | hit_above | hit_below
 
 pub type PanelMonitor {
   pub readonly panel: Panel,
@@ -60,7 +67,7 @@ fn empty_windows(panel: Panel) -> List<Windows> {
 
   panel.rules.map(rule => {
     sequences = if rule.pattern is :each_level(_) { panel.levels.size } else { 1 }
-    List.filled(sequences, List<LevelReading>())
+    List.filled(sequences, List<Marked>())
   })
 }
 
@@ -190,7 +197,12 @@ fn try_rule(
     invariant identical(as_due(firings), due_along(rule, pattern, levels, kept, round[..level]))
     invariant windows.size == (old windows).size
     invariant every lane, window in windows {
-      identical(window, window_of(rule, pattern, position, lane, kept + round[..level]))
+      are_marked(
+        window,
+        pattern,
+        levels,
+        window_of(rule, pattern, position, lane, kept + round[..level]),
+      )
     }
 
     spec entries = kept + round[..level + 1]
@@ -198,8 +210,9 @@ fn try_rule(
     edit window = windows[if rule.pattern is :each_level(_) { level } else { 0 }]
     if entry is some(value) {
       if window.size == pattern.window() { window.remove(0) }
-      window.push(LevelReading { position, level, value })
-      if responsible(pattern, levels, window) is some(readings) {
+      mark = mark_of(pattern, levels[level].zones, value)
+      window.push(Marked { reading: LevelReading { position, level, value }, mark })
+      if responsible(pattern, window) is some(readings) {
         firings.push(PanelFiring { rule, readings })
       }
     } else if rule.on_missing is :break_run {
@@ -210,32 +223,34 @@ fn try_rule(
   firings
 }
 
-// If the window's newest reading completes the pattern, returns the readings responsible. Unlike a
-// chart's, each is judged against the zones of its own level.
-fn responsible(pattern: Pattern, levels: [Level], window: [LevelReading]) -> List<LevelReading>? {
+fn mark_of(pattern: Pattern, zones: Zones, value: F64) -> Mark {
+  // A trend has no region.
+  (:run(_, region) | :zone(_, _, region)) = pattern else return :miss
+  :same_side(line) = region else return if zones.is_in(region, value) { :hit } else { :miss }
+  if zones.is_in(:above(line), value) { return :hit_above }
+  if zones.is_in(:below(line), value) { :hit_below } else { :miss }
+}
+
+// If the window's newest reading completes the pattern, returns the readings responsible.
+fn responsible(pattern: Pattern, window: [Marked]) -> List<LevelReading>? {
   proved require window.size <= size_of_window(pattern)
 
-  claim (result is not none) == completes(pattern, levels, window)
-  claim if result is some(cited) { identical(cited, involved(pattern, levels, window)) }
-
-  newest = try window.last()
-  zones = levels[newest.level].zones
+  mark = (try window.last()).mark
   match pattern {
-    :run(count, region) => {
-      side = side_of(zones, region, newest.value)
-      if window.size < count or not window.all(r => r.is_in(side, levels)) { return none }
-      copy window
+    :run(count, _) => {
+      if mark is :miss or window.size < count { return none }
+      if not window.all(each => each.mark == mark) { return none }
+      window.map(each => each.reading)
     }
-    :zone(count, _, region) => {
-      side = side_of(zones, region, newest.value)
-      if not newest.is_in(side, levels) { return none }
-      if window.count(r => r.is_in(side, levels)) < count { return none }
-      window.filter(r => r.is_in(side, levels))
+    :zone(count, _, _) => {
+      if mark is :miss or window.count(each => each.mark == mark) < count { return none }
+      window.filter_map(each => if each.mark == mark { each.reading } else { none })
     }
     :trend(count, direction) => {
       if window.size < count { return none }
-      readings = window.map(r => Reading { position: r.position, value: r.value })
-      if is_trend(direction, readings) { copy window } else { none }
+      readings =
+        window.map(each => Reading { position: each.reading.position, value: each.reading.value })
+      if is_trend(direction, readings) { window.map(each => each.reading) } else { none }
     }
   }
 }
@@ -474,9 +489,22 @@ spec fn hold(windows: Windows, rule: PanelRule, levels: [Level], kept: [Entry]) 
     and every level, window in windows {
       match rule.pattern {
         :each_level(pattern) | :across_levels(pattern) =>
-          identical(window, window_of(rule, pattern, 0, level, kept))
+          are_marked(window, pattern, levels, window_of(rule, pattern, 0, level, kept))
         :this_round(pattern) => window.size <= size_of_window(pattern)
         :spread(_) => window.size == 0
       }
     }
+}
+
+spec fn are_marked(
+  window: [Marked],
+  pattern: Pattern,
+  levels: [Level],
+  readings: [LevelReading],
+) -> Bool {
+  window.size == readings.size and every i, reading in readings {
+    identical(window[i].reading, reading)
+      and levels.get(reading.level) is some(level)
+      and window[i].mark == mark_of(pattern, level.zones, reading.value)
+  }
 }
