@@ -50,6 +50,7 @@ pub type PanelFiring = panel_monitors.PanelFiring
 pub type LevelReading = panel_monitors.LevelReading
 pub type InvalidRound = panel_monitors.InvalidRound
 pub type RoundFlaw = panel_monitors.RoundFlaw
+pub type NoSuchLevel = panel_monitors.NoSuchLevel
 
 // The tables below are for Zones.by_sigma. In a chart's, a reading beyond three sigma is rejected,
 // and the other patterns only warn. Each is a plain list, so a caller can change a severity or drop

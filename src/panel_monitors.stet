@@ -4,7 +4,7 @@ part proofs/one_level, proofs/panel_monitors
 
 import ./charts { Chart, OnMissing, Rule }
 import ./monitors { Outcome, Verdict, is_nan, verdict_for }
-import ./panels { AfterRejection, Level, Panel, PanelPattern, PanelRule }
+import ./panels { AfterRejection, InvalidPanel, Level, Panel, PanelPattern, PanelRule }
 import ./patterns { Pattern, Reading, all_move, is_trend, size_of_window }
 import ./zones { Region, Zones }
 
@@ -32,6 +32,12 @@ pub InvalidRound is Shown {
       :not_a_number(level) => "has a reading that isn't a number, for level {level}"
     }
   }
+}
+
+pub data NoSuchLevel { level: Int }
+
+pub NoSuchLevel is Shown {
+  fn text(self) -> Text { "the panel has no level at place {@level}" }
 }
 
 // The latest readings of each sequence that a rule judges, oldest first. A rule for each level has
@@ -119,6 +125,16 @@ pub fn PanelMonitor.add_all(edit self, rounds: [List<F64?>]) -> List<RoundOutcom
   }
 
   outcomes
+}
+
+// Gives the level at this place, from 0, new zones from the next round on. Its earlier readings
+// still count, as they were judged when they came, so no run is lost.
+pub fn PanelMonitor.change_zones(edit self, level: Int, take zones: Zones)
+    fails NoSuchLevel | InvalidPanel {
+  if not (0 <= level < @panel.levels.size) { fail NoSuchLevel { level } }
+  var levels = @panel.levels
+  levels[level].zones = zones
+  @panel = Panel.new(levels, @panel.rules, @panel.after_rejection)
 }
 
 fn flaw_in(values: [F64?], panel: Panel) -> RoundFlaw? {

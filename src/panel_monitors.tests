@@ -1,7 +1,6 @@
 import ./charts { OnMissing }
 import ./helpers { low_and_high, panel_rule }
 import ./panels { PanelPattern }
-import ./zones { Zones }
 
 fn monitor_of(rules: [PanelRule], after_rejection: AfterRejection = :keep) -> PanelMonitor {
   PanelMonitor.new(Panel.new(low_and_high(), rules, after_rejection))
@@ -10,7 +9,10 @@ fn monitor_of(rules: [PanelRule], after_rejection: AfterRejection = :keep) -> Pa
 // The position and level of each reading that each firing cites, in the last of the rounds.
 fn cited(rule: PanelRule, rounds: [List<F64?>]) -> List<List<(Size, Size)>> {
   var monitor = monitor_of([rule])
-  outcome = monitor.add_all(rounds)[rounds.size - 1]
+  cited_in(monitor.add_all(rounds)[rounds.size - 1])
+}
+
+fn cited_in(outcome: RoundOutcome) -> List<List<(Size, Size)>> {
   outcome.firings.map(firing => firing.readings.map(r => (r.position, r.level)))
 }
 
@@ -146,4 +148,81 @@ test "memory doesn't grow with the rounds, even while a bridged level stays miss
 test "a window may be far longer than the rounds" {
   rule = panel_rule(:across_levels(:zone(2, 1 << 56, :above(0))))
   expect cited(rule, [[101.0, 200.0], [100.0, 201.0]]) == [[(0, 0), (1, 1)]]
+}
+
+// Line 2 is at 104 and 116, where the first lot of "low" has it at 96 and 104.
+fn new_lot() -> Zones { Zones.by_sigma(110.0, 3.0) }
+
+// What's cited in the last round, if "low" gets the new lot just before it.
+fn cited_by_new_lot(pattern: PanelPattern, rounds: [List<F64?>]) -> List<List<(Size, Size)>> {
+  var monitor = monitor_of([panel_rule(pattern, each(OnMissing.all))])
+  _ = monitor.add_all(rounds[..rounds.size - 1])
+  monitor.change_zones(0, new_lot())
+  cited_in(monitor.add(rounds[rounds.size - 1]))
+}
+
+test "a change alters one level's zones, and nothing else in the panel" {
+  (place, after_rejection) = (each(0, 1), each(AfterRejection.all))
+  rules = [panel_rule(:each_level(two_high)), panel_rule(:spread(1))]
+  var monitor = monitor_of(rules, after_rejection), levels = low_and_high()
+  monitor.change_zones(place, new_lot())
+  levels[place].zones = new_lot()
+  expect monitor.panel == Panel.new(levels, rules, after_rejection) and monitor.next_position == 0
+}
+
+test "an earlier reading isn't judged again by the new zones" {
+  two_low = each(Pattern.run(2, :below(2)), Pattern.zone(2, 3, :same_side(2)))
+  expect cited_by_new_lot(:each_level(two_low), [[100.0, 200.0], [103.0, 200.0]]).is_empty()
+  expect cited_by_new_lot(:across_levels(two_low), [[100.0, 200.0], [103.0, 200.0]]).is_empty()
+}
+
+test "a run carries on through a change, on every level and across them" {
+  rounds: List<List<F64?>> = [[105.0, 211.0], [117.0, 211.0]]
+  expect cited_by_new_lot(:each_level(two_high), rounds) == [[(0, 0), (1, 0)], [(0, 1), (1, 1)]]
+  expect cited_by_new_lot(:across_levels(:run(4, :same_side(2))), rounds)
+    == [[(0, 0), (0, 1), (1, 0), (1, 1)]]
+}
+
+test "a trend compares plain values, even from different lots" {
+  rounds: List<List<F64?>> = [[100.0, none], [101.0, none], [110.0, none]]
+  expect cited_by_new_lot(:each_level(:trend(3, :rising)), rounds) == [[(0, 0), (1, 0), (2, 0)]]
+}
+
+test "a dropped round takes neither a change nor the run before it away" {
+  out = panel_rule(:each_level(:run(1, :above(3))), severity: :reject)
+  var monitor = monitor_of([panel_rule(:each_level(two_high)), out], :drop)
+  _ = monitor.add([105.0, 200.0])
+  monitor.change_zones(0, new_lot())
+  expect monitor.add([110.0, 220.0]).verdict == :reject
+  expect cited_in(monitor.add([117.0, 200.0])) == [[(0, 0), (2, 0)]]
+}
+
+test "a refused change leaves the monitor just as it was" {
+  var monitor = monitor_of([panel_rule(:each_level(two_high)), panel_rule(:spread(1))])
+  _ = monitor.add([105.0, 211.0])
+  before = copy monitor
+
+  place = each(-1, 2, Int.min_value(), Int.max_value())
+  expect monitor.change_zones(place, new_lot()) fails NoSuchLevel { level } and level == place
+  expect monitor.change_zones(1, Zones.new(0.0, [], [1.0, 2.0])) fails :unusable_rule(
+    1,
+    _,
+    :no_such_line(1, "high"),
+  )
+  expect monitor.panel == before.panel and monitor.windows == before.windows
+  expect monitor.next_position == 1
+}
+
+expect "{NoSuchLevel { level: 2 }}" == "the panel has no level at place 2"
+
+test "a bridged reading keeps its mark through any number of changes, which take no memory" {
+  var monitor = monitor_of([panel_rule(:each_level(two_high))])
+  _ = monitor.add([105.0, none])
+  for center in 0..=1000 {
+    monitor.change_zones(0, Zones.by_sigma(F64(center), 1.0))
+    expect monitor.add([none, none]).verdict == :accept
+    expect monitor.windows[0].sum(window => window.size) == 1
+  }
+
+  expect cited_in(monitor.add([1003.0, none])) == [[(0, 0), (1002, 0)]]
 }
