@@ -1,33 +1,50 @@
 // A laboratory's cases, with Westgard's table. Its rules go by their numbers, from 1.
 
 import runrules {
-  AfterRejection, InvalidRound, Level, OnMissing, Panel, PanelMonitor, Pattern, Zones, westgard,
+  AfterRejection, InvalidRound, Level, NoSuchLevel, OnMissing, Panel, PanelMonitor, Pattern,
+  Probabilities, RoundOutcome, Zones, westgard,
 }
 import /src/helpers { low_and_high, panel_rule }
 
-// Each round's verdict and firings. "3: 0 low, 1 low" is rule 3, citing the low readings at
-// positions 0 and 1. The rounds have to get the same outcomes singly as in one batch.
+// A round's verdict and firings. "3: 0 low, 1 low" is rule 3, citing the low readings at positions
+// 0 and 1.
+fn described(outcome: RoundOutcome, panel: Panel) -> Text {
+  var text: Text = outcome.verdict.name
+  for firing in outcome.firings {
+    number = 1 + (panel.rules.find(firing.rule) else panic("it's one of the panel's rules"))
+    cited = firing.readings.map(r => "{r.position} {panel.levels[r.level].name}")
+    text.add("; {number}: {cited.join(", ")}")
+  }
+
+  text
+}
+
+// The rounds have to get the same outcomes singly as in one batch, at the monitor's next positions.
+fn fed(edit monitor: PanelMonitor, rounds: [List<F64?>]) -> List<Text> {
+  start = monitor.next_position
+  var batched = copy monitor
+  outcomes = rounds.map(round => monitor.add(round))
+  expect batched.add_all(rounds) == outcomes
+  expect outcomes.map(outcome => outcome.position - start) == List.filled_by(rounds.size, i => i)
+  outcomes.map(outcome => described(outcome, monitor.panel))
+}
+
+fn new_monitor(
+  after_rejection: AfterRejection = :start_afresh,
+  on_missing: OnMissing = :bridge,
+) -> PanelMonitor {
+  monitor = PanelMonitor.new(Panel.new(low_and_high(), westgard(on_missing), after_rejection))
+  expect monitor.next_position == 0
+  monitor
+}
+
 fn judged(
   rounds: [List<F64?>],
   after_rejection: AfterRejection = :start_afresh,
   on_missing: OnMissing = :bridge,
 ) -> List<Text> {
-  panel = Panel.new(low_and_high(), westgard(on_missing), after_rejection)
-  var single = PanelMonitor.new(panel), batched = PanelMonitor.new(panel)
-  outcomes = rounds.map(round => single.add(round))
-  expect batched.add_all(rounds) == outcomes
-  expect outcomes.map(outcome => Int(outcome.position)) == List.filled_by(rounds.size, i => i)
-
-  outcomes.map(outcome => {
-    var text: Text = outcome.verdict.name
-    for firing in outcome.firings {
-      number = 1 + (panel.rules.find(firing.rule) else panic("it's one of the panel's rules"))
-      cited = firing.readings.map(r => "{r.position} {panel.levels[r.level].name}")
-      text.add("; {number}: {cited.join(", ")}")
-    }
-
-    text
-  })
+  var monitor = new_monitor(after_rejection, on_missing)
+  fed(edit monitor, rounds)
 }
 
 test "both levels high, or one high and one low, reject a round" {
@@ -131,4 +148,76 @@ test "a refused batch takes no position, and starts no run" {
 test "every rule of the table treats gaps as its caller declares" {
   on_missing = each(OnMissing.all)
   expect westgard(on_missing).all(rule => rule.on_missing == on_missing)
+}
+
+fn open_new_lot(edit monitor: PanelMonitor) { monitor.change_zones(0, Zones.by_sigma(110.0, 3.0)) }
+
+test "a new lot can come before the first round" {
+  var monitor = new_monitor()
+  open_new_lot(edit monitor)
+  expect fed(edit monitor, [[110.0, 200.0], [117.0, 200.0], [100.0, 200.0]])
+    == ["accept", "warn; 1: 1 low", "reject; 1: 2 low; 2: 2 low"]
+}
+
+test "positions carry on after a new lot" {
+  var monitor = new_monitor()
+  expect fed(edit monitor, [[100.0, 200.0], [107.0, 200.0]])
+    == ["accept", "reject; 1: 1 low; 2: 1 low"]
+  open_new_lot(edit monitor)
+  expect monitor.next_position == 2
+  expect fed(edit monitor, [[110.0, 200.0], [107.0, 200.0]]) == ["accept", "accept"]
+}
+
+test "a new lot on one level costs the other none of its runs" {
+  var monitor = new_monitor()
+  expect fed(edit monitor, [[100.0, 211.0]]) == ["warn; 1: 0 high"]
+  open_new_lot(edit monitor)
+  expect fed(edit monitor, [[110.0, 211.0]]) == ["reject; 1: 1 high; 3: 0 high, 1 high"]
+}
+
+test "a new lot outlasts a fresh start, and serves the rules about one round" {
+  var monitor = new_monitor()
+  open_new_lot(edit monitor)
+  expect fed(edit monitor, [[117.0, 211.0], [117.0, 189.0], [116.0, 189.0]]) == [
+    "reject; 1: 0 low; 1: 0 high; 4: 0 low, 0 high",
+    "reject; 1: 1 low; 1: 1 high; 5: 1 low, 1 high",
+    "warn; 1: 2 high",
+  ]
+}
+
+test "any level can change, and the later of two changes stands" {
+  var monitor = new_monitor()
+  open_new_lot(edit monitor)
+  monitor.change_zones(1, Zones.by_sigma(190.0, 4.0))
+  monitor.change_zones(0, Zones.by_sigma(90.0, 1.0))
+  expect fed(edit monitor, [[90.0, 190.0], [92.5, 190.0], [90.0, 203.0]])
+    == ["accept", "warn; 1: 1 low", "reject; 1: 2 high; 2: 2 high"]
+}
+
+test "a refused change costs no run, and leaves the zones as they were" {
+  var monitor = new_monitor()
+  expect fed(edit monitor, [[105.0, 200.0]]) == ["warn; 1: 0 low"]
+  expect monitor.change_zones(2, Zones.by_sigma(110.0, 3.0)) fails NoSuchLevel { level: 2 }
+
+  short = Zones.new(110.0, [107.0, 104.0], [113.0, 116.0, 119.0])
+  expect monitor.change_zones(0, short) fails :unusable_rule(
+    1,
+    "1 beyond 3 sigma",
+    :no_such_line(0, "low"),
+  )
+  expect fed(edit monitor, [[105.0, 200.0]]) == ["reject; 1: 1 low; 3: 0 low, 1 low"]
+}
+
+test "the monitor's panel shows the new lot, and gives its wait" {
+  var monitor = PanelMonitor.new(Panel.new(low_and_high(), westgard(:bridge)[1..2], :start_afresh))
+  open_new_lot(edit monitor)
+  (low, high) = (monitor.panel.levels[0], monitor.panel.levels[1])
+  expect low.name == "low" and low.zones.center == 110.0
+
+  (mean, sigma, expected) = each((110.0, 3.0, "185.4495"), (100.0, 2.0, "1.4445"))
+  wait = monitor.panel.false_alarm_wait([
+    Probabilities.normal(low.zones, mean, sigma),
+    Probabilities.normal(high.zones, 200.0, 5.0),
+  ])
+  expect wait.to_fixed(4) == expected
 }
