@@ -3,13 +3,13 @@
 
 import random
 import runrules {
-  AfterRejection, Chart, Direction, Level, Monitor, OnMissing, Panel, PanelMonitor, PanelPattern,
-  PanelRule, Pattern, Region, Rule, Severity, Verdict, Zones,
+  AfterRejection, Chart, Direction, InvalidPanel, Level, Monitor, OnMissing, Panel, PanelMonitor,
+  PanelPattern, PanelRule, Pattern, Region, RoundOutcome, Rule, Severity, Verdict, Zones,
 }
 import /src/helpers { panel_rule, some_region }
 
-// Each level's lines, from the center outward. They overlap, so that a reading would often be
-// judged differently against another level's zones.
+// Each lot's lines, from the center outward. They overlap, so that a reading would often be judged
+// differently against another lot's zones. Each level starts with the lot at its own place.
 const lines_above: List<List<F64>> = [
   [10.0, 11.0, 13.0],
   [8.0, 9.0, 12.0, 14.0],
@@ -18,15 +18,15 @@ const lines_above: List<List<F64>> = [
 
 const lines_below: List<List<F64>> = [[10.0, 8.0, 6.0], [8.0, 7.0, 6.0], [11.0, 10.0, 7.0, 6.0]]
 
-// A reading's position, level and value.
-type Entry = (Int, Int, F64?)
+// A reading's position, level and value, and the lot that its level had when it came.
+type Entry = (Int, Int, F64?, Int)
 
 fn is_over(line: Int, entry: Entry) -> Bool {
-  entry.2 is some(value) and lines_above[entry.1].count(each => value > each) > line
+  entry.2 is some(value) and lines_above[entry.3].count(each => value > each) > line
 }
 
 fn is_under(line: Int, entry: Entry) -> Bool {
-  entry.2 is some(value) and lines_below[entry.1].count(each => value < each) > line
+  entry.2 is some(value) and lines_below[entry.3].count(each => value < each) > line
 }
 
 // Each of the groups of readings that could make up a pattern in the region.
@@ -111,13 +111,12 @@ fn some_rule(edit rng: random.Rng, levels: Size) -> PanelRule {
   panel_rule(pattern, OnMissing.all[rng.below(2)], Severity.all[rng.below(2)])
 }
 
+fn zones_of(lot: Int) -> Zones {
+  Zones.new(lines_above[lot][0], lines_below[lot][1..], lines_above[lot][1..])
+}
+
 fn first_levels(count: Size) -> List<Level> {
-  List.filled_by(count, i => {
-    Level {
-      name: "{i}",
-      zones: Zones.new(lines_above[i][0], lines_below[i][1..], lines_above[i][1..]),
-    }
-  })
+  List.filled_by(count, i => Level { name: "{i}", zones: zones_of(i) })
 }
 
 fn some_round(edit rng: random.Rng, levels: Size) -> List<F64?> {
@@ -131,13 +130,30 @@ test "single rounds and batches both get the model's outcomes" (seed: u32) {
   rounds = List.filled_by(60, _ => some_round(edit rng, levels))
   panel = Panel.new(first_levels(levels), rules, after_rejection)
 
+  // The levels that get another lot before each round.
+  chance_of_change = each(0.0, 0.1, 0.6)
+  changes = rounds.map(_ => {
+    count = if rng.chance(chance_of_change) { rng.between(1, 3) } else { 0 }
+    List.filled_by(count, _ => (rng.below(levels), rng.below(lines_above.size)))
+  })
+
   var single = PanelMonitor.new(panel), batched = PanelMonitor.new(panel), kept = List<Entry>()
-  outcomes = rounds.map(values => single.add(values))
-  for position, outcome in outcomes {
-    round: List<Entry> = List.filled_by(levels, level => (position, level, rounds[position][level]))
-    expected =
-      rules.flat_map(rule => citations(rule, kept, round).map(readings => (rule, readings)))
-    expect outcome.position == position and outcome.values == rounds[position]
+  var lots = List.filled_by(levels, level => Int(level)), outcomes = List<RoundOutcome>()
+  for position, values in rounds {
+    for (level, lot) in changes[position] {
+      single.change_zones(level, zones_of(lot))
+      lots[level] = lot
+    }
+
+    outcome = single.add(values)
+    outcomes.push(outcome)
+    round: List<Entry> =
+      List.filled_by(levels, level => (position, level, values[level], lots[level]))
+    expected = rules.flat_map(
+      rule => citations(rule, kept, round)
+        .map(readings => (rule, readings.map(e => (e.0, e.1, e.2))))
+    )
+    expect outcome.position == position and outcome.values == values
     expect expected == outcome.firings.map(firing => {
       (firing.rule, firing.readings.map(r => (Int(r.position), Int(r.level), some(r.value))))
     })
@@ -153,9 +169,43 @@ test "single rounds and batches both get the model's outcomes" (seed: u32) {
 
   while batched.next_position < rounds.size {
     start = batched.next_position
-    end = min(start + rng.below(20), rounds.size)
+    for (level, lot) in changes[start] { batched.change_zones(level, zones_of(lot)) }
+
+    unchanged = changes[start + 1..].find_where(due => not due.is_empty()) else rounds.size
+    end = min(start + min(rng.below(20), unchanged + 1), rounds.size)
     expect batched.add_all(rounds[start..end]) == outcomes[start..end]
   }
+}
+
+// Rejected rounds are kept here, since otherwise a change could cause a rejection that's forgotten.
+test "changes on the first level make no difference to another's own firings" (seed: u32) {
+  var rng = random.new(seed)
+  rules =
+    List.filled_by(12, _ => some_rule(edit rng, 3)).filter(rule => rule.pattern is :each_level(_))
+  var changed = PanelMonitor.new(Panel.new(first_levels(3), rules, :keep)), steady = copy changed
+  for _ in 0..60 {
+    changed.change_zones(0, zones_of(rng.below(lines_above.size)))
+    round = some_round(edit rng, 3)
+    expect changed.add(round).firings.filter(firing => firing.readings[0].level != 0)
+      == steady.add(round).firings.filter(firing => firing.readings[0].level != 0)
+  }
+}
+
+test "a change is refused just as a new panel with its zones is" (seed: u32) {
+  var rng = random.new(seed)
+  rules = List.filled_by(rng.below(4), _ => some_rule(edit rng, 3))
+  var levels = first_levels(3), monitor = PanelMonitor.new(Panel.new(levels, rules, :drop))
+  (place, zones) =
+    (each(0..3), Zones.new(0.0, [-1.0, -2.0][..each(0..3)], [1.0, 2.0][..each(0..3)]))
+  levels[place].zones = zones
+  expected = Panel.new(levels, rules, :drop) catch reason {
+    expect monitor.change_zones(place, zones) fails InvalidPanel(given) and given == reason
+    expect monitor.panel.levels == first_levels(3)
+    return
+  }
+
+  monitor.change_zones(place, zones)
+  expect monitor.panel == expected
 }
 
 test "a one-level panel that keeps rejected rounds agrees with its chart" (seed: u32) {
