@@ -142,7 +142,9 @@ fn feed_rounds_in_batches(
 }
 
 spec fn has_taken_rounds(monitor: PanelMonitor, start: PanelMonitor, rounds: [List<F64?>]) -> Bool {
-  identical(monitor.panel, start.panel) and identical(monitor.log, start.log + rounds)
+  identical(monitor.panel, start.panel)
+    and identical(monitor.lots, start.lots)
+    and identical(monitor.log, start.log + rounds)
 }
 
 spec fn are_right_rounds(
@@ -151,6 +153,6 @@ spec fn are_right_rounds(
   rounds: [List<F64?>],
 ) -> Bool {
   outcomes.size == rounds.size and every at, outcome in outcomes {
-    panel_monitors.is_right(outcome, start.panel, start.log + rounds[..at + 1])
+    panel_monitors.is_right(outcome, start.panel, start.lots, start.log + rounds[..at + 1])
   }
 }

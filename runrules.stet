@@ -52,6 +52,10 @@ pub type InvalidRound = panel_monitors.InvalidRound
 pub type RoundFlaw = panel_monitors.RoundFlaw
 pub type NoSuchLevel = panel_monitors.NoSuchLevel
 
+// These are only for claims, and never compiled.
+pub type Lots = panel_monitors.Lots
+pub type ZoneChange = panel_monitors.ZoneChange
+
 // The tables below are for Zones.by_sigma. In a chart's, a reading beyond three sigma is rejected,
 // and the other patterns only warn. Each is a plain list, so a caller can change a severity or drop
 // a rule.

@@ -5,7 +5,7 @@ part proofs/panel_chains
 
 import ./chains { Counter, Memory, Row, Streak, alarms, step_is_right, number_of, states_of }
 import ./markov { Stage }
-import ./panel_monitors { Entry, Sequence, lies_in, run_is_from_entries, run_of }
+import ./panel_monitors { Entry, Sequence, lies_in, run_is_from_entries, run_of, unchanged }
 import ./panels { Level }
 import ./probabilities { Chance }
 import ./zones { Region, Zones, zone_decides }
@@ -231,7 +231,7 @@ pub spec fn hits_of(
   levels: [Level],
   region: Region,
 ) -> [Bool] {
-  run_of(entries, sequence, :bridge).map(r => lies_in(levels, region, r))
+  run_of(entries, sequence, :bridge).map(r => lies_in(unchanged(levels), region, r))
 }
 
 pub spec fn Trigger.fires_on(self, levels: [Level], entries: [Entry]) -> Bool {
@@ -243,7 +243,7 @@ pub spec fn Trigger.fires_on(self, levels: [Level], entries: [Entry]) -> Bool {
     }
     :tally(count, first, last) => {
       newest.reading() is some(reading)
-        and lies_in(levels, last, reading)
+        and lies_in(unchanged(levels), last, reading)
         and hits_of(entries[..entries.size - 1], sequence, levels, first).count(is_hit => is_hit)
           >= count
     }

@@ -1,6 +1,6 @@
 // A panel's monitor takes its rounds in order, and gives one verdict on each.
 
-part proofs/one_level, proofs/panel_monitors
+part proofs/lots, proofs/one_level, proofs/panel_monitors
 
 import ./charts { Chart, OnMissing, Rule }
 import ./monitors { Outcome, Verdict, is_nan, verdict_for }
@@ -56,20 +56,24 @@ pub type PanelMonitor {
   pub readonly next_position: Size = 0,
   windows: List<Windows>,                                          // For each of the panel's rules.
   pub readonly log: ProofOnly<List<List<F64?>>> = proof_only([]),  // Every round so far.
+  pub readonly lots: ProofOnly<Lots>,                              // Every level's zones so far.
 }
   claim @log.size == @next_position
   claim every values in @log { values.size == @panel.levels.size }
-  claim all_hold(@windows, @panel, kept_of(@panel, @log))
+  claim @lots.have_led_to(@panel.levels, @next_position)
+  claim all_hold(@windows, @panel, @lots, kept_of(@panel, @lots, @log))
 
 pub fn PanelMonitor.new(take panel: Panel) -> PanelMonitor {
   claim identical(result.panel, old panel) and result.log.size == 0
+  claim identical(result.lots, unchanged(result.panel.levels))
 
   windows = empty_windows(panel)
-  PanelMonitor { panel, windows }
+  spec lots = unchanged(panel.levels)
+  PanelMonitor { panel, windows, lots: proof_only(lots) }
 }
 
 fn empty_windows(panel: Panel) -> List<Windows> {
-  claim all_hold(result, panel, [])
+  claim every lots: Lots { all_hold(result, panel, lots, []) }
 
   panel.rules.map(rule => {
     sequences = if rule.pattern is :each_level(_) { panel.levels.size } else { 1 }
@@ -83,10 +87,10 @@ pub fn PanelMonitor.add(edit self, values: [F64?]) -> RoundOutcome fails Invalid
   claim if fails InvalidRound { position, .. } { position == @log.size }
   claim if fails { identical(self, old self) }
   claim if succeeds {
-    identical(@log, old @log + [values]) and is_right(result, @panel, @log)
+    identical(@log, old @log + [values]) and is_right(result, @panel, @lots, @log)
   }
 
-  claim identical(@panel, old @panel)
+  claim identical(@panel, old @panel) and identical(@lots, old @lots)
 
   if flaw_in(values, @panel) is some(flaw) { fail InvalidRound { position: @next_position, flaw } }
   @judge(values)
@@ -106,10 +110,12 @@ pub fn PanelMonitor.add_all(edit self, rounds: [List<F64?>]) -> List<RoundOutcom
   }
 
   claim if succeeds {
-    every at, outcome in result { is_right(outcome, @panel, old @log + rounds[..at + 1]) }
+    every at, outcome in result {
+      is_right(outcome, @panel, @lots, old @log + rounds[..at + 1])
+    }
   }
 
-  claim identical(@panel, old @panel)
+  claim identical(@panel, old @panel) and identical(@lots, old @lots)
 
   for at, values in rounds {
     if flaw_in(values, @panel) is some(flaw) {
@@ -131,10 +137,42 @@ pub fn PanelMonitor.add_all(edit self, rounds: [List<F64?>]) -> List<RoundOutcom
 // still count, as they were judged when they came, so no run is lost.
 pub fn PanelMonitor.change_zones(edit self, level: Int, take zones: Zones)
     fails NoSuchLevel | InvalidPanel {
+  spec before = old @panel
+  spec has_level = 0 <= level < before.levels.size
+  spec wanted = with_zones(before.levels, level, old zones)
+
+  claim succeeds == (has_level and every rule in before.rules { rule.pattern.suits(wanted) })
+  claim (fails NoSuchLevel { .. }) == not has_level
+  claim never fails InvalidPanel.no_levels
+  claim if fails InvalidPanel.unusable_rule(index, name, _) {
+    before.rules.find_where(rule => not rule.pattern.suits(wanted)) == index
+      and name == before.rules[index].name
+  }
+
+  claim if fails { identical(self, old self) }
+  claim if succeeds {
+    identical(@panel.levels, wanted)
+      and @panel.rules == before.rules
+      and @panel.after_rejection == before.after_rejection
+      and identical(@lots, (old @lots).after(ZoneChange {
+        position: @log.size,
+        level,
+        zones: old zones,
+      }))
+  }
+
+  // It isn't a round, and no reading or gap is forgotten or brought back.
+  claim identical(@log, old @log)
+  claim identical(kept_of(@panel, @lots, @log), kept_of(before, old @lots, @log))
+
   if not (0 <= level < @panel.levels.size) { fail NoSuchLevel { level } }
+  spec change = ZoneChange { position: @next_position, level, zones }
   var levels = @panel.levels
   levels[level].zones = zones
-  @panel = Panel.new(levels, @panel.rules, @panel.after_rejection)
+  @panel = Panel.new(levels, copy @panel.rules, @panel.after_rejection)
+  proof past_stands(before, @panel, @lots, change, @log)
+  proof marks_stand(@windows, before, @lots, change, kept_of(before, @lots, @log))
+  @lots = proof_only(@lots.after(change))
 }
 
 fn flaw_in(values: [F64?], panel: Panel) -> RoundFlaw? {
@@ -145,26 +183,28 @@ fn flaw_in(values: [F64?], panel: Panel) -> RoundFlaw? {
 fn PanelMonitor.judge(edit self, values: [F64?]) -> RoundOutcome {
   proved require values.size == @panel.levels.size
 
-  claim identical(@log, old @log + [values]) and identical(@panel, old @panel)
-  claim is_right(result, @panel, @log)
+  claim identical(@log, old @log + [values])
+    and identical(@panel, old @panel)
+    and identical(@lots, old @lots)
+  claim is_right(result, @panel, @lots, @log)
 
-  spec kept = kept_of(@panel, @log)
+  spec kept = kept_of(@panel, @lots, @log)
   spec round = entries_of(@next_position, values)
   position = @next_position
   var windows = copy @windows, firings = List<PanelFiring>()
   for i, rule in @panel.rules {
-    invariant identical(as_due(firings), all_due(@panel.rules[..i], @panel.levels, kept, round))
+    invariant identical(as_due(firings), all_due(@panel.rules[..i], @lots, kept, round))
     invariant windows.size == @windows.size
     invariant every j, each in @panel.rules {
       if j < i {
-        hold(windows[j], each, @panel.levels, kept + round)
+        hold(windows[j], each, @panel.levels.size, @lots, kept + round)
       } else {
         identical(windows[j], @windows[j])
       }
     }
 
     firings.append(
-      try_rule(rule, @panel.levels, edit windows[i], position, values, proof_only(kept))
+      try_rule(rule, @panel.levels, edit windows[i], position, values, @lots, proof_only(kept))
     )
   }
 
@@ -187,21 +227,22 @@ fn try_rule(
   edit windows: Windows,
   position: Size,
   values: [F64?],
+  lots: ProofOnly<Lots>,
   kept: ProofOnly<List<Entry>>,
 ) -> List<PanelFiring> {
   proved require values.size == levels.size and levels.size >= 1 and rule.pattern.suits(levels)
-  proved require hold(windows, rule, levels, kept)
+  proved require lots.are_at(position, levels) and hold(windows, rule, levels.size, lots, kept)
   proved require every entry in kept { entry.position < position and entry.level < levels.size }
 
   spec round = entries_of(position, values)
 
-  claim hold(windows, rule, levels, kept + round)
-  claim identical(as_due(result), due(rule, levels, kept, round))
+  claim hold(windows, rule, levels.size, lots, kept + round)
+  claim identical(as_due(result), due(rule, lots, kept, round))
 
   pattern = match rule.pattern {
     :each_level(pattern) | :across_levels(pattern) | :this_round(pattern) => pattern
     :spread(line) => {
-      readings = spread_beyond(line, levels, position, values) else return []
+      readings = spread_beyond(line, levels, position, values, lots) else return []
       return [PanelFiring { rule, readings }]
     }
   }
@@ -210,13 +251,13 @@ fn try_rule(
   var firings = List<PanelFiring>()
   proof run_is_from_entries(kept, :of_round(position), rule.on_missing)
   for level, entry in values {
-    invariant identical(as_due(firings), due_along(rule, pattern, levels, kept, round[..level]))
+    invariant identical(as_due(firings), due_along(rule, pattern, lots, kept, round[..level]))
     invariant windows.size == (old windows).size
     invariant every lane, window in windows {
       are_marked(
         window,
         pattern,
-        levels,
+        lots,
         window_of(rule, pattern, position, lane, kept + round[..level]),
       )
     }
@@ -228,6 +269,7 @@ fn try_rule(
       if window.size == pattern.window() { window.remove(0) }
       mark = mark_of(pattern, levels[level].zones, value)
       window.push(Marked { reading: LevelReading { position, level, value }, mark })
+      proof marks_decide(window, pattern, lots, window_of(rule, pattern, position, level, entries))
       if responsible(pattern, window) is some(readings) {
         firings.push(PanelFiring { rule, readings })
       }
@@ -250,6 +292,9 @@ fn mark_of(pattern: Pattern, zones: Zones, value: F64) -> Mark {
 // If the window's newest reading completes the pattern, returns the readings responsible.
 fn responsible(pattern: Pattern, window: [Marked]) -> List<LevelReading>? {
   proved require window.size <= size_of_window(pattern)
+
+  claim (result is not none) == marks_complete(pattern, window)
+  claim if result is some(cited) { identical(cited, marks_involve(pattern, window)) }
 
   mark = (try window.last()).mark
   match pattern {
@@ -277,21 +322,32 @@ fn spread_beyond(
   levels: [Level],
   position: Size,
   values: [F64?],
+  lots: ProofOnly<Lots>,
 ) -> List<LevelReading>? {
-  proved require values.size == levels.size
+  proved require values.size == levels.size and lots.are_at(position, levels)
 
   spec round = entries_of(position, values)
 
-  claim (result is not none) == is_spread(line, levels, round)
-  claim if result is some(cited) { identical(cited, all_beyond(line, levels, round)) }
+  claim (result is not none) == is_spread(line, lots, round)
+  claim if result is some(cited) { identical(cited, all_beyond(line, lots, round)) }
 
   var beyond = List<LevelReading>()
   for level, entry in values {
-    invariant identical(beyond, all_beyond(line, levels, round[..level]))
+    invariant identical(beyond, all_beyond(line, lots, round[..level]))
 
     if entry is some(value) and levels[level].zones.is_in(:either_side(line), value) {
       beyond.push(LevelReading { position, level, value })
     }
+  }
+
+  proof run_is_from_entries(round, :of_all, :bridge)
+  prove every r in beyond { r.position == position and r.level < levels.size }
+  prove every r in beyond {
+    r.is_in(:above(line), levels) == lies_in(lots, :above(line), r)
+  }
+
+  prove every r in beyond {
+    r.is_in(:below(line), levels) == lies_in(lots, :below(line), r)
   }
 
   has_high = beyond.any(r => r.is_in(:above(line), levels))
@@ -311,11 +367,47 @@ pub spec fn is_bad(values: [F64?], panel: Panel) -> Bool {
     or any value in values { value is some(number) and number.is_nan() }
 }
 
-pub spec fn is_right(outcome: RoundOutcome, panel: Panel, log: [List<F64?>]) -> Bool {
+pub spec fn is_right(outcome: RoundOutcome, panel: Panel, lots: Lots, log: [List<F64?>]) -> Bool {
   outcome.position == log.size - 1
     and identical(outcome.values, log[outcome.position])
-    and identical(as_due(outcome.firings), due_at_end(panel, log))
+    and identical(as_due(outcome.firings), due_at_end(panel, lots, log))
     and outcome.verdict == most_severe(as_due(outcome.firings))
+}
+
+// The levels that a monitor began with, and each change of zones that it has accepted, in order.
+pub spec data Lots { first: List<Level>, changes: List<ZoneChange> }
+
+// The position is that of the round that came next.
+pub spec data ZoneChange { position: Int, level: Int, zones: Zones }
+
+pub spec fn unchanged(levels: [Level]) -> Lots { Lots { first: levels, changes: [] } }
+
+pub spec fn Lots.after(self, change: ZoneChange) -> Lots {
+  Lots { first: @first, changes: @changes + [change] }
+}
+
+// The zones that the level's reading at this position is judged by. The latest change stands.
+pub spec fn Lots.zones_at(self, position: Int, level: Int) -> Zones? {
+  latest = @changes.last_where(change => change.level == level and change.position <= position)
+  if latest is some(change) { change.zones } else { @first.get(level)?.zones }
+}
+
+spec fn Lots.are_at(self, position: Int, levels: [Level]) -> Bool {
+  every place, level in levels { identical(@zones_at(position, place), some(level.zones)) }
+}
+
+// Whether these levels judge every round from this position on.
+spec fn Lots.have_led_to(self, levels: [Level], position: Int) -> Bool {
+  every later: Int {
+    if later >= position { @are_at(later, levels) }
+  }
+}
+
+spec fn with_zones(levels: [Level], place: Int, zones: Zones) -> [Level] {
+  range_list(0, levels.size).map(i => Level {
+    name: levels[i].name,
+    zones: if i == place { zones } else { levels[i].zones },
+  })
 }
 
 // A level's place in a round, with its reading unless that's missing.
@@ -338,7 +430,7 @@ pub spec fn entries_of(position: Int, values: [F64?]) -> [Entry] {
 }
 
 // The entries of the log that the round after it may use.
-pub spec fn kept_of(panel: Panel, log: [List<F64?>]) -> [Entry] {
+pub spec fn kept_of(panel: Panel, lots: Lots, log: [List<F64?>]) -> [Entry] {
   claim every entry in result {
     0 <= entry.position < log.size
       and 0 <= entry.level < log[entry.position].size
@@ -346,11 +438,9 @@ pub spec fn kept_of(panel: Panel, log: [List<F64?>]) -> [Entry] {
   }
 
   values = log.last() else return []
-  kept = kept_of(panel, log[..log.size - 1])
+  kept = kept_of(panel, lots, log[..log.size - 1])
   round = entries_of(log.size - 1, values)
-  if most_severe(all_due(panel.rules, panel.levels, kept, round)) is not :reject {
-    return kept + round
-  }
+  if most_severe(all_due(panel.rules, lots, kept, round)) is not :reject { return kept + round }
 
   match panel.after_rejection {
     :keep => kept + round
@@ -360,23 +450,23 @@ pub spec fn kept_of(panel: Panel, log: [List<F64?>]) -> [Entry] {
 }
 
 // The firings of the log's last round.
-pub spec fn due_at_end(panel: Panel, log: [List<F64?>]) -> [Due] {
+pub spec fn due_at_end(panel: Panel, lots: Lots, log: [List<F64?>]) -> [Due] {
   values = log.last() else return []
-  kept = kept_of(panel, log[..log.size - 1])
-  all_due(panel.rules, panel.levels, kept, entries_of(log.size - 1, values))
+  kept = kept_of(panel, lots, log[..log.size - 1])
+  all_due(panel.rules, lots, kept, entries_of(log.size - 1, values))
 }
 
-pub spec fn all_due(rules: [PanelRule], levels: [Level], kept: [Entry], round: [Entry]) -> [Due] {
-  rules.flat_map(rule => due(rule, levels, kept, round))
+pub spec fn all_due(rules: [PanelRule], lots: Lots, kept: [Entry], round: [Entry]) -> [Due] {
+  rules.flat_map(rule => due(rule, lots, kept, round))
 }
 
-pub spec fn due(rule: PanelRule, levels: [Level], kept: [Entry], round: [Entry]) -> [Due] {
+pub spec fn due(rule: PanelRule, lots: Lots, kept: [Entry], round: [Entry]) -> [Due] {
   match rule.pattern {
     :each_level(pattern) | :across_levels(pattern) | :this_round(pattern) => {
-      due_along(rule, pattern, levels, kept, round)
+      due_along(rule, pattern, lots, kept, round)
     }
-    :spread(line) if is_spread(line, levels, round) => [
-      Due { rule, readings: all_beyond(line, levels, round) },
+    :spread(line) if is_spread(line, lots, round) => [
+      Due { rule, readings: all_beyond(line, lots, round) },
     ]
     :spread(_) => []
   }
@@ -386,15 +476,15 @@ pub spec fn due(rule: PanelRule, levels: [Level], kept: [Entry], round: [Entry])
 pub spec fn due_along(
   rule: PanelRule,
   pattern: Pattern,
-  levels: [Level],
+  lots: Lots,
   kept: [Entry],
   round: [Entry],
 ) -> [Due] {
   newest = round.last() else return []
-  earlier = due_along(rule, pattern, levels, kept, round[..round.size - 1])
+  earlier = due_along(rule, pattern, lots, kept, round[..round.size - 1])
   window = window_of(rule, pattern, newest.position, newest.level, kept + round)
-  if newest.value is none or not completes(pattern, levels, window) { return earlier }
-  earlier + [Due { rule, readings: involved(pattern, levels, window) }]
+  if newest.value is none or not completes(pattern, lots, window) { return earlier }
+  earlier + [Due { rule, readings: involved(pattern, lots, window) }]
 }
 
 // Which entries a rule takes as one sequence.
@@ -442,70 +532,71 @@ pub spec fn window_of(
 }
 
 // Whether the window holds the pattern, with its newest reading as part of it.
-pub spec fn completes(pattern: Pattern, levels: [Level], window: [LevelReading]) -> Bool {
+pub spec fn completes(pattern: Pattern, lots: Lots, window: [LevelReading]) -> Bool {
   newest = window.last() else return false
   match pattern {
     :run(count, region) => {
-      window.size == count and every r in window { counts_with(levels, region, newest, r) }
+      window.size == count and every r in window { counts_with(lots, region, newest, r) }
     }
     :zone(count, _, region) => {
-      counts_with(levels, region, newest, newest)
-        and window.count(r => counts_with(levels, region, newest, r)) >= count
+      counts_with(lots, region, newest, newest)
+        and window.count(r => counts_with(lots, region, newest, r)) >= count
     }
     :trend(count, direction) => window.size == count and all_move(direction, without_levels(window))
   }
 }
 
 // Every reading of the window that has a part in the pattern which its newest completes.
-pub spec fn involved(pattern: Pattern, levels: [Level], window: [LevelReading]) -> [LevelReading] {
+pub spec fn involved(pattern: Pattern, lots: Lots, window: [LevelReading]) -> [LevelReading] {
   :zone(_, _, region) = pattern else return window
   newest = window.last() else return []
-  window.filter(r => counts_with(levels, region, newest, r))
+  window.filter(r => counts_with(lots, region, newest, r))
 }
 
 // Whether a reading counts toward the same pattern in the region as the newest one does.
 pub spec fn counts_with(
-  levels: [Level],
+  lots: Lots,
   region: Region,
   newest: LevelReading,
   reading: LevelReading,
 ) -> Bool {
-  :same_side(line) = region else return lies_in(levels, region, reading)
-  (lies_in(levels, :above(line), newest) and lies_in(levels, :above(line), reading))
-    or (lies_in(levels, :below(line), newest) and lies_in(levels, :below(line), reading))
+  :same_side(line) = region else return lies_in(lots, region, reading)
+  (lies_in(lots, :above(line), newest) and lies_in(lots, :above(line), reading))
+    or (lies_in(lots, :below(line), newest) and lies_in(lots, :below(line), reading))
 }
 
-pub spec fn lies_in(levels: [Level], region: Region, reading: LevelReading) -> Bool {
-  levels.get(reading.level) is some(level) and level.zones.is_in(region, reading.value)
+pub spec fn lies_in(lots: Lots, region: Region, reading: LevelReading) -> Bool {
+  lots.zones_at(reading.position, reading.level) is some(zones)
+    and zones.is_in(region, reading.value)
 }
 
 pub spec fn without_levels(readings: [LevelReading]) -> [Reading] {
   readings.map(r => Reading { position: r.position, value: r.value })
 }
 
-pub spec fn is_spread(line: Size, levels: [Level], round: [Entry]) -> Bool {
+pub spec fn is_spread(line: Size, lots: Lots, round: [Entry]) -> Bool {
   readings = run_of(round, :of_all, :bridge)
-  (any r in readings { lies_in(levels, :above(line), r) })
-    and any r in readings { lies_in(levels, :below(line), r) }
+  (any r in readings { lies_in(lots, :above(line), r) })
+    and any r in readings { lies_in(lots, :below(line), r) }
 }
 
-pub spec fn all_beyond(line: Size, levels: [Level], round: [Entry]) -> [LevelReading] {
-  run_of(round, :of_all, :bridge).filter(r => lies_in(levels, :either_side(line), r))
+pub spec fn all_beyond(line: Size, lots: Lots, round: [Entry]) -> [LevelReading] {
+  run_of(round, :of_all, :bridge).filter(r => lies_in(lots, :either_side(line), r))
 }
 
-spec fn all_hold(windows: [Windows], panel: Panel, kept: [Entry]) -> Bool {
+spec fn all_hold(windows: [Windows], panel: Panel, lots: Lots, kept: [Entry]) -> Bool {
   windows.size == panel.rules.size
-    and every i, rule in panel.rules { hold(windows[i], rule, panel.levels, kept) }
+    and every i, rule in panel.rules { hold(windows[i], rule, panel.levels.size, lots, kept) }
 }
 
 // Whether these are the windows that the rule needs for the round after the entries. However many
 // those are, no window is longer than the rule's own.
-spec fn hold(windows: Windows, rule: PanelRule, levels: [Level], kept: [Entry]) -> Bool {
-  windows.size == (if rule.pattern is :each_level(_) { levels.size } else { 1 })
+spec fn hold(windows: Windows, rule: PanelRule, levels: Int, lots: Lots, kept: [Entry]) -> Bool {
+  windows.size == (if rule.pattern is :each_level(_) { levels } else { 1 })
     and every level, window in windows {
       match rule.pattern {
         :each_level(pattern) | :across_levels(pattern) =>
-          are_marked(window, pattern, levels, window_of(rule, pattern, 0, level, kept))
+          are_marked(window, pattern, lots, window_of(rule, pattern, 0, level, kept))
         :this_round(pattern) => window.size <= size_of_window(pattern)
         :spread(_) => window.size == 0
       }
@@ -515,12 +606,12 @@ spec fn hold(windows: Windows, rule: PanelRule, levels: [Level], kept: [Entry]) 
 spec fn are_marked(
   window: [Marked],
   pattern: Pattern,
-  levels: [Level],
+  lots: Lots,
   readings: [LevelReading],
 ) -> Bool {
   window.size == readings.size and every i, reading in readings {
     identical(window[i].reading, reading)
-      and levels.get(reading.level) is some(level)
-      and window[i].mark == mark_of(pattern, level.zones, reading.value)
+      and lots.zones_at(reading.position, reading.level) is some(zones)
+      and window[i].mark == mark_of(pattern, zones, reading.value)
   }
 }

@@ -13,7 +13,7 @@ import ./panel_chains {
 }
 import ./panel_monitors {
   Entry, LevelReading, Sequence, all_due, completes, due, due_along, due_at_end, entries_of,
-  is_spread, kept_of, lies_in, run_is_from_entries, run_of, sequence_of, window_of,
+  is_spread, kept_of, lies_in, run_is_from_entries, run_of, sequence_of, unchanged, window_of,
 }
 import ./patterns { Pattern, size_of_window }
 import ./probabilities { Chance, InvalidProbabilities, Probabilities, chances, stand_for }
@@ -309,7 +309,7 @@ pub spec fn PanelPattern.suits(self, levels: [Level]) -> Bool {
 // Whether a new monitor fires in any of these rounds. Its own claims say that it gives just the
 // firings that are due.
 pub spec fn Panel.has_fired(self, log: [List<F64?>]) -> Bool {
-  any size in 1..=log.size { due_at_end(self, log[..size]).size > 0 }
+  any size in 1..=log.size { due_at_end(self, unchanged(@levels), log[..size]).size > 0 }
 }
 
 // Whether each round has a reading for every level, in a zone whose probability isn't 0.

@@ -1,4 +1,5 @@
-// Why a one-level panel that keeps rejected rounds agrees with its chart.
+// Why a one-level panel that keeps rejected rounds agrees with its chart, if its zones never
+// change.
 
 part of panel_monitors
 
@@ -13,7 +14,8 @@ pub proof fn agrees_with_chart(
   of_chart: Outcome,
 ) {
   require is_panel_of(panel, chart), are_rounds_of(rounds, log)
-  require is_right(of_panel, panel, rounds), monitors.is_right(of_chart, chart, log)
+  require is_right(of_panel, panel, unchanged(panel.levels), rounds),
+    monitors.is_right(of_chart, chart, log)
 
   claim of_panel.position == of_chart.position and of_panel.verdict == of_chart.verdict
   claim of_panel.firings.size == of_chart.firings.size and every i, firing in of_panel.firings {
@@ -71,7 +73,7 @@ proof fn runs_agree(
   require panel.after_rejection is :keep, are_rounds_of(rounds, log), log.size <= (1 << 56) + 1
   require sequence is :of_all or sequence == :of_level(0)
 
-  spec run = run_of(kept_of(panel, rounds), sequence, on_missing)
+  spec run = run_of(kept_of(panel, unchanged(panel.levels), rounds), sequence, on_missing)
 
   claim identical(without_levels(run), monitors.run_of(log, on_missing))
   claim every r in run { r.level == 0 }
@@ -88,10 +90,10 @@ proof fn patterns_agree(pattern: Pattern, levels: [Level], window: [LevelReading
   spec plain = without_levels(window)
   spec zones = levels[0].zones
 
-  claim completes(pattern, levels, window) == patterns.completes(pattern, zones, plain)
-  claim if completes(pattern, levels, window) {
+  claim completes(pattern, unchanged(levels), window) == patterns.completes(pattern, zones, plain)
+  claim if completes(pattern, unchanged(levels), window) {
     identical(
-      without_levels(involved(pattern, levels, window)),
+      without_levels(involved(pattern, unchanged(levels), window)),
       patterns.all_involved(pattern, zones, plain),
     )
   }
@@ -102,12 +104,12 @@ proof fn rule_agrees(panel: Panel, chart: Chart, rounds: [List<F64?>], log: [F64
   require 0 <= index < panel.rules.size
 
   spec last = log.size - 1
-  spec kept = kept_of(panel, rounds[..last])
+  spec kept = kept_of(panel, unchanged(panel.levels), rounds[..last])
   spec round = entries_of(last, rounds[last])
   spec rule = chart.rules[index]
 
   claim are_due_for(
-    due(panel.rules[index], panel.levels, kept, round),
+    due(panel.rules[index], unchanged(panel.levels), kept, round),
     if monitors.is_set_off(rule, chart, log) { [rule] } else { [] },
     chart,
     log,
@@ -115,7 +117,7 @@ proof fn rule_agrees(panel: Panel, chart: Chart, rounds: [List<F64?>], log: [F64
 
   runs_agree(panel, rounds, log, sequence_of(panel.rules[index], last, 0), rule.on_missing)
   window = window_of(panel.rules[index], rule.pattern, last, 0, kept + round)
-  prove identical(kept_of(panel, rounds), kept + round)
+  prove identical(kept_of(panel, unchanged(panel.levels), rounds), kept + round)
   prove identical(without_levels(window), monitors.window_of(rule, log))
   patterns_agree(rule.pattern, panel.levels, window)
 }
@@ -129,8 +131,8 @@ proof fn rules_agree(panel: Panel, chart: Chart, rounds: [List<F64?>], log: [F64
   claim are_due_for(
     all_due(
       panel.rules[..count],
-      panel.levels,
-      kept_of(panel, rounds[..last]),
+      unchanged(panel.levels),
+      kept_of(panel, unchanged(panel.levels), rounds[..last]),
       entries_of(last, rounds[last]),
     ),
     chart.rules[..count].filter(rule => monitors.is_set_off(rule, chart, log)),

@@ -3,84 +3,92 @@
 part of panel_monitors
 
 // Whether the panel declared that the round at this position is forgotten, by the end of the log.
-pub spec fn is_forgotten(position: Int, panel: Panel, log: [List<F64?>]) -> Bool {
+pub spec fn is_forgotten(position: Int, panel: Panel, lots: Lots, log: [List<F64?>]) -> Bool {
   match panel.after_rejection {
     :keep => false
-    :drop => was_rejected(position, panel, log)
-    :start_afresh => any later in position..log.size { was_rejected(later, panel, log) }
+    :drop => was_rejected(position, panel, lots, log)
+    :start_afresh => any later in position..log.size { was_rejected(later, panel, lots, log) }
   }
 }
 
-pub spec fn was_rejected(position: Int, panel: Panel, log: [List<F64?>]) -> Bool {
-  0 <= position < log.size and most_severe(due_at_end(panel, log[..position + 1])) is :reject
+pub spec fn was_rejected(position: Int, panel: Panel, lots: Lots, log: [List<F64?>]) -> Bool {
+  0 <= position < log.size and most_severe(due_at_end(panel, lots, log[..position + 1])) is :reject
 }
 
 // A reading, or a gap, is kept unless its round was declared forgotten.
-pub proof fn forgets_just_as_declared(panel: Panel, log: [List<F64?>], position: Int, level: Int) {
+pub proof fn forgets_just_as_declared(
+  panel: Panel,
+  lots: Lots,
+  log: [List<F64?>],
+  position: Int,
+  level: Int,
+) {
   require 0 <= position < log.size, 0 <= level < log[position].size
 
-  claim (any entry in kept_of(panel, log) { entry.position == position and entry.level == level })
-    == not is_forgotten(position, panel, log)
+  claim (any entry in kept_of(panel, lots, log) {
+    entry.position == position and entry.level == level
+  }) == not is_forgotten(position, panel, lots, log)
 
   earlier = log[..log.size - 1]
 
   if position < earlier.size {
-    forgets_just_as_declared(panel, earlier, position, level)
+    forgets_just_as_declared(panel, lots, earlier, position, level)
   } else {
     prove entries_of(position, log[position])[level].level == level
   }
 }
 
 // What someone would check by hand against the log, to see that no firing is a false accusation.
-pub proof fn firings_are_honest(outcome: RoundOutcome, panel: Panel, log: [List<F64?>]) {
-  require is_right(outcome, panel, log), every values in log { values.size == panel.levels.size }
+pub proof fn firings_are_honest(
+  outcome: RoundOutcome,
+  panel: Panel,
+  lots: Lots,
+  log: [List<F64?>],
+) {
+  require is_right(outcome, panel, lots, log),
+    every values in log { values.size == panel.levels.size }
 
   claim every firing in outcome.firings {
     panel.rules.has(firing.rule)
-      and is_well_cited(firing.rule, firing.readings, panel.levels, outcome.position)
-      and every r in firing.readings { may_cite(r, panel, log) }
+      and is_well_cited(firing.rule, firing.readings, lots, outcome.position)
+      and every r in firing.readings { may_cite(r, panel, lots, log) }
   }
 
   earlier = log[..log.size - 1]
-  kept = kept_of(panel, earlier)
+  kept = kept_of(panel, lots, earlier)
   round = entries_of(log.size - 1, log[log.size - 1])
-  kept_is_in_order(panel, earlier)
-  prove every entry in kept { not is_forgotten(entry.position, panel, earlier) } by {
-    forgets_just_as_declared(panel, earlier, entry.position, entry.level)
+  kept_is_in_order(panel, lots, earlier)
+  prove every entry in kept { not is_forgotten(entry.position, panel, lots, earlier) } by {
+    forgets_just_as_declared(panel, lots, earlier, entry.position, entry.level)
   }
 
   prove every rule in panel.rules {
-    every firing in due(rule, panel.levels, kept, round) {
+    every firing in due(rule, lots, kept, round) {
       firing.rule == rule
-        and is_well_cited(rule, firing.readings, panel.levels, outcome.position)
+        and is_well_cited(rule, firing.readings, lots, outcome.position)
         and are_among(firing.readings, kept + round)
     }
   } by {
-    due_is_honest(rule, panel.levels, kept, round, outcome.position)
+    due_is_honest(rule, lots, kept, round, outcome.position)
   }
 
   prove every firing in as_due(outcome.firings) {
     panel.rules.has(firing.rule)
-      and is_well_cited(firing.rule, firing.readings, panel.levels, outcome.position)
+      and is_well_cited(firing.rule, firing.readings, lots, outcome.position)
       and are_among(firing.readings, kept + round)
   }
 }
 
 // The reading is in the log, and no rejection before the last round had it forgotten.
-spec fn may_cite(reading: LevelReading, panel: Panel, log: [List<F64?>]) -> Bool {
+spec fn may_cite(reading: LevelReading, panel: Panel, lots: Lots, log: [List<F64?>]) -> Bool {
   reading.position < log.size
     and reading.level < log[reading.position].size
     and identical(log[reading.position][reading.level], some(reading.value))
-    and not is_forgotten(reading.position, panel, log[..log.size - 1])
+    and not is_forgotten(reading.position, panel, lots, log[..log.size - 1])
 }
 
 // The readings are in order, end in this round, are in the rule's scope and make up its pattern.
-spec fn is_well_cited(
-  rule: PanelRule,
-  cited: [LevelReading],
-  levels: [Level],
-  position: Int,
-) -> Bool {
+spec fn is_well_cited(rule: PanelRule, cited: [LevelReading], lots: Lots, position: Int) -> Bool {
   newest = cited.last() else return false
   newest.position == position
     and is_in_order(cited)
@@ -93,27 +101,27 @@ spec fn is_well_cited(
     })
     and match rule.pattern {
       :each_level(pattern) | :across_levels(pattern) | :this_round(pattern) =>
-        satisfies(pattern, levels, cited)
+        satisfies(pattern, lots, cited)
       :spread(line) => {
-        all_lie_in(levels, :either_side(line), cited)
-          and not all_lie_in(levels, :same_side(line), cited)
+        all_lie_in(lots, :either_side(line), cited)
+          and not all_lie_in(lots, :same_side(line), cited)
       }
     }
 }
 
-spec fn satisfies(pattern: Pattern, levels: [Level], cited: [LevelReading]) -> Bool {
+spec fn satisfies(pattern: Pattern, lots: Lots, cited: [LevelReading]) -> Bool {
   match pattern {
-    :run(count, region) => cited.size == count and all_lie_in(levels, region, cited)
+    :run(count, region) => cited.size == count and all_lie_in(lots, region, cited)
     :zone(count, window, region) =>
-      count <= cited.size <= window and all_lie_in(levels, region, cited)
+      count <= cited.size <= window and all_lie_in(lots, region, cited)
     :trend(count, direction) => cited.size == count and all_move(direction, without_levels(cited))
   }
 }
 
-spec fn all_lie_in(levels: [Level], region: Region, cited: [LevelReading]) -> Bool {
-  :same_side(line) = region else return every r in cited { lies_in(levels, region, r) }
-  (every r in cited { lies_in(levels, :above(line), r) })
-    or every r in cited { lies_in(levels, :below(line), r) }
+spec fn all_lie_in(lots: Lots, region: Region, cited: [LevelReading]) -> Bool {
+  :same_side(line) = region else return every r in cited { lies_in(lots, region, r) }
+  (every r in cited { lies_in(lots, :above(line), r) })
+    or every r in cited { lies_in(lots, :below(line), r) }
 }
 
 spec fn is_in_order(readings: [LevelReading]) -> Bool {
@@ -152,10 +160,10 @@ spec fn come_in_order(entries: [Entry]) -> Bool {
   }
 }
 
-proof fn kept_is_in_order(panel: Panel, log: [List<F64?>]) {
-  claim come_in_order(kept_of(panel, log))
+proof fn kept_is_in_order(panel: Panel, lots: Lots, log: [List<F64?>]) {
+  claim come_in_order(kept_of(panel, lots, log))
 
-  if log.size > 0 { kept_is_in_order(panel, log[..log.size - 1]) }
+  if log.size > 0 { kept_is_in_order(panel, lots, log[..log.size - 1]) }
 }
 
 proof fn run_is_in_order(entries: [Entry], sequence: Sequence, on_missing: OnMissing) {
@@ -168,14 +176,14 @@ proof fn run_is_in_order(entries: [Entry], sequence: Sequence, on_missing: OnMis
   }
 }
 
-proof fn involved_satisfy(pattern: Pattern, levels: [Level], window: [LevelReading]) {
-  require completes(pattern, levels, window),
+proof fn involved_satisfy(pattern: Pattern, lots: Lots, window: [LevelReading]) {
+  require completes(pattern, lots, window),
     window.size <= size_of_window(pattern),
     is_in_order(window)
 
-  spec cited = involved(pattern, levels, window)
+  spec cited = involved(pattern, lots, window)
 
-  claim satisfies(pattern, levels, cited)
+  claim satisfies(pattern, lots, cited)
   claim is_in_order(cited)
   claim identical(cited.last(), window.last())
   claim every r in cited {
@@ -186,7 +194,7 @@ proof fn involved_satisfy(pattern: Pattern, levels: [Level], window: [LevelReadi
 proof fn along_is_honest(
   rule: PanelRule,
   pattern: Pattern,
-  levels: [Level],
+  lots: Lots,
   kept: [Entry],
   round: [Entry],
   position: Size,
@@ -196,72 +204,60 @@ proof fn along_is_honest(
     entry.position == position and Size.of(entry.level) is not none
   }
 
-  claim every firing in due_along(rule, pattern, levels, kept, round) {
+  claim every firing in due_along(rule, pattern, lots, kept, round) {
     firing.rule == rule
-      and is_well_cited(rule, firing.readings, levels, position)
+      and is_well_cited(rule, firing.readings, lots, position)
       and are_among(firing.readings, kept + round)
   }
 
   newest = round.last() else return
   entries = kept + round
   prove identical(entries[..entries.size - 1], kept + round[..round.size - 1])
-  along_is_honest(rule, pattern, levels, kept, round[..round.size - 1], position)
+  along_is_honest(rule, pattern, lots, kept, round[..round.size - 1], position)
   window = window_of(rule, pattern, position, newest.level, entries)
-  if newest.value is not none and completes(pattern, levels, window) {
+  if newest.value is not none and completes(pattern, lots, window) {
     sequence = sequence_of(rule, position, newest.level)
     run_is_from_entries(entries, sequence, rule.on_missing)
     run_is_in_order(entries, sequence, rule.on_missing)
-    involved_satisfy(pattern, levels, window)
+    involved_satisfy(pattern, lots, window)
     prove identical(window.last(), newest.reading())
-    prove are_among(involved(pattern, levels, window), entries)
-    prove is_well_cited(rule, involved(pattern, levels, window), levels, position)
+    prove are_among(involved(pattern, lots, window), entries)
+    prove is_well_cited(rule, involved(pattern, lots, window), lots, position)
   }
 }
 
-proof fn due_is_honest(
-  rule: PanelRule,
-  levels: [Level],
-  kept: [Entry],
-  round: [Entry],
-  position: Size,
-) {
+proof fn due_is_honest(rule: PanelRule, lots: Lots, kept: [Entry], round: [Entry], position: Size) {
   require come_in_order(kept + round)
   require every entry in round {
     entry.position == position and Size.of(entry.level) is not none
   }
 
-  claim every firing in due(rule, levels, kept, round) {
+  claim every firing in due(rule, lots, kept, round) {
     firing.rule == rule
-      and is_well_cited(rule, firing.readings, levels, position)
+      and is_well_cited(rule, firing.readings, lots, position)
       and are_among(firing.readings, kept + round)
   }
 
   if rule.pattern.inner() is some(pattern) {
-    along_is_honest(rule, pattern, levels, kept, round, position)
-  } else if rule.pattern is :spread(line) and is_spread(line, levels, round) {
+    along_is_honest(rule, pattern, lots, kept, round, position)
+  } else if rule.pattern is :spread(line) and is_spread(line, lots, round) {
     prove every i, entry in round { identical((kept + round)[kept.size + i], entry) }
-    spread_is_honest(rule, line, levels, round, position)
+    spread_is_honest(rule, line, lots, round, position)
   }
 }
 
-proof fn spread_is_honest(
-  rule: PanelRule,
-  line: Size,
-  levels: [Level],
-  round: [Entry],
-  position: Size,
-) {
-  require rule.pattern == :spread(line), is_spread(line, levels, round), come_in_order(round)
+proof fn spread_is_honest(rule: PanelRule, line: Size, lots: Lots, round: [Entry], position: Size) {
+  require rule.pattern == :spread(line), is_spread(line, lots, round), come_in_order(round)
   require every entry in round { entry.position == position }
 
-  spec cited = all_beyond(line, levels, round)
+  spec cited = all_beyond(line, lots, round)
 
-  claim is_well_cited(rule, cited, levels, position) and are_among(cited, round)
+  claim is_well_cited(rule, cited, lots, position) and are_among(cited, round)
 
   run_is_from_entries(round, :of_all, :bridge)
   run_is_in_order(round, :of_all, :bridge)
   prove are_among(cited, round)
   prove is_in_order(cited)
-  prove any r in cited { lies_in(levels, :above(line), r) }
-  prove any r in cited { lies_in(levels, :below(line), r) }
+  prove any r in cited { lies_in(lots, :above(line), r) }
+  prove any r in cited { lies_in(lots, :below(line), r) }
 }

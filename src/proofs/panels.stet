@@ -86,15 +86,15 @@ proof fn round_so_far(entries: [Entry], levels: Int) {
 
 spec fn has_enough(levels: [Level], side: Region, count: Int, window: [LevelReading]) -> Bool {
   window.last() is some(newest)
-    and lies_in(levels, side, newest)
-    and window.count(r => lies_in(levels, side, r)) >= count
+    and lies_in(unchanged(levels), side, newest)
+    and window.count(r => lies_in(unchanged(levels), side, r)) >= count
 }
 
 // A run of n is n of the last n.
 proof fn completes_on_a_side(pattern: Pattern, levels: [Level], window: [LevelReading]) {
   require pattern is not :trend(_, _), window.size <= size_of_window(pattern)
 
-  claim completes(pattern, levels, window)
+  claim completes(pattern, unchanged(levels), window)
     == any side in sides_of(pattern) { has_enough(levels, side, count_of(pattern), window) }
 }
 
@@ -120,7 +120,7 @@ proof fn trigger_has_enough(
   run_has_no_gaps(entries, sequence, rule.on_missing, levels.size)
   round_so_far(entries[..entries.size - 1], levels.size)
   prove hits_of(entries, sequence, levels, side).last_items(size_of_window(pattern))
-    == window.map(r => lies_in(levels, side, r))
+    == window.map(r => lies_in(unchanged(levels), side, r))
 }
 
 spec fn fires_during(trigger: Trigger, levels: [Level], kept: [Entry], round: [Entry]) -> Bool {
@@ -141,9 +141,10 @@ proof fn pattern_fires_alike(
     cover(triggers, rule, levels.size),
     are_in_turn(kept + round, levels.size)
 
-  claim (due_along(rule, pattern, levels, kept, round).size > 0) == any trigger in triggers {
-    is_trigger_for(trigger, rule, levels.size) and fires_during(trigger, levels, kept, round)
-  }
+  claim (due_along(rule, pattern, unchanged(levels), kept, round).size > 0)
+    == any trigger in triggers {
+      is_trigger_for(trigger, rule, levels.size) and fires_during(trigger, levels, kept, round)
+    }
 
   newest = round.last() else return
   entries = kept + round
@@ -161,7 +162,7 @@ proof fn pattern_fires_alike(
   }
 
   prove 0 <= newest.level < levels.size and newest.value is not none
-  prove completes(pattern, levels, window) == any trigger in triggers {
+  prove completes(pattern, unchanged(levels), window) == any trigger in triggers {
     is_trigger_for(trigger, rule, levels.size) and trigger.fires_on(levels, entries)
   }
 }
@@ -193,7 +194,7 @@ proof fn spread_fires_alike(
   require every entry in kept { entry.position < position }
   require every entry in round { entry.position == position }
 
-  claim is_spread(line, levels, round)
+  claim is_spread(line, unchanged(levels), round)
     == (fires_during(:tally(1, :above(line), :below(line)), levels, kept, round)
       or fires_during(:tally(1, :below(line), :above(line)), levels, kept, round))
 
@@ -203,11 +204,12 @@ proof fn spread_fires_alike(
   spread_fires_alike(line, levels, kept, earlier, position)
   round_starts_empty(kept, earlier, position)
   reading = newest.reading() else return
-  prove not (lies_in(levels, :above(line), reading) and lies_in(levels, :below(line), reading))
+  prove not (lies_in(unchanged(levels), :above(line), reading)
+    and lies_in(unchanged(levels), :below(line), reading))
   before = run_of(earlier, :of_all, :bridge)
   prove every side: Region {
     (hits_of(kept + earlier, :of_round(position), levels, side).count(is_hit => is_hit) >= 1)
-      == any r in before { lies_in(levels, side, r) }
+      == any r in before { lies_in(unchanged(levels), side, r) }
   }
 }
 
@@ -225,7 +227,7 @@ proof fn rule_fires_alike(
   require every entry in kept { entry.position < position }
   require every entry in round { entry.position == position }
 
-  claim (due(rule, levels, kept, round).size > 0) == any trigger in triggers {
+  claim (due(rule, unchanged(levels), kept, round).size > 0) == any trigger in triggers {
     is_trigger_for(trigger, rule, levels.size) and fires_during(trigger, levels, kept, round)
   }
 
@@ -311,7 +313,8 @@ proof fn fire_alike(panel: Panel, triggers: [Trigger], log: [List<F64?>]) {
     are_triggers_for(triggers, panel.rules, panel.levels.size)
 
   claim have_fired(triggers, panel.levels, all_entries(log)) == panel.has_fired(log)
-  claim panel.has_fired(log) or identical(kept_of(panel, log), all_entries(log))
+  claim panel.has_fired(log)
+    or identical(kept_of(panel, unchanged(panel.levels), log), all_entries(log))
 
   values = log.last() else return
   (earlier, levels) = (log[..log.size - 1], panel.levels)
@@ -321,13 +324,13 @@ proof fn fire_alike(panel: Panel, triggers: [Trigger], log: [List<F64?>]) {
   log_is_in_turn(log, levels.size)
   fire_in_round(triggers, levels, kept, round)
   prove every rule in panel.rules {
-    (due(rule, levels, kept, round).size > 0) == any trigger in triggers {
+    (due(rule, unchanged(levels), kept, round).size > 0) == any trigger in triggers {
       is_trigger_for(trigger, rule, levels.size) and fires_during(trigger, levels, kept, round)
     }
   } by {
     rule_fires_alike(rule, triggers, levels, kept, round, earlier.size)
   }
 
-  prove (all_due(panel.rules, levels, kept, round).size > 0)
-    == any rule in panel.rules { due(rule, levels, kept, round).size > 0 }
+  prove (all_due(panel.rules, unchanged(levels), kept, round).size > 0)
+    == any rule in panel.rules { due(rule, unchanged(levels), kept, round).size > 0 }
 }

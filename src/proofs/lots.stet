@@ -1,0 +1,213 @@
+// Why a reading's mark is all that a rule needs of its zones, and a change leaves the past alone.
+
+part of panel_monitors
+
+spec fn marks_complete(pattern: Pattern, window: [Marked]) -> Bool {
+  newest = window.last() else return false
+  match pattern {
+    :run(count, _) => {
+      newest.mark is not :miss
+        and window.size == count
+        and every each in window { each.mark == newest.mark }
+    }
+    :zone(count, _, _) =>
+      newest.mark is not :miss and window.count(each => each.mark == newest.mark) >= count
+    :trend(count, direction) => {
+      window.size == count and all_move(direction, without_levels(window.map(each => each.reading)))
+    }
+  }
+}
+
+spec fn marks_involve(pattern: Pattern, window: [Marked]) -> [LevelReading] {
+  newest = window.last() else return []
+  if pattern is not :zone(_, _, _) { return window.map(each => each.reading) }
+  window.filter(each => each.mark == newest.mark).map(each => each.reading)
+}
+
+proof fn marks_decide(window: [Marked], pattern: Pattern, lots: Lots, readings: [LevelReading]) {
+  require are_marked(window, pattern, lots, readings)
+
+  claim marks_complete(pattern, window) == completes(pattern, lots, readings)
+  claim if marks_complete(pattern, window) {
+    identical(marks_involve(pattern, window), involved(pattern, lots, readings))
+  }
+
+  newest = window.last() else return
+  prove identical(window.map(each => each.reading), readings)
+  (:run(_, region) | :zone(_, _, region)) = pattern else return
+  prove (newest.mark is not :miss) == counts_with(lots, region, newest.reading, newest.reading)
+  prove if newest.mark is not :miss {
+    every i, r in readings {
+      (window[i].mark == newest.mark) == counts_with(lots, region, newest.reading, r)
+    }
+  }
+}
+
+// Whether the reading came before the change, or is of another level.
+spec fn ZoneChange.spares(self, position: Int, level: Int) -> Bool {
+  position < @position or level != @level
+}
+
+proof fn zones_stand(lots: Lots, change: ZoneChange, region: Region, readings: [LevelReading]) {
+  require every r in readings { change.spares(r.position, r.level) }
+
+  claim every r in readings {
+    lies_in(lots.after(change), region, r) == lies_in(lots, region, r)
+  }
+}
+
+proof fn window_stands(pattern: Pattern, lots: Lots, change: ZoneChange, window: [LevelReading]) {
+  require every r in window { change.spares(r.position, r.level) }
+
+  spec later = lots.after(change)
+
+  claim completes(pattern, later, window) == completes(pattern, lots, window)
+  claim identical(involved(pattern, later, window), involved(pattern, lots, window))
+
+  (:run(_, region) | :zone(_, _, region)) = pattern else return
+  newest = window.last() else return
+  zones_stand(lots, change, region, window)
+  if region is :same_side(line) {
+    zones_stand(lots, change, :above(line), window)
+    zones_stand(lots, change, :below(line), window)
+  }
+
+  filter_same(
+    window,
+    r => counts_with(later, region, newest, r),
+    r => counts_with(lots, region, newest, r),
+  )
+}
+
+proof fn along_stands(
+  rule: PanelRule,
+  pattern: Pattern,
+  lots: Lots,
+  change: ZoneChange,
+  kept: [Entry],
+  round: [Entry],
+) {
+  require every entry in kept + round { entry.position < change.position }
+
+  claim identical(
+    due_along(rule, pattern, lots.after(change), kept, round),
+    due_along(rule, pattern, lots, kept, round),
+  )
+
+  newest = round.last() else return
+  entries = kept + round
+  along_stands(rule, pattern, lots, change, kept, round[..round.size - 1])
+  run_is_from_entries(entries, sequence_of(rule, newest.position, newest.level), rule.on_missing)
+  window = window_of(rule, pattern, newest.position, newest.level, entries)
+  window_stands(pattern, lots, change, window)
+}
+
+proof fn spread_stands(line: Size, lots: Lots, change: ZoneChange, round: [Entry]) {
+  require every entry in round { entry.position < change.position }
+
+  spec later = lots.after(change)
+
+  claim is_spread(line, later, round) == is_spread(line, lots, round)
+  claim identical(all_beyond(line, later, round), all_beyond(line, lots, round))
+
+  readings = run_of(round, :of_all, :bridge)
+  run_is_from_entries(round, :of_all, :bridge)
+  zones_stand(lots, change, :above(line), readings)
+  zones_stand(lots, change, :below(line), readings)
+  zones_stand(lots, change, :either_side(line), readings)
+  filter_same(
+    readings,
+    r => lies_in(later, :either_side(line), r),
+    r => lies_in(lots, :either_side(line), r),
+  )
+}
+
+proof fn all_due_stand(
+  rules: [PanelRule],
+  lots: Lots,
+  change: ZoneChange,
+  kept: [Entry],
+  round: [Entry],
+) {
+  require every entry in kept { entry.position < change.position }
+  require every entry in round { entry.position < change.position }
+
+  claim identical(
+    all_due(rules, lots.after(change), kept, round),
+    all_due(rules, lots, kept, round),
+  )
+
+  rule = rules.last() else return
+  all_due_stand(rules[..rules.size - 1], lots, change, kept, round)
+  match rule.pattern {
+    :each_level(pattern) | :across_levels(pattern) | :this_round(pattern) => {
+      along_stands(rule, pattern, lots, change, kept, round)
+    }
+    :spread(line) => spread_stands(line, lots, change, round)
+  }
+
+  prove identical(due(rule, lots.after(change), kept, round), due(rule, lots, kept, round))
+}
+
+// The rounds before a change have the firings that they had, and so the same ones are kept.
+proof fn past_stands(
+  before: Panel,
+  after: Panel,
+  lots: Lots,
+  change: ZoneChange,
+  log: [List<F64?>],
+) {
+  require after.rules == before.rules, after.after_rejection == before.after_rejection
+  require log.size <= change.position
+
+  claim identical(due_at_end(after, lots.after(change), log), due_at_end(before, lots, log))
+  claim identical(kept_of(after, lots.after(change), log), kept_of(before, lots, log))
+
+  values = log.last() else return
+  earlier = log[..log.size - 1]
+  past_stands(before, after, lots, change, earlier)
+  (kept, round) = (kept_of(before, lots, earlier), entries_of(earlier.size, values))
+  all_due_stand(before.rules, lots, change, kept, round)
+  prove identical(after.rules, before.rules)
+}
+
+proof fn marks_stand(
+  windows: [Windows],
+  panel: Panel,
+  lots: Lots,
+  change: ZoneChange,
+  kept: [Entry],
+) {
+  require all_hold(windows, panel, lots, kept),
+    every entry in kept { entry.position < change.position }
+
+  claim all_hold(windows, panel, lots.after(change), kept)
+
+  prove every i, rule in panel.rules {
+    hold(windows[i], rule, panel.levels.size, lots.after(change), kept)
+  } by {
+    rule_marks_stand(windows[i], rule, panel.levels.size, lots, change, kept)
+  }
+}
+
+proof fn rule_marks_stand(
+  windows: Windows,
+  rule: PanelRule,
+  levels: Int,
+  lots: Lots,
+  change: ZoneChange,
+  kept: [Entry],
+) {
+  require hold(windows, rule, levels, lots, kept),
+    every entry in kept { entry.position < change.position }
+
+  claim hold(windows, rule, levels, lots.after(change), kept)
+
+  prove every level in 0..windows.size {
+    every r in run_of(kept, sequence_of(rule, 0, level), rule.on_missing) {
+      r.position < change.position
+    }
+  } by {
+    run_is_from_entries(kept, sequence_of(rule, 0, level), rule.on_missing)
+  }
+}
