@@ -2,8 +2,13 @@
 
 import ./src/charts { Chart, NoWait, as_log }
 import ./src/monitors { Monitor, NotANumber, Outcome }
-import ./src/panel_monitors { InvalidRound, PanelMonitor, RoundOutcome, is_bad }
+import ./src/panel_monitors {
+  InvalidRound, NoSuchLevel, PanelMonitor, RoundOutcome, ZoneChange, as_due, entries_of, is_bad,
+  kept_of, own_to_others, spares_others,
+}
+import ./src/panels { InvalidPanel }
 import ./src/probabilities { InvalidProbabilities, Probabilities }
+import ./src/zones { Zones }
 
 // Feeds the same readings to two copies of a monitor: singly, and cut into batches at the given
 // places. Both give every reading the same outcome, down to the readings that are cited.
@@ -31,6 +36,37 @@ pub fn panel_batches_agree(
   batched = feed_rounds_in_batches(monitor, rounds, cuts)
 
   proof_only(identical(single, batched))
+}
+
+// Gives the same round to two copies of a monitor, one of which has just had a level's zones
+// changed. The other levels' own runs set off the same rules in both, and cite the same readings.
+pub fn change_spares_other_levels(
+  monitor: PanelMonitor,
+  level: Int,
+  zones: Zones,
+  values: [F64?],
+) -> ProofOnly<Bool> fails NoSuchLevel | InvalidPanel | InvalidRound {
+  claim if succeeds { result }
+
+  var changed = copy monitor, steady = copy monitor
+  changed.change_zones(level, zones)
+  (found, expected) = (changed.add(values), steady.add(values))
+  spec change = ZoneChange { position: monitor.log.size, level, zones }
+  spec kept = kept_of(monitor.panel, monitor.lots, monitor.log)
+  proof spares_others(
+    monitor.panel.rules,
+    monitor.lots,
+    change,
+    kept,
+    entries_of(monitor.log.size, values),
+  )
+
+  proof_only(
+    identical(
+      own_to_others(level, as_due(found.firings)),
+      own_to_others(level, as_due(expected.firings)),
+    )
+  )
 }
 
 // If the wait for normal readings is infinite, then a real monitor accepts all readings, however

@@ -211,3 +211,62 @@ proof fn rule_marks_stand(
     run_is_from_entries(kept, sequence_of(rule, 0, level), rule.on_missing)
   }
 }
+
+// The firings that rules for each level give on the levels other than this one.
+pub spec fn own_to_others(level: Int, firings: [Due]) -> [Due] {
+  firings.filter(firing => {
+    firing.rule.pattern is :each_level(_) and any r in firing.readings { r.level != level }
+  })
+}
+
+proof fn along_spares_others(
+  rule: PanelRule,
+  pattern: Pattern,
+  lots: Lots,
+  change: ZoneChange,
+  kept: [Entry],
+  round: [Entry],
+) {
+  claim identical(
+    own_to_others(change.level, due_along(rule, pattern, lots.after(change), kept, round)),
+    own_to_others(change.level, due_along(rule, pattern, lots, kept, round)),
+  )
+
+  newest = round.last() else return
+  entries = kept + round
+  along_spares_others(rule, pattern, lots, change, kept, round[..round.size - 1])
+  if rule.pattern is not :each_level(_) { return }
+  run_is_from_entries(entries, :of_level(newest.level), rule.on_missing)
+  window = window_of(rule, pattern, newest.position, newest.level, entries)
+  prove every r in window { r.level == newest.level }
+  if newest.level != change.level {
+    window_stands(pattern, lots, change, window)
+  } else {
+    prove every r in involved(pattern, lots, window) { r.level == change.level }
+    prove every r in involved(pattern, lots.after(change), window) { r.level == change.level }
+  }
+}
+
+pub proof fn spares_others(
+  rules: [PanelRule],
+  lots: Lots,
+  change: ZoneChange,
+  kept: [Entry],
+  round: [Entry],
+) {
+  claim identical(
+    own_to_others(change.level, all_due(rules, lots.after(change), kept, round)),
+    own_to_others(change.level, all_due(rules, lots, kept, round)),
+  )
+
+  rule = rules.last() else return
+  spares_others(rules[..rules.size - 1], lots, change, kept, round)
+  if rule.pattern.inner() is some(pattern) {
+    along_spares_others(rule, pattern, lots, change, kept, round)
+  }
+
+  prove identical(
+    own_to_others(change.level, due(rule, lots.after(change), kept, round)),
+    own_to_others(change.level, due(rule, lots, kept, round)),
+  )
+}
