@@ -125,6 +125,7 @@ pub fn PanelMonitor.add_all(edit self, rounds: [List<F64?>]) -> List<RoundOutcom
 
   var outcomes = List<RoundOutcome>()
   for done, values in rounds {
+    // Each round so far has been taken, and has its outcome.
     invariant identical(@log, old @log + rounds[..done]) and outcomes.size == done
 
     outcomes.push(@judge(values))

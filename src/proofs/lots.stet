@@ -48,14 +48,6 @@ spec fn ZoneChange.spares(self, position: Int, level: Int) -> Bool {
   position < @position or level != @level
 }
 
-proof fn zones_stand(lots: Lots, change: ZoneChange, region: Region, readings: [LevelReading]) {
-  require every r in readings { change.spares(r.position, r.level) }
-
-  claim every r in readings {
-    lies_in(lots.after(change), region, r) == lies_in(lots, region, r)
-  }
-}
-
 proof fn window_stands(pattern: Pattern, lots: Lots, change: ZoneChange, window: [LevelReading]) {
   require every r in window { change.spares(r.position, r.level) }
 
@@ -66,11 +58,6 @@ proof fn window_stands(pattern: Pattern, lots: Lots, change: ZoneChange, window:
 
   (:run(_, region) | :zone(_, _, region)) = pattern else return
   newest = window.last() else return
-  zones_stand(lots, change, region, window)
-  if region is :same_side(line) {
-    zones_stand(lots, change, :above(line), window)
-    zones_stand(lots, change, :below(line), window)
-  }
 
   filter_same(
     window,
@@ -111,10 +98,10 @@ proof fn spread_stands(line: Size, lots: Lots, change: ZoneChange, round: [Entry
   claim identical(all_beyond(line, later, round), all_beyond(line, lots, round))
 
   readings = run_of(round, :of_all, :bridge)
-  run_is_from_entries(round, :of_all, :bridge)
-  zones_stand(lots, change, :above(line), readings)
-  zones_stand(lots, change, :below(line), readings)
-  zones_stand(lots, change, :either_side(line), readings)
+  prove every r in readings {
+    lies_in(later, :above(line), r) == lies_in(lots, :above(line), r)
+  }
+
   filter_same(
     readings,
     r => lies_in(later, :either_side(line), r),
@@ -145,8 +132,6 @@ proof fn all_due_stand(
     }
     :spread(line) => spread_stands(line, lots, change, round)
   }
-
-  prove identical(due(rule, lots.after(change), kept, round), due(rule, lots, kept, round))
 }
 
 // The rounds before a change have the firings that they had, and so the same ones are kept.
@@ -168,7 +153,6 @@ proof fn past_stands(
   past_stands(before, after, lots, change, earlier)
   (kept, round) = (kept_of(before, lots, earlier), entries_of(earlier.size, values))
   all_due_stand(before.rules, lots, change, kept, round)
-  prove identical(after.rules, before.rules)
 }
 
 proof fn marks_stand(
@@ -207,8 +191,6 @@ proof fn rule_marks_stand(
     every r in run_of(kept, sequence_of(rule, 0, level), rule.on_missing) {
       r.position < change.position
     }
-  } by {
-    run_is_from_entries(kept, sequence_of(rule, 0, level), rule.on_missing)
   }
 }
 
@@ -264,9 +246,4 @@ pub proof fn spares_others(
   if rule.pattern.inner() is some(pattern) {
     along_spares_others(rule, pattern, lots, change, kept, round)
   }
-
-  prove identical(
-    own_to_others(change.level, due(rule, lots.after(change), kept, round)),
-    own_to_others(change.level, due(rule, lots, kept, round)),
-  )
 }

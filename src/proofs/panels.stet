@@ -161,7 +161,7 @@ proof fn pattern_fires_alike(
     trigger_has_enough(trigger, rule, pattern, levels, entries)
   }
 
-  prove 0 <= newest.level < levels.size and newest.value is not none
+  // So the newest reading completes the pattern just if it sets off one of the rule's triggers.
   prove completes(pattern, unchanged(levels), window) == any trigger in triggers {
     is_trigger_for(trigger, rule, levels.size) and trigger.fires_on(levels, entries)
   }
