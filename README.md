@@ -141,6 +141,34 @@ A monitor keeps one window of readings for each rule, or one on every level for 
 
 The budget limits the states that the rules can be in when any one level's reading comes, counting what they remember of the round so far. Rules for each level multiply their states with every level. Westgard's rejecting rules took 40 ms for two levels. For three they're over the default budget, and with one of 3 million they took 10 s and 3.4 GB. A state also takes more memory with every level, so lower the budget if you have dozens: with 100 levels, those rules took 4 GB to reach the default.
 
+### A change of lot
+When a laboratory opens a new lot of one control material, `monitor.change_zones(level, zones)` gives the level at that place, from 0, new zones from the next round on.
+
+```stet
+import quality/runrules { Level, Panel, PanelMonitor, Zones }
+
+fn main() {
+  low = Level { name: "low", zones: Zones.by_sigma(center: 100.0, sigma: 2.0) }
+  high = Level { name: "high", zones: Zones.by_sigma(center: 200.0, sigma: 5.0) }
+  panel = Panel.new([low, high], runrules.westgard(:bridge), :start_afresh)
+
+  var monitor = PanelMonitor.new(panel)
+  Console.print(monitor.add([100.0, 211.0]).verdict.name)  // warn
+
+  monitor.change_zones(0, Zones.by_sigma(center: 110.0, sigma: 3.0))
+  Console.print("{monitor.panel.levels[0].zones.center}")  // 110
+
+  // "low" is on its new center, and "high" is beyond line 2 for the second round in a row.
+  outcome = monitor.add([110.0, 211.0])
+  Console.print("{outcome.verdict.name} at position {outcome.position}")  // reject at position 1
+}
+```
+
+- A change isn't a round, so it has no verdict and takes no position. Any level can change, as often as you like, and the latest change stands. `monitor.panel` shows the new zones, and gives the wait for them, which is from a fresh start as always.
+- No run is lost, on any level or across levels. Each reading is judged by the zones that its level had when it came, so one beyond the old lot's line 2 and the next beyond the new lot's, on the same side, are two in a row.
+- A trend compares plain values, so the jump from one lot to the next is a step like any other. It can complete a trend, or end one.
+- A change fails with `NoSuchLevel` if there's no level at that place, and with the same `InvalidPanel` as `Panel.new` if the zones would make a rule unusable. Either leaves the monitor as it was.
+
 ## What's proved
 For all zones and charts:
 - Zones are accepted exactly when their lines are finite and each boundary is farther out than the one before. `Zones.new` keeps the lines that it's given.
@@ -163,23 +191,25 @@ For the wait, which is worked out from a chain of states:
 - The chain is never larger than the budget that it's handed. That this is no larger than yours, and that the default is 100,000, are only tested.
 - The call always ends. That holds because the search has a limit of 1,000 windows ahead, which is checked on every call, and fails with `:not_settled` beyond it. For the longest windows, reaching that limit would take hours.
 
-For all panels, and any rounds, given singly or in batches:
+For all panels, and any rounds, given singly or in batches, with any changes of zones between them:
 - A panel keeps the levels, rules and choice after a rejection that it's given. It's accepted exactly when it has a level and each rule is usable, and a refusal gives the place and name of the first that isn't.
-- A round gets exactly the firings that its rules call for, in their scopes and with gaps treated as declared, in the table's order and then by level. Each cites all the readings responsible, and the most severe sets the verdict.
+- A round gets exactly the firings that its rules call for, in their scopes and with gaps treated as declared, in the table's order and then by level. Every reading is judged by the zones that its level had when it came. Each firing cites all the readings responsible, and the most severe sets the verdict.
 - Each cited reading was really given, at that position and level. A firing's readings are in order, end in the round being judged, are in the rule's scope and satisfy its pattern.
 - No firing cites a reading that was declared forgotten. The rules are tried on a history that has every other reading and gap.
 - However the rounds are cut into batches, they get the outcomes that they get singly (proved.stet).
 - A batch is refused exactly when a round has a NaN or the wrong number of readings. The refusal gives the first such round's position, and the monitor is unchanged.
-- No window that a monitor keeps is longer than its rule's, however many rounds have come.
-- A one-level panel that keeps rejected rounds, with a chart's rules for each level or across levels, gives that chart's positions, verdicts, firings and cited readings.
-- The wait's chain raises its alarm in the very round in which a new monitor first fires, for any rounds whose readings are in zones whose probability isn't 0, with none missing. It has no more states at any level than the budget that it's handed. As for a chart, that it's handed your probabilities and no more than your budget, and the number that's worked out from it, are only tested.
+- A change of zones is accepted exactly when there's a level at its place and each rule is still usable. It alters those zones and nothing else in the panel, takes no position, and forgets no reading or gap. A refusal leaves the monitor unchanged, and if it's for a rule, gives the place and name of the first that's unusable.
+- In the round after a change, rules for each level give the other levels just the firings that they would have had without it (proved.stet).
+- No window that a monitor keeps is longer than its rule's, however many rounds and changes have come.
+- A one-level panel that keeps rejected rounds, with a chart's rules for each level or across levels, gives that chart's positions, verdicts, firings and cited readings, so long as its zones don't change.
+- The wait's chain raises its alarm in the very round in which a new monitor first fires, if its zones don't change, for any rounds whose readings are in zones whose probability isn't 0, with none missing. It has no more states at any level than the budget that it's handed. As for a chart, that it's handed your probabilities and no more than your budget, and the number that's worked out from it, are only tested.
 - The wait is infinite only if no such rounds would ever set off a rule. It fails with `:over_budget` only if they lead to more states at some level than you allowed. The call always ends, by the same limit as a chart's.
 
 ## What's only tested
 - The number that's given for a wait, and its nine digits. Waits are compared with published values, with formulas, and with a slow model that asks a real monitor, for windows of up to 8 and lopsided zones. The formulas go up to 100,000 zones, and slow/long_window.stet, which is run by hand, to a window of 100,000.
 - The number that's given for a panel's wait. It's compared with Westgard's table's known values, with formulas for up to 61 levels, and with a slow model that asks a real monitor, for up to 5 levels. A one-level panel's wait, and the budget that it needs, are compared with its chart's.
 - That a wait is given when it should be, for a chart or a panel: `:too_long` is only for waits beyond 1e300, and the wait is infinite whenever no rule can fire. No chart or panel is known that fails with `:not_settled`, and no chart that needs more than 25 windows. Windows so long that they need more than the default budget haven't been tried.
-- Which probabilities are refused, and the reason that any refusal gives, including the level that it names.
+- Which probabilities are refused, and the reason that any refusal gives, including the level that it names. A refused change of zones is compared with a new panel's refusal.
 - `by_sigma`'s boundaries, the values of the normal probabilities, and the three ready-made tables.
 
 Indexes and arithmetic are checked at run time where the compiler couldn't prove them safe.
