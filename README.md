@@ -184,32 +184,31 @@ For any readings, given singly or in batches:
 - A reading or a batch is refused only if it has a NaN, and then the monitor is unchanged.
 - A monitor keeps at most twice as many readings as its longest window, or one if it has no rules.
 
-For the wait, which is worked out from a chain of states:
-- The chain raises its alarm on the very reading on which a new monitor first fires, for any readings in zones whose probability isn't 0, with none missing. It has each such zone once, with the probability given for it, divided by a total that's within a millionth of 1. This proof is about the chain alone. That `false_alarm_wait` hands it your probabilities, and the number that's worked out from it, are only tested.
-- The wait is infinite only if no such readings would ever set off a rule. `Probabilities.normal` gives no zone a probability of 0, so with it the wait is infinite only if a monitor accepts all readings that are off the center (proved.stet).
-- The call fails with `:over_budget` only if readings that can occur lead to more states than you allowed, and the failure gives your own budget.
-- The chain is never larger than the budget that it's handed. That this is no larger than yours, and that the default is 100,000, are only tested.
-- The call always ends. That holds because the search has a limit of 1,000 windows ahead, which is checked on every call, and fails with `:not_settled` beyond it. For the longest windows, reaching that limit would take hours.
-
 For all panels, and any rounds, given singly or in batches, with any changes of zones between them:
 - A panel keeps the levels, rules and choice after a rejection that it's given. It's accepted exactly when it has a level and each rule is usable, and a refusal gives the place and name of the first that isn't.
 - A round gets exactly the firings that its rules call for, in their scopes and with gaps treated as declared, in the table's order and then by level. Every reading is judged by the zones that its level had when it came. Each firing cites all the readings responsible, and the most severe sets the verdict.
 - Each cited reading was really given, at that position and level. A firing's readings are in order, end in the round being judged, are in the rule's scope and satisfy its pattern.
-- No firing cites a reading that was declared forgotten. The rules are tried on a history that has every other reading and gap.
+- After a rejection, the rules forget just the readings and gaps that you declared, and no later firing cites one.
 - However the rounds are cut into batches, they get the outcomes that they get singly (proved.stet).
 - A batch is refused exactly when a round has a NaN or the wrong number of readings. The refusal gives the first such round's position, and the monitor is unchanged.
 - A change of zones is accepted exactly when there's a level at its place and each rule is still usable. It alters those zones and nothing else in the panel, takes no position, and forgets no reading or gap. A refusal leaves the monitor unchanged, and if it's for a rule, gives the place and name of the first that's unusable.
-- In the round after a change, rules for each level give the other levels just the firings that they would have had without it (proved.stet).
+- In the first round after a change, the other levels' own runs fire just as they would have without it (proved.stet). Later rounds can differ, since the change can cause or prevent a rejection, and `:drop` and `:start_afresh` act on every level.
 - No window that a monitor keeps is longer than its rule's, however many rounds and changes have come.
 - A one-level panel that keeps rejected rounds, with a chart's rules for each level or across levels, gives that chart's positions, verdicts, firings and cited readings, so long as its zones don't change.
-- The wait's chain raises its alarm in the very round in which a new monitor first fires, if its zones don't change, for any rounds whose readings are in zones whose probability isn't 0, with none missing. It has no more states at any level than the budget that it's handed. As for a chart, that it's handed your probabilities and no more than your budget, and the number that's worked out from it, are only tested.
-- The wait is infinite only if no such rounds would ever set off a rule. It fails with `:over_budget` only if they lead to more states at some level than you allowed. The call always ends, by the same limit as a chart's.
+
+The number that's given for a wait is only tested. It's worked out from a *chain*, which is a table of the rules' states and of where each zone leads from them. Below, a *possible* reading is one that isn't missing, in a zone whose probability isn't 0. For charts and panels alike, this much is proved:
+- For any possible readings, the chain raises its alarm on the very reading, or in the very round, that first sets off a new monitor whose zones don't change.
+- The chain has each possible zone once, with the probability that it's handed, divided by a total that's within a millionth of 1. It has no more states, at any level, than the budget that it's handed.
+- The wait is infinite only if no possible readings would ever set off a rule. `Probabilities.normal` gives no zone a probability of 0, so with it a chart's wait is infinite only if a monitor accepts all readings that are off the center (proved.stet).
+- The call fails with `:over_budget` only if possible readings lead to more states than you allowed, and the failure gives your own budget. What every rule remembers is counted, even if that rule could never be the first to fire.
+- The call always ends. That holds because the search has a limit of 1,000 windows ahead, which is checked on every call, and fails with `:not_settled` beyond it. For the longest windows, reaching that limit would take hours.
 
 ## What's only tested
 - The number that's given for a wait, and its nine digits. Waits are compared with published values, with formulas, and with a slow model that asks a real monitor, for windows of up to 8 and lopsided zones. The formulas go up to 100,000 zones, and slow/long_window.stet, which is run by hand, to a window of 100,000.
 - The number that's given for a panel's wait. It's compared with Westgard's table's known values, with formulas for up to 61 levels, and with a slow model that asks a real monitor, for up to 5 levels. A one-level panel's wait, and the budget that it needs, are compared with its chart's.
+- That `false_alarm_wait` hands the chain your probabilities and no more than your budget, and that the default budget is 100,000.
 - That a wait is given when it should be, for a chart or a panel: `:too_long` is only for waits beyond 1e300, and the wait is infinite whenever no rule can fire. No chart or panel is known that fails with `:not_settled`, and no chart that needs more than 25 windows. Windows so long that they need more than the default budget haven't been tried.
 - Which probabilities are refused, and the reason that any refusal gives, including the level that it names. A refused change of zones is compared with a new panel's refusal.
 - `by_sigma`'s boundaries, the values of the normal probabilities, and the three ready-made tables.
 
-Indexes and arithmetic are checked at run time where the compiler couldn't prove them safe.
+The proofs don't limit time, or the memory that a wait takes. Indexes and arithmetic are checked at run time where the compiler couldn't prove them safe.
