@@ -1,8 +1,8 @@
 // A laboratory's cases, with Westgard's table. Its rules go by their numbers, from 1.
 
 import runrules {
-  AfterRejection, InvalidRound, Level, NoSuchLevel, OnMissing, Panel, PanelMonitor, Pattern,
-  Probabilities, RoundOutcome, Zones, westgard,
+  AfterRejection, InvalidRound, Level, NoSuchLevel, OnMissing, Panel, PanelMonitor, PanelRule,
+  Pattern, Probabilities, RoundOutcome, Zones, westgard,
 }
 import /src/helpers { low_and_high, panel_rule }
 
@@ -220,4 +220,41 @@ test "the monitor's panel shows the new lot, and gives its wait" {
     Probabilities.normal(high.zones, 200.0, 5.0),
   ])
   expect wait.to_fixed(4) == expected
+}
+
+fn trend_of(count: Size) -> PanelRule {
+  panel_rule(:each_level(:trend(count, :rising_or_falling)), severity: :reject)
+}
+
+// Rounds with these low readings, and each high one on its center.
+fn lows(values: [F64]) -> List<List<F64?>> { values.map(value => [some(value), some(200.0)].list()) }
+
+fn are_accepted(outcomes: [Text]) -> Bool { outcomes.all(text => text == "accept") }
+
+test "starting afresh frees a panel that drops, and would reject every round" {
+  rules = westgard(:bridge) + [trend_of(7)]
+  var monitor = PanelMonitor.new(Panel.new(low_and_high(), rules, :drop))
+  expect are_accepted(
+    fed(edit monitor, lows([100.4, 100.6, 100.5, 101.8, 101.5, 101.2, 100.9, 100.6, 100.3]))
+  )
+  expect fed(edit monitor, lows([100.0, 101.0])) == [
+    "reject; 10: 3 low, 4 low, 5 low, 6 low, 7 low, 8 low, 9 low",
+    "reject; 8: 0 low, 1 low, 2 low, 3 low, 4 low, 5 low, 6 low, 7 low, 8 low, 10 low",
+  ]
+
+  monitor.start_afresh()
+  expect monitor.next_position == 11
+  expect fed(edit monitor, lows([100.0, 101.0])) == ["accept", "accept"]
+}
+
+test "a monitor can start afresh at any time, and keeps its positions and its latest zones" {
+  var monitor = new_monitor(:keep)
+  monitor.start_afresh()
+  open_new_lot(edit monitor)
+  expect fed(edit monitor, lows([117.0])) == ["warn; 1: 0 low"]
+
+  monitor.start_afresh()
+  monitor.start_afresh()
+  expect fed(edit monitor, lows([117.0, 117.0]))
+    == ["warn; 1: 1 low", "reject; 1: 2 low; 3: 1 low, 2 low"]
 }
