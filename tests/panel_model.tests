@@ -177,6 +177,45 @@ test "single rounds and batches both get the model's outcomes" (seed: u32) {
   }
 }
 
+// The outcome, with each of its positions counted from this one.
+fn counted_from(start: Size, take outcome: RoundOutcome) -> RoundOutcome {
+  outcome.position -= start
+  for edit firing in outcome.firings {
+    for edit reading in firing.readings { reading.position -= start }
+  }
+
+  outcome
+}
+
+test "whatever came before, a monitor that starts afresh is like a new one but for positions" (
+  seed: u32,
+) {
+  var rng = random.new(seed)
+  (levels, after_rejection) = (rng.between(1, 3), each(AfterRejection.all))
+  rules = List.filled_by(rng.below(7), _ => some_rule(edit rng, levels))
+  var monitor = PanelMonitor.new(Panel.new(first_levels(levels), rules, after_rejection))
+  var fresh = copy monitor, start = 0
+  for _ in 0..100 {
+    match rng.below(10) {
+      0 => {
+        (fresh, start) = (PanelMonitor.new(monitor.panel), monitor.next_position)
+        monitor.start_afresh()
+      }
+      1 | 2 => {
+        (level, zones) = (rng.below(levels), zones_of(rng.below(lines_above.size)))
+        monitor.change_zones(level, zones)
+        fresh.change_zones(level, zones)
+      }
+      else => {
+        round = some_round(edit rng, levels)
+        expect counted_from(start, monitor.add(round)) == fresh.add(round)
+      }
+    }
+
+    expect monitor.panel == fresh.panel and monitor.next_position == start + fresh.next_position
+  }
+}
+
 // Rejected rounds are kept here, since otherwise a change could cause a rejection that's forgotten.
 test "changes on the first level make no difference to another's own firings" (seed: u32) {
   var rng = random.new(seed)
