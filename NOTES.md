@@ -17,15 +17,16 @@
 10. If my chart is accepted, each rule's line exists on every side that the rule looks at.
 11. I'm told that I'm over budget only if the rules need more states than I allowed.
 12. Rules 1 to 11 hold for a panel too, with a round for a reading, and on every level.
-13. After a rejection, no rule uses a reading that I declared forgotten, or forgets any other. A round that only warns is always kept, and positions carry on regardless.
+13. No rule uses a reading that I declared forgotten, after a rejection or by starting afresh, and no rule forgets any other. A round that only warns is always kept, and positions carry on regardless.
 14. A rule uses only the readings in its scope: one level's, all levels' or this round's. Each is judged against the zones that its own level had when it came.
 15. A round with a NaN or the wrong number of readings is refused with its position, and nothing of its batch is taken.
 16. A panel's memory doesn't grow with the number of rounds, or of changes of zones.
-17. A one-level panel that keeps rejected rounds agrees with its chart, so long as its zones don't change.
+17. A one-level panel that keeps rejected rounds agrees with its chart, so long as its zones don't change and I don't tell it to start afresh.
 18. New zones judge their level from the next round on, and the monitor's panel shows them. A change takes no position, and alters nothing else in the panel.
 19. A change on one level costs no other level its own runs.
 20. A change is refused if there's no level at its place, or if a new panel with those zones would be, and then it names the same rule and level. A refused change leaves the monitor just as it was.
 21. A monitor whose zones never change is no slower for being able to change them.
+22. I can start a panel's monitor afresh between any two rounds. My rounds then get the outcomes that a new monitor of the current panel would give, apart from positions, which carry on.
 
 ## Other rules
 - A missing reading is accepted, however many come in a row.
@@ -34,7 +35,7 @@
 - The budget limits states, and not time. Every state that can be reached counts, however unlikely.
 - A panel's budget also limits what the rules remember partway through a round, at each level separately. So a spread can need a budget of 3, though it carries nothing to the next round.
 - Nelson's eighth rule fires on any 8 in a row beyond line 1, even if all are on one side.
-- A firing doesn't reset its rule, so a run that goes on fires on every further reading. To start a chart afresh, make a new monitor. In a panel, only a rejection can reset the rules, and new zones don't.
+- A firing doesn't reset its rule, so a run that goes on fires on every further reading. To start a chart afresh, make a new monitor. In a panel, a rejection can reset the rules and `start_afresh` does, but new zones don't.
 - An infinite reading is taken as beyond every boundary on its side. The center and the boundaries have to be finite.
 - `Zones.by_sigma` works out its boundaries in decimal, so 0.8 is exactly one sigma of 0.7 above 0.1. If that takes more than about 18 digits, it uses floats.
 - A chart refuses a rule with a count of 0, a count above its window, a trend of fewer than 2 readings, or a line that's missing from a side that it looks at. It gives the place and name of the first such rule.

@@ -122,6 +122,8 @@ A rejected round is judged in full, and the panel declares what follows. Positio
 | `:drop` | Are judged as if it had never come, so its missing readings break nothing. The rounds before it still count. |
 | `:start_afresh` | See neither it nor anything before it, in any rule or on any level. |
 
+**With `:drop`, a panel can reject every round for ever, though nothing is wrong.** [Starting afresh](#starting-afresh) is the way out.
+
 `Panel.new` fails with `:no_levels`, or with `:unusable_rule` and the first such rule's place, name and flaw. If a level lacks the rule's line, the flaw names the first that does. A rule is unusable if any level's chart would refuse it, or if it's a trend that isn't for each level, a rule for this round whose count exceeds the number of levels, or a spread with only one level or without its line on each side of every level.
 
 `runrules.westgard(on_missing)` returns Westgard's table for two levels, which need three boundaries on each side. The first rule warns, and the rest reject whether or not it fired.
@@ -140,6 +142,38 @@ A monitor keeps one window of readings for each rule, or one on every level for 
 `panel.false_alarm_wait(probabilities, state_budget)` takes a list with each level's probabilities, and fails with `WrongLevelCount` if there are more or fewer. It returns the expected number of rounds up to and including the first with any firing, taking the levels as independent, so what follows a rejection makes no difference. Its precision, its default budget and its other refusals are a chart's.
 
 The budget limits the states that the rules can be in when any one level's reading comes, counting what they remember of the round so far. Rules for each level multiply their states with every level. Westgard's rejecting rules took 40 ms for two levels. For three they're over the default budget, and with one of 3 million they took 10 s and 3.4 GB. A state also takes more memory with every level, so lower the budget if you have dozens: with 100 levels, those rules took 4 GB to reach the default.
+
+### Starting afresh
+A dropped round changes nothing, so once every reading would complete some rule, a panel that drops is stuck. Below, a low reading under 100.3 would be the seventh falling, and any other the tenth above the center. That can happen by chance: with this table and nothing wrong, about 1 monitor in 200 sticks within 1,000 rounds.
+
+```stet
+import quality/runrules { Level, Panel, PanelMonitor, PanelRule, Zones }
+
+fn main() {
+  low = Level { name: "low", zones: Zones.by_sigma(center: 100.0, sigma: 2.0) }
+  high = Level { name: "high", zones: Zones.by_sigma(center: 200.0, sigma: 5.0) }
+  trend = PanelRule {
+    name: "7 rising or falling",
+    pattern: :each_level(:trend(7, :rising_or_falling)),
+    severity: :reject,
+    on_missing: :bridge,
+  }
+
+  var monitor = PanelMonitor.new(Panel.new([low, high], runrules.westgard(:bridge) + [trend], :drop))
+  for value in [100.4, 100.6, 100.5, 101.8, 101.5, 101.2, 100.9, 100.6, 100.3] {
+    _ = monitor.add([value, 200.0])
+  }
+
+  Console.print(monitor.add([100.0, 200.0]).verdict.name)  // reject
+  Console.print(monitor.add([101.0, 200.0]).verdict.name)  // reject
+
+  monitor.start_afresh()
+  outcome = monitor.add([100.0, 200.0])
+  Console.print("{outcome.verdict.name} at position {outcome.position}")  // accept at position 11
+}
+```
+
+You can call `monitor.start_afresh()` at any time between rounds, whatever the panel's choice after a rejection. Later rounds see no earlier reading or gap, in any rule or on any level. It isn't a round, so positions carry on, and the panel and its latest zones stay. A real drift is forgotten too, so look into the rejections first.
 
 ### A change of lot
 When a laboratory opens a new lot of one control material, `monitor.change_zones(level, zones)` gives the level at that place, from 0, new zones from the next round on.
@@ -184,17 +218,18 @@ For any readings, given singly or in batches:
 - A reading or a batch is refused only if it has a NaN, and then the monitor is unchanged.
 - A monitor keeps at most twice as many readings as its longest window, or one if it has no rules.
 
-For all panels, and any rounds, given singly or in batches, with any changes of zones between them:
+For all panels, and any rounds, given singly or in batches, with any changes of zones and fresh starts between them:
 - A panel keeps the levels, rules and choice after a rejection that it's given. It's accepted exactly when it has a level and each rule is usable, and a refusal gives the place and name of the first that isn't.
 - A round gets exactly the firings that its rules call for, in their scopes and with gaps treated as declared, in the table's order and then by level. Every reading is judged by the zones that its level had when it came. Each firing cites all the readings responsible, and the most severe sets the verdict.
 - Each cited reading was really given, at that position and level. A firing's readings are in order, end in the round being judged, are in the rule's scope and satisfy its pattern.
 - After a rejection, the rules forget just the readings and gaps that you declared, and no later firing cites one.
+- `start_afresh` makes the rules forget every reading and gap so far, and no later firing cites one. It takes no position, and leaves the panel as it is.
 - However the rounds are cut into batches, they get the outcomes that they get singly (proved.stet).
 - A batch is refused exactly when a round has a NaN or the wrong number of readings. The refusal gives the first such round's position, and the monitor is unchanged.
 - A change of zones is accepted exactly when there's a level at its place and each rule is still usable. It alters those zones and nothing else in the panel, takes no position, and forgets no reading or gap. A refusal leaves the monitor unchanged, and if it's for a rule, gives the place and name of the first that's unusable.
 - In the first round after a change, the other levels' own runs fire just as they would have without it (proved.stet). Later rounds can differ, since the change can cause or prevent a rejection, and `:drop` and `:start_afresh` act on every level.
 - No window that a monitor keeps is longer than its rule's, however many rounds and changes have come.
-- A one-level panel that keeps rejected rounds, with a chart's rules for each level or across levels, gives that chart's positions, verdicts, firings and cited readings, so long as its zones don't change.
+- A one-level panel that keeps rejected rounds, with a chart's rules for each level or across levels, gives that chart's positions, verdicts, firings and cited readings, so long as its zones don't change and it isn't told to start afresh.
 
 The number that's given for a wait is only tested. It's worked out from a *chain*, which is a table of the rules' states and of where each zone leads from them. Below, a *possible* reading is one that isn't missing, in a zone whose probability isn't 0. For charts and panels alike, this much is proved:
 - For any possible readings, the chain raises its alarm on the very reading, or in the very round, that first sets off a new monitor whose zones don't change.

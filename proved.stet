@@ -52,7 +52,7 @@ pub fn change_spares_other_levels(
   changed.change_zones(level, zones)
   (found, expected) = (changed.add(values), steady.add(values))
   spec change = ZoneChange { position: monitor.log.size, level, zones }
-  spec kept = kept_of(monitor.panel, monitor.lots, monitor.log)
+  spec kept = kept_of(monitor.panel, monitor.lots, monitor.since, monitor.log)
   proof spares_others(
     monitor.panel.rules,
     monitor.lots,
@@ -180,6 +180,7 @@ fn feed_rounds_in_batches(
 spec fn has_taken_rounds(monitor: PanelMonitor, start: PanelMonitor, rounds: [List<F64?>]) -> Bool {
   identical(monitor.panel, start.panel)
     and identical(monitor.lots, start.lots)
+    and monitor.since == start.since
     and identical(monitor.log, start.log + rounds)
 }
 
@@ -189,6 +190,12 @@ spec fn are_right_rounds(
   rounds: [List<F64?>],
 ) -> Bool {
   outcomes.size == rounds.size and every at, outcome in outcomes {
-    panel_monitors.is_right(outcome, start.panel, start.lots, start.log + rounds[..at + 1])
+    panel_monitors.is_right(
+      outcome,
+      start.panel,
+      start.lots,
+      start.since,
+      start.log + rounds[..at + 1],
+    )
   }
 }

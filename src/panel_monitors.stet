@@ -57,14 +57,17 @@ pub type PanelMonitor {
   windows: List<Windows>,                                          // For each of the panel's rules.
   pub readonly log: ProofOnly<List<List<F64?>>> = proof_only([]),  // Every round so far.
   pub readonly lots: ProofOnly<Lots>,                              // Every level's zones so far.
+
+  // The position at which it was last told to start afresh, or 0 if it never was.
+  pub readonly since: ProofOnly<Size> = proof_only(0),
 }
-  claim @log.size == @next_position
+  claim @since <= @log.size == @next_position
   claim every values in @log { values.size == @panel.levels.size }
   claim @lots.have_led_to(@panel.levels, @next_position)
-  claim all_hold(@windows, @panel, @lots, kept_of(@panel, @lots, @log))
+  claim all_hold(@windows, @panel, @lots, kept_of(@panel, @lots, @since, @log))
 
 pub fn PanelMonitor.new(take panel: Panel) -> PanelMonitor {
-  claim identical(result.panel, old panel) and result.log.size == 0
+  claim identical(result.panel, old panel) and result.log.size == 0 and result.since == 0
   claim identical(result.lots, unchanged(result.panel.levels))
 
   windows = empty_windows(panel)
@@ -87,10 +90,10 @@ pub fn PanelMonitor.add(edit self, values: [F64?]) -> RoundOutcome fails Invalid
   claim if fails InvalidRound { position, .. } { position == @log.size }
   claim if fails { identical(self, old self) }
   claim if succeeds {
-    identical(@log, old @log + [values]) and is_right(result, @panel, @lots, @log)
+    identical(@log, old @log + [values]) and is_right(result, @panel, @lots, @since, @log)
   }
 
-  claim identical(@panel, old @panel) and identical(@lots, old @lots)
+  claim identical(@panel, old @panel) and identical(@lots, old @lots) and @since == old @since
 
   if flaw_in(values, @panel) is some(flaw) { fail InvalidRound { position: @next_position, flaw } }
   @judge(values)
@@ -111,11 +114,11 @@ pub fn PanelMonitor.add_all(edit self, rounds: [List<F64?>]) -> List<RoundOutcom
 
   claim if succeeds {
     every at, outcome in result {
-      is_right(outcome, @panel, @lots, old @log + rounds[..at + 1])
+      is_right(outcome, @panel, @lots, @since, old @log + rounds[..at + 1])
     }
   }
 
-  claim identical(@panel, old @panel) and identical(@lots, old @lots)
+  claim identical(@panel, old @panel) and identical(@lots, old @lots) and @since == old @since
 
   for at, values in rounds {
     if flaw_in(values, @panel) is some(flaw) {
@@ -163,17 +166,29 @@ pub fn PanelMonitor.change_zones(edit self, level: Int, take zones: Zones)
   }
 
   // It isn't a round, and no reading or gap is forgotten or brought back.
-  claim identical(@log, old @log)
-  claim identical(kept_of(@panel, @lots, @log), kept_of(before, old @lots, @log))
+  claim identical(@log, old @log) and @since == old @since
+  claim identical(kept_of(@panel, @lots, @since, @log), kept_of(before, old @lots, @since, @log))
 
   if not (0 <= level < @panel.levels.size) { fail NoSuchLevel { level } }
   spec change = ZoneChange { position: @next_position, level, zones }
   var levels = @panel.levels
   levels[level].zones = zones
   @panel = Panel.new(levels, copy @panel.rules, @panel.after_rejection)
-  proof past_stands(before, @panel, @lots, change, @log)
-  proof marks_stand(@windows, before, @lots, change, kept_of(before, @lots, @log))
+  proof past_stands(before, @panel, @lots, change, @since, @log)
+  proof marks_stand(@windows, before, @lots, change, kept_of(before, @lots, @since, @log))
   @lots = proof_only(@lots.after(change))
+}
+
+// Makes every rule forget all readings and gaps so far, on every level. This is the way out for a
+// panel that drops rejected rounds and has come to reject them all.
+pub fn PanelMonitor.start_afresh(edit self) {
+  claim @since == @log.size and kept_of(@panel, @lots, @since, @log).size == 0
+
+  // It isn't a round, and the latest zones stay.
+  claim identical(@log, old @log) and identical(@panel, old @panel) and identical(@lots, old @lots)
+
+  @windows = empty_windows(@panel)
+  @since = proof_only(@next_position)
 }
 
 fn flaw_in(values: [F64?], panel: Panel) -> RoundFlaw? {
@@ -187,9 +202,10 @@ fn PanelMonitor.judge(edit self, values: [F64?]) -> RoundOutcome {
   claim identical(@log, old @log + [values])
     and identical(@panel, old @panel)
     and identical(@lots, old @lots)
-  claim is_right(result, @panel, @lots, @log)
+    and @since == old @since
+  claim is_right(result, @panel, @lots, @since, @log)
 
-  spec kept = kept_of(@panel, @lots, @log)
+  spec kept = kept_of(@panel, @lots, @since, @log)
   spec round = entries_of(@next_position, values)
   position = @next_position
   var windows = copy @windows, firings = List<PanelFiring>()
@@ -361,17 +377,24 @@ fn LevelReading.is_in(self, region: Region, levels: [Level]) -> Bool {
 }
 
 // The claims are written in terms of these definitions, which are never compiled. A log is every
-// round that a monitor has been given, up to and including the one that's being judged.
+// round that a monitor has been given, up to and including the one that's being judged. `since` is
+// the position at which it was last told to start afresh.
 
 pub spec fn is_bad(values: [F64?], panel: Panel) -> Bool {
   values.size != panel.levels.size
     or any value in values { value is some(number) and number.is_nan() }
 }
 
-pub spec fn is_right(outcome: RoundOutcome, panel: Panel, lots: Lots, log: [List<F64?>]) -> Bool {
-  outcome.position == log.size - 1
+pub spec fn is_right(
+  outcome: RoundOutcome,
+  panel: Panel,
+  lots: Lots,
+  since: Int,
+  log: [List<F64?>],
+) -> Bool {
+  since <= outcome.position == log.size - 1
     and identical(outcome.values, log[outcome.position])
-    and identical(as_due(outcome.firings), due_at_end(panel, lots, log))
+    and identical(as_due(outcome.firings), due_at_end(panel, lots, since, log))
     and outcome.verdict == most_severe(as_due(outcome.firings))
 }
 
@@ -431,15 +454,16 @@ pub spec fn entries_of(position: Int, values: [F64?]) -> [Entry] {
 }
 
 // The entries of the log that the round after it may use.
-pub spec fn kept_of(panel: Panel, lots: Lots, log: [List<F64?>]) -> [Entry] {
+pub spec fn kept_of(panel: Panel, lots: Lots, since: Int, log: [List<F64?>]) -> [Entry] {
   claim every entry in result {
     0 <= entry.position < log.size
       and 0 <= entry.level < log[entry.position].size
       and identical(entry.value, log[entry.position][entry.level])
   }
 
+  if log.size <= since { return [] }
   values = log.last() else return []
-  kept = kept_of(panel, lots, log[..log.size - 1])
+  kept = kept_of(panel, lots, since, log[..log.size - 1])
   round = entries_of(log.size - 1, values)
   if most_severe(all_due(panel.rules, lots, kept, round)) is not :reject { return kept + round }
 
@@ -451,9 +475,9 @@ pub spec fn kept_of(panel: Panel, lots: Lots, log: [List<F64?>]) -> [Entry] {
 }
 
 // The firings of the log's last round.
-pub spec fn due_at_end(panel: Panel, lots: Lots, log: [List<F64?>]) -> [Due] {
+pub spec fn due_at_end(panel: Panel, lots: Lots, since: Int, log: [List<F64?>]) -> [Due] {
   values = log.last() else return []
-  kept = kept_of(panel, lots, log[..log.size - 1])
+  kept = kept_of(panel, lots, since, log[..log.size - 1])
   all_due(panel.rules, lots, kept, entries_of(log.size - 1, values))
 }
 

@@ -309,7 +309,9 @@ pub spec fn PanelPattern.suits(self, levels: [Level]) -> Bool {
 // Whether a new monitor fires in any of these rounds. Its own claims say that it gives just the
 // firings that are due.
 pub spec fn Panel.has_fired(self, log: [List<F64?>]) -> Bool {
-  any size in 1..=log.size { due_at_end(self, unchanged(@levels), log[..size]).size > 0 }
+  any size in 1..=log.size {
+    due_at_end(self, unchanged(@levels), 0, log[..size]).size > 0
+  }
 }
 
 // Whether each round has a reading for every level, in a zone whose probability isn't 0.

@@ -137,12 +137,21 @@ test "single rounds and batches both get the model's outcomes" (seed: u32) {
     List.filled_by(count, _ => (rng.below(levels), rng.below(lines_above.size)))
   })
 
+  // Whether the monitor is told to start afresh before each round.
+  chance_of_start = each(0.0, 0.1)
+  starts = rounds.map(_ => rng.chance(chance_of_start))
+
   var single = PanelMonitor.new(panel), batched = PanelMonitor.new(panel), kept = List<Entry>()
   var lots = List.filled_by(levels, level => Int(level)), outcomes = List<RoundOutcome>()
   for position, values in rounds {
     for (level, lot) in changes[position] {
       single.change_zones(level, zones_of(lot))
       lots[level] = lot
+    }
+
+    if starts[position] {
+      single.start_afresh()
+      kept.clear()
     }
 
     outcome = single.add(values)
@@ -169,10 +178,12 @@ test "single rounds and batches both get the model's outcomes" (seed: u32) {
 
   while batched.next_position < rounds.size {
     start = batched.next_position
+    if starts[start] { batched.start_afresh() }
     for (level, lot) in changes[start] { batched.change_zones(level, zones_of(lot)) }
 
     unchanged = changes[start + 1..].find_where(due => not due.is_empty()) else rounds.size
-    end = min(start + min(rng.below(20), unchanged + 1), rounds.size)
+    unbroken = starts[start + 1..].find(true) else rounds.size
+    end = min(start + min(rng.below(20), min(unchanged, unbroken) + 1), rounds.size)
     expect batched.add_all(rounds[start..end]) == outcomes[start..end]
   }
 }

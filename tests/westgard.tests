@@ -227,16 +227,18 @@ fn trend_of(count: Size) -> PanelRule {
 }
 
 // Rounds with these low readings, and each high one on its center.
-fn lows(values: [F64]) -> List<List<F64?>> { values.map(value => [some(value), some(200.0)].list()) }
+fn lows(values: [F64]) -> List<List<F64?>> {
+  values.map(value => [some(value), some(200.0)].list())
+}
 
 fn are_accepted(outcomes: [Text]) -> Bool { outcomes.all(text => text == "accept") }
 
 test "starting afresh frees a panel that drops, and would reject every round" {
   rules = westgard(:bridge) + [trend_of(7)]
   var monitor = PanelMonitor.new(Panel.new(low_and_high(), rules, :drop))
-  expect are_accepted(
-    fed(edit monitor, lows([100.4, 100.6, 100.5, 101.8, 101.5, 101.2, 100.9, 100.6, 100.3]))
-  )
+  expect are_accepted(fed(edit monitor, lows([
+    100.4, 100.6, 100.5, 101.8, 101.5, 101.2, 100.9, 100.6, 100.3,
+  ])))
   expect fed(edit monitor, lows([100.0, 101.0])) == [
     "reject; 10: 3 low, 4 low, 5 low, 6 low, 7 low, 8 low, 9 low",
     "reject; 8: 0 low, 1 low, 2 low, 3 low, 4 low, 5 low, 6 low, 7 low, 8 low, 10 low",

@@ -140,18 +140,22 @@ proof fn past_stands(
   after: Panel,
   lots: Lots,
   change: ZoneChange,
+  since: Int,
   log: [List<F64?>],
 ) {
   require after.rules == before.rules, after.after_rejection == before.after_rejection
   require log.size <= change.position
 
-  claim identical(due_at_end(after, lots.after(change), log), due_at_end(before, lots, log))
-  claim identical(kept_of(after, lots.after(change), log), kept_of(before, lots, log))
+  claim identical(
+    due_at_end(after, lots.after(change), since, log),
+    due_at_end(before, lots, since, log),
+  )
+  claim identical(kept_of(after, lots.after(change), since, log), kept_of(before, lots, since, log))
 
   values = log.last() else return
   earlier = log[..log.size - 1]
-  past_stands(before, after, lots, change, earlier)
-  (kept, round) = (kept_of(before, lots, earlier), entries_of(earlier.size, values))
+  past_stands(before, after, lots, change, since, earlier)
+  (kept, round) = (kept_of(before, lots, since, earlier), entries_of(earlier.size, values))
   all_due_stand(before.rules, lots, change, kept, round)
 }
 

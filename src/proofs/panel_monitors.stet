@@ -2,37 +2,54 @@
 
 part of panel_monitors
 
-// Whether the panel declared that the round at this position is forgotten, by the end of the log.
-pub spec fn is_forgotten(position: Int, panel: Panel, lots: Lots, log: [List<F64?>]) -> Bool {
-  match panel.after_rejection {
+// Whether the round at this position is forgotten by the end of the log, through a fresh start or
+// as the panel declared.
+pub spec fn is_forgotten(
+  position: Int,
+  panel: Panel,
+  lots: Lots,
+  since: Int,
+  log: [List<F64?>],
+) -> Bool {
+  position < since or match panel.after_rejection {
     :keep => false
-    :drop => was_rejected(position, panel, lots, log)
-    :start_afresh => any later in position..log.size { was_rejected(later, panel, lots, log) }
+    :drop => was_rejected(position, panel, lots, since, log)
+    :start_afresh => any later in position..log.size {
+      was_rejected(later, panel, lots, since, log)
+    }
   }
 }
 
-pub spec fn was_rejected(position: Int, panel: Panel, lots: Lots, log: [List<F64?>]) -> Bool {
-  0 <= position < log.size and most_severe(due_at_end(panel, lots, log[..position + 1])) is :reject
+pub spec fn was_rejected(
+  position: Int,
+  panel: Panel,
+  lots: Lots,
+  since: Int,
+  log: [List<F64?>],
+) -> Bool {
+  0 <= position < log.size
+    and most_severe(due_at_end(panel, lots, since, log[..position + 1])) is :reject
 }
 
 // A reading, or a gap, is kept unless its round was declared forgotten.
 pub proof fn forgets_just_as_declared(
   panel: Panel,
   lots: Lots,
+  since: Int,
   log: [List<F64?>],
   position: Int,
   level: Int,
 ) {
   require 0 <= position < log.size, 0 <= level < log[position].size
 
-  claim (any entry in kept_of(panel, lots, log) {
+  claim (any entry in kept_of(panel, lots, since, log) {
     entry.position == position and entry.level == level
-  }) == not is_forgotten(position, panel, lots, log)
+  }) == not is_forgotten(position, panel, lots, since, log)
 
   earlier = log[..log.size - 1]
 
   if position < earlier.size {
-    forgets_just_as_declared(panel, lots, earlier, position, level)
+    forgets_just_as_declared(panel, lots, since, earlier, position, level)
   } else {
     prove entries_of(position, log[position])[level].level == level
   }
@@ -43,23 +60,26 @@ pub proof fn firings_are_honest(
   outcome: RoundOutcome,
   panel: Panel,
   lots: Lots,
+  since: Int,
   log: [List<F64?>],
 ) {
-  require is_right(outcome, panel, lots, log),
+  require is_right(outcome, panel, lots, since, log),
     every values in log { values.size == panel.levels.size }
 
   claim every firing in outcome.firings {
     panel.rules.has(firing.rule)
       and is_well_cited(firing.rule, firing.readings, lots, outcome.position)
-      and every r in firing.readings { may_cite(r, panel, lots, log) }
+      and every r in firing.readings { may_cite(r, panel, lots, since, log) }
   }
 
   earlier = log[..log.size - 1]
-  kept = kept_of(panel, lots, earlier)
+  kept = kept_of(panel, lots, since, earlier)
   round = entries_of(log.size - 1, log[log.size - 1])
-  kept_is_in_order(panel, lots, earlier)
-  prove every entry in kept { not is_forgotten(entry.position, panel, lots, earlier) } by {
-    forgets_just_as_declared(panel, lots, earlier, entry.position, entry.level)
+  kept_is_in_order(panel, lots, since, earlier)
+  prove every entry in kept {
+    not is_forgotten(entry.position, panel, lots, since, earlier)
+  } by {
+    forgets_just_as_declared(panel, lots, since, earlier, entry.position, entry.level)
   }
 
   prove every rule in panel.rules {
@@ -79,12 +99,18 @@ pub proof fn firings_are_honest(
   }
 }
 
-// The reading is in the log, and no rejection before the last round had it forgotten.
-spec fn may_cite(reading: LevelReading, panel: Panel, lots: Lots, log: [List<F64?>]) -> Bool {
+// The reading is in the log, and wasn't forgotten before the last round.
+spec fn may_cite(
+  reading: LevelReading,
+  panel: Panel,
+  lots: Lots,
+  since: Int,
+  log: [List<F64?>],
+) -> Bool {
   reading.position < log.size
     and reading.level < log[reading.position].size
     and identical(log[reading.position][reading.level], some(reading.value))
-    and not is_forgotten(reading.position, panel, lots, log[..log.size - 1])
+    and not is_forgotten(reading.position, panel, lots, since, log[..log.size - 1])
 }
 
 // The readings are in order, end in this round, are in the rule's scope and make up its pattern.
@@ -160,10 +186,10 @@ spec fn come_in_order(entries: [Entry]) -> Bool {
   }
 }
 
-proof fn kept_is_in_order(panel: Panel, lots: Lots, log: [List<F64?>]) {
-  claim come_in_order(kept_of(panel, lots, log))
+proof fn kept_is_in_order(panel: Panel, lots: Lots, since: Int, log: [List<F64?>]) {
+  claim come_in_order(kept_of(panel, lots, since, log))
 
-  if log.size > 0 { kept_is_in_order(panel, lots, log[..log.size - 1]) }
+  if log.size > 0 { kept_is_in_order(panel, lots, since, log[..log.size - 1]) }
 }
 
 proof fn run_is_in_order(entries: [Entry], sequence: Sequence, on_missing: OnMissing) {

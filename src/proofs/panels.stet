@@ -314,7 +314,7 @@ proof fn fire_alike(panel: Panel, triggers: [Trigger], log: [List<F64?>]) {
 
   claim have_fired(triggers, panel.levels, all_entries(log)) == panel.has_fired(log)
   claim panel.has_fired(log)
-    or identical(kept_of(panel, unchanged(panel.levels), log), all_entries(log))
+    or identical(kept_of(panel, unchanged(panel.levels), 0, log), all_entries(log))
 
   values = log.last() else return
   (earlier, levels) = (log[..log.size - 1], panel.levels)
