@@ -416,6 +416,10 @@ pub spec fn Lots.zones_at(self, position: Int, level: Int) -> Zones? {
   if latest is some(change) { change.zones } else { @first.get(level)?.zones }
 }
 
+pub spec fn Lots.zones_of(self, reading: LevelReading) -> Zones? {
+  @zones_at(reading.position, reading.level)
+}
+
 spec fn Lots.are_at(self, position: Int, levels: [Level]) -> Bool {
   every place, level in levels { identical(@zones_at(position, place), some(level.zones)) }
 }
@@ -567,7 +571,11 @@ pub spec fn completes(pattern: Pattern, lots: Lots, window: [LevelReading]) -> B
       counts_with(lots, region, newest, newest)
         and window.count(r => counts_with(lots, region, newest, r)) >= count
     }
-    :trend(count, direction) => window.size == count and all_move(direction, without_levels(window))
+    :trend(count, direction) => {
+      window.size == count
+        and all_move(direction, without_levels(window))
+        and every r in window { lots.zones_of(r) == lots.zones_of(newest) }
+    }
   }
 }
 
@@ -591,8 +599,7 @@ pub spec fn counts_with(
 }
 
 pub spec fn lies_in(lots: Lots, region: Region, reading: LevelReading) -> Bool {
-  lots.zones_at(reading.position, reading.level) is some(zones)
-    and zones.is_in(region, reading.value)
+  lots.zones_of(reading) is some(zones) and zones.is_in(region, reading.value)
 }
 
 pub spec fn without_levels(readings: [LevelReading]) -> [Reading] {
@@ -636,7 +643,7 @@ spec fn are_marked(
 ) -> Bool {
   window.size == readings.size and every i, reading in readings {
     identical(window[i].reading, reading)
-      and lots.zones_at(reading.position, reading.level) is some(zones)
+      and lots.zones_of(reading) is some(zones)
       and window[i].mark == mark_of(pattern, zones, reading.value)
   }
 }

@@ -1,6 +1,7 @@
 import ./charts { OnMissing }
 import ./helpers { low_and_high, panel_rule }
 import ./panels { PanelPattern }
+import ./patterns { Direction }
 
 fn monitor_of(rules: [PanelRule], after_rejection: AfterRejection = :keep) -> PanelMonitor {
   PanelMonitor.new(Panel.new(low_and_high(), rules, after_rejection))
@@ -183,9 +184,29 @@ test "a run carries on through a change, on every level and across them" {
     == [[(0, 0), (0, 1), (1, 0), (1, 1)]]
 }
 
-test "a trend compares plain values, even from different lots" {
-  rounds: List<List<F64?>> = [[100.0, none], [101.0, none], [110.0, none]]
-  expect cited_by_new_lot(:each_level(:trend(3, :rising)), rounds) == [[(0, 0), (1, 0), (2, 0)]]
+test "a trend in any direction starts again if any one line differs, and only then" {
+  (zones, are_equal) = each(
+    (Zones.new(0.0, [-1.0], [1.0]), true),
+    (Zones.new(-0.0, [-1.0], [1.0]), true),
+    (Zones.new(0.5, [-1.0], [1.0]), false),
+    (Zones.new(0.0, [-2.0], [1.0]), false),
+    (Zones.new(0.0, [-1.0], [2.0]), false),
+    (Zones.new(0.0, [-1.0], [1.0, 2.0]), false),
+  )
+
+  (direction, step) = each(
+    (Direction.rising, 1.0),
+    (Direction.falling, -1.0),
+    (Direction.rising_or_falling, 1.0),
+    (Direction.alternating, 1.0),
+  )
+
+  var monitor = monitor_of([panel_rule(:each_level(:trend(2, direction)), each(OnMissing.all))])
+  monitor.change_zones(1, Zones.new(0.0, [-1.0], [1.0]))
+  _ = monitor.add([none, 0.0])
+  monitor.change_zones(1, zones)
+  expect monitor.add([none, step]).firings.size == if are_equal { 1 } else { 0 }
+  expect cited_in(monitor.add([none, 2.0 * step])) == [[(1, 1), (2, 1)]]
 }
 
 test "a dropped round takes neither a change nor the run before it away" {

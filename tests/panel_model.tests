@@ -65,7 +65,9 @@ fn cited(pattern: Pattern, on_missing: OnMissing, sequence: [Entry]) -> List<Ent
     :run(count, region) => (count, groups(region, run.last_items(count)))
     :zone(count, size, region) => (count, groups(region, run.last_items(size)))
     :trend(count, direction) => {
-      (count, [run.last_items(count).list()].filter(window => moves(direction, window)))
+      of_one_lot =
+        [run.last_items(count).list()].filter(window => window.all(e => e.3 == window[0].3))
+      (count, of_one_lot.filter(window => moves(direction, window)))
     }
   }
 

@@ -140,7 +140,17 @@ spec fn satisfies(pattern: Pattern, lots: Lots, cited: [LevelReading]) -> Bool {
     :run(count, region) => cited.size == count and all_lie_in(lots, region, cited)
     :zone(count, window, region) =>
       count <= cited.size <= window and all_lie_in(lots, region, cited)
-    :trend(count, direction) => cited.size == count and all_move(direction, without_levels(cited))
+    :trend(count, direction) => {
+      cited.size == count
+        and all_move(direction, without_levels(cited))
+        and came_under_same_zones(lots, cited)
+    }
+  }
+}
+
+spec fn came_under_same_zones(lots: Lots, cited: [LevelReading]) -> Bool {
+  every a in cited {
+    every b in cited { lots.zones_of(a) == lots.zones_of(b) }
   }
 }
 
