@@ -1,8 +1,7 @@
 # Notes
 
 ## Open questions
-1. Should a level's own runs, and those across levels, carry on when it gets new zones? The ticket only speaks of the other levels' own runs. For now they do carry on, since no pattern may be overlooked and only a rejection forgets a reading. So a reading beyond the old lot's line 2 and one beyond the new lot's are two in a row.
-2. Should a trend start again when its level gets new zones? For now it doesn't, for the same reason. It compares plain values, so the jump from one lot to the next counts as a step, which can complete a trend or end one.
+None.
 
 ## Rules that must always hold
 1. Every firing cites readings that I really gave, and they really satisfy its rule. It leaves out none of those responsible.
@@ -23,10 +22,12 @@
 16. A panel's memory doesn't grow with the number of rounds, or of changes of zones.
 17. A one-level panel that keeps rejected rounds agrees with its chart, so long as its zones don't change and I don't tell it to start afresh.
 18. New zones judge their level from the next round on, and the monitor's panel shows them. A change takes no position, and alters nothing else in the panel.
-19. A change on one level costs no other level its own runs.
+19. A change on one level costs no other level its own runs or trends.
 20. A change is refused if there's no level at its place, or if a new panel with those zones would be, and then it names the same rule and level. A refused change leaves the monitor just as it was.
 21. A monitor whose zones never change is no slower for being able to change them.
 22. I can start a panel's monitor afresh between any two rounds. My rounds then get the outcomes that a new monitor of the current panel would give, apart from positions, which carry on.
+23. Runs and zone rules carry on over a change of zones, on that level and across levels.
+24. No trend cites readings that came under different zones, and no trend under the same zones is overlooked. Zones are the same if their centers and boundaries are equal. Only the kept readings' own zones count, so a change that's undone before the level has a reading kept ends no trend.
 
 ## Other rules
 - A missing reading is accepted, however many come in a row.
@@ -35,7 +36,7 @@
 - The budget limits states, and not time. Every state that can be reached counts, however unlikely.
 - A panel's budget also limits what the rules remember partway through a round, at each level separately. So a spread can need a budget of 3, though it carries nothing to the next round.
 - Nelson's eighth rule fires on any 8 in a row beyond line 1, even if all are on one side.
-- A firing doesn't reset its rule, so a run that goes on fires on every further reading. To start a chart afresh, make a new monitor. In a panel, a rejection can reset the rules and `start_afresh` does, but new zones don't.
+- A firing doesn't reset its rule, so a run that goes on fires on every further reading. To start a chart afresh, make a new monitor. In a panel, a rejection can reset the rules and `start_afresh` does, but new zones can only end their level's trends.
 - An infinite reading is taken as beyond every boundary on its side. The center and the boundaries have to be finite.
 - `Zones.by_sigma` works out its boundaries in decimal, so 0.8 is exactly one sigma of 0.7 above 0.1. If that takes more than about 18 digits, it uses floats.
 - A chart refuses a rule with a count of 0, a count above its window, a trend of fewer than 2 readings, or a line that's missing from a side that it looks at. It gives the place and name of the first such rule.

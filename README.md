@@ -137,7 +137,7 @@ A rejected round is judged in full, and the panel declares what follows. Positio
 8. Ten in a row on one side, each level.
 9. The same, across levels.
 
-A monitor keeps one window of readings for each rule, or one on every level for a rule about each level. A round takes time in proportion to the levels times the rules' windows at worst. Westgard's table judged about 2 million rounds a second on one core.
+A monitor keeps one window of readings for each rule, or one on every level for a rule about each level, and at most one earlier lot's zones for each level. A round takes time in proportion to the levels times the rules' windows at worst. Westgard's table judged about 2 million rounds a second on one core.
 
 `panel.false_alarm_wait(probabilities, state_budget)` takes a list with each level's probabilities, and fails with `WrongLevelCount` if there are more or fewer. It returns the expected number of rounds up to and including the first with any firing, taking the levels as independent, so what follows a rejection makes no difference. Its precision, its default budget and its other refusals are a chart's.
 
@@ -199,8 +199,8 @@ fn main() {
 ```
 
 - A change isn't a round, so it has no verdict and takes no position. Any level can change, as often as you like, and the latest change stands. `monitor.panel` shows the new zones, and gives the wait for them, which is from a fresh start as always.
-- No run is lost, on any level or across levels. Each reading is judged by the zones that its level had when it came, so one beyond the old lot's line 2 and the next beyond the new lot's, on the same side, are two in a row.
-- A trend compares plain values, so the jump from one lot to the next is a step like any other. It can complete a trend, or end one.
+- Runs and zone rules carry on, on every level and across levels. Each reading is judged by the zones that its level had when it came, so one beyond the old lot's line 2 and the next beyond the new lot's, on the same side, are two in a row.
+- All the readings of a trend have to have come under the same zones, with an equal center and equal boundaries. So a level's trend starts again with its first reading under different zones. A change to the same zones ends no trend, and neither does one that's undone with no reading of that level kept in between.
 - A change fails with `NoSuchLevel` if there's no level at that place, and with the same `InvalidPanel` as `Panel.new` if the zones would make a rule unusable. Either leaves the monitor as it was.
 
 ## What's proved
@@ -222,6 +222,7 @@ For all panels, and any rounds, given singly or in batches, with any changes of 
 - A panel keeps the levels, rules and choice after a rejection that it's given. It's accepted exactly when it has a level and each rule is usable, and a refusal gives the place and name of the first that isn't.
 - A round gets exactly the firings that its rules call for, in their scopes and with gaps treated as declared, in the table's order and then by level. Every reading is judged by the zones that its level had when it came. Each firing cites all the readings responsible, and the most severe sets the verdict.
 - Each cited reading was really given, at that position and level. A firing's readings are in order, end in the round being judged, are in the rule's scope and satisfy its pattern.
+- No trend cites readings that came under different zones, and none whose readings came under equal zones is overlooked.
 - After a rejection, the rules forget just the readings and gaps that you declared, and no later firing cites one.
 - `start_afresh` makes the rules forget every reading and gap so far, and no later firing cites one. It takes no position, and leaves the panel as it is.
 - However the rounds are cut into batches, they get the outcomes that they get singly (proved.stet).

@@ -41,7 +41,8 @@ pub NoSuchLevel is Shown {
 }
 
 // The latest readings of each sequence that a rule judges, oldest first. A rule for each level has
-// a window for every level, and any other has just one.
+// a window for every level, and any other has just one. A trend's readings all came under the same
+// zones.
 type Windows = List<List<Marked>>
 
 // A reading is judged against its level's zones just once, as it comes, and keeps that mark.
@@ -58,6 +59,10 @@ pub type PanelMonitor {
   pub readonly log: ProofOnly<List<List<F64?>>> = proof_only([]),  // Every round so far.
   pub readonly lots: ProofOnly<Lots>,                              // Every level's zones so far.
 
+  // For each level, the zones that its latest kept reading came under, if it has different ones
+  // now. Its next reading then starts its trends again.
+  former_zones: List<Zones?>,
+
   // The position at which it was last told to start afresh, or 0 if it never was.
   pub readonly since: ProofOnly<Size> = proof_only(0),
 }
@@ -65,14 +70,16 @@ pub type PanelMonitor {
   claim every values in @log { values.size == @panel.levels.size }
   claim @lots.have_led_to(@panel.levels, @next_position)
   claim all_hold(@windows, @panel, @lots, kept_of(@panel, @lots, @since, @log))
+  claim are_former(@former_zones, @panel.levels, @lots, kept_of(@panel, @lots, @since, @log))
 
 pub fn PanelMonitor.new(take panel: Panel) -> PanelMonitor {
   claim identical(result.panel, old panel) and result.log.size == 0 and result.since == 0
   claim identical(result.lots, unchanged(result.panel.levels))
 
   windows = empty_windows(panel)
+  former_zones = List<Zones?>.filled(panel.levels.size, none)
   spec lots = unchanged(panel.levels)
-  PanelMonitor { panel, windows, lots: proof_only(lots) }
+  PanelMonitor { panel, windows, former_zones, lots: proof_only(lots) }
 }
 
 fn empty_windows(panel: Panel) -> List<Windows> {
@@ -138,7 +145,8 @@ pub fn PanelMonitor.add_all(edit self, rounds: [List<F64?>]) -> List<RoundOutcom
 }
 
 // Gives the level at this place, from 0, new zones from the next round on. Its earlier readings
-// still count, as they were judged when they came, so no run is lost.
+// still count, as they were judged when they came, so no run is lost. But a trend never spans
+// readings that came under different zones.
 pub fn PanelMonitor.change_zones(edit self, level: Int, take zones: Zones)
     fails NoSuchLevel | InvalidPanel {
   spec before = old @panel
@@ -171,9 +179,11 @@ pub fn PanelMonitor.change_zones(edit self, level: Int, take zones: Zones)
 
   if not (0 <= level < @panel.levels.size) { fail NoSuchLevel { level } }
   spec change = ZoneChange { position: @next_position, level, zones }
+  former = @former_zones[level] else @panel.levels[level].zones
   var levels = @panel.levels
   levels[level].zones = zones
   @panel = Panel.new(levels, copy @panel.rules, @panel.after_rejection)
+  @former_zones[level] = if former == zones { none } else { former }
   proof past_stands(before, @panel, @lots, change, @since, @log)
   proof marks_stand(@windows, before, @lots, change, kept_of(before, @lots, @since, @log))
   @lots = proof_only(@lots.after(change))
@@ -221,13 +231,34 @@ fn PanelMonitor.judge(edit self, values: [F64?]) -> RoundOutcome {
     }
 
     firings.append(
-      try_rule(rule, @panel.levels, edit windows[i], position, values, @lots, proof_only(kept))
+      try_rule(
+        rule,
+        @panel.levels,
+        @former_zones,
+        edit windows[i],
+        position,
+        values,
+        @lots,
+        proof_only(kept),
+      )
     )
   }
 
   verdict = verdict_for(firings, firing => firing.rule.severity)
   match if verdict is :reject { @panel.after_rejection } else { AfterRejection.keep } {
-    :keep => @windows = windows
+    :keep => {
+      @windows = windows
+      end_former_zones(edit @former_zones, values)
+      proof former_zones_end(
+        old @former_zones,
+        @former_zones,
+        @panel.levels,
+        @lots,
+        kept,
+        position,
+        values,
+      )
+    }
     :drop => {}
     :start_afresh => @windows = empty_windows(@panel)
   }
@@ -237,10 +268,24 @@ fn PanelMonitor.judge(edit self, values: [F64?]) -> RoundOutcome {
   RoundOutcome { position, values, verdict, firings }
 }
 
+// Once a level's reading is kept, its latest came under the zones that it has now.
+fn end_former_zones(edit former_zones: List<Zones?>, values: [F64?]) {
+  proved require former_zones.size == values.size
+
+  claim former_zones.size == values.size and every level, value in values {
+    identical(former_zones[level], if value is none { (old former_zones)[level] } else { none })
+  }
+
+  for level, edit former in former_zones {
+    if former is not none and values[level] is not none { former = none }
+  }
+}
+
 // Moves the rule's windows on by a round, and tries it on each of the round's readings.
 fn try_rule(
   rule: PanelRule,
   levels: [Level],
+  former_zones: [Zones?],
   edit windows: Windows,
   position: Size,
   values: [F64?],
@@ -249,6 +294,7 @@ fn try_rule(
 ) -> List<PanelFiring> {
   proved require values.size == levels.size and levels.size >= 1 and rule.pattern.suits(levels)
   proved require lots.are_at(position, levels) and hold(windows, rule, levels.size, lots, kept)
+  proved require are_former(former_zones, levels, lots, kept)
   proved require every entry in kept { entry.position < position and entry.level < levels.size }
 
   spec round = entries_of(position, values)
@@ -271,7 +317,7 @@ fn try_rule(
     invariant identical(as_due(firings), due_along(rule, pattern, lots, kept, round[..level]))
     invariant windows.size == (old windows).size
     invariant every lane, window in windows {
-      are_marked(
+      is_window_for(
         window,
         pattern,
         lots,
@@ -283,9 +329,30 @@ fn try_rule(
     prove identical(entries[..entries.size - 1], kept + round[..level])
     edit window = windows[if rule.pattern is :each_level(_) { level } else { 0 }]
     if entry is some(value) {
+      spec before = window
+
+      // The rare case is tested first, which is measurably faster.
+      if former_zones[level] is not none and pattern is :trend(_, _) { window.clear() }
       if window.size == pattern.window() { window.remove(0) }
       mark = mark_of(pattern, levels[level].zones, value)
       window.push(Marked { reading: LevelReading { position, level, value }, mark })
+      prove if pattern is :trend(_, _) {
+        is_window_for(window, pattern, lots, window_of(rule, pattern, position, level, entries))
+      } by {
+        level_in_round(kept, position, values, level, level, rule.on_missing)
+        run_ends_with_latest(kept, :of_level(level), rule.on_missing)
+        trend_moves_on(
+          before,
+          window,
+          pattern,
+          lots,
+          run_of(kept, :of_level(level), rule.on_missing),
+          LevelReading { position, level, value },
+          former_zones[level],
+          levels[level].zones,
+        )
+      }
+
       proof marks_decide(window, pattern, lots, window_of(rule, pattern, position, level, entries))
       if responsible(pattern, window) is some(readings) {
         firings.push(PanelFiring { rule, readings })
@@ -628,11 +695,43 @@ spec fn hold(windows: Windows, rule: PanelRule, levels: Int, lots: Lots, kept: [
     and every level, window in windows {
       match rule.pattern {
         :each_level(pattern) | :across_levels(pattern) =>
-          are_marked(window, pattern, lots, window_of(rule, pattern, 0, level, kept))
+          is_window_for(window, pattern, lots, window_of(rule, pattern, 0, level, kept))
         :this_round(pattern) => window.size <= size_of_window(pattern)
         :spread(_) => window.size == 0
       }
     }
+}
+
+// Whether the window has all of the readings, or for a trend, those since their zones last
+// differed.
+spec fn is_window_for(
+  window: [Marked],
+  pattern: Pattern,
+  lots: Lots,
+  readings: [LevelReading],
+) -> Bool {
+  start = readings.size - window.size
+  start >= 0
+    and are_marked(window, pattern, lots, readings[start..])
+    and if pattern is :trend(_, _) { trend_starts_at(start, lots, readings) } else { start == 0 }
+}
+
+spec fn trend_starts_at(start: Int, lots: Lots, readings: [LevelReading]) -> Bool {
+  newest = readings.last() else return true
+  0 <= start < readings.size
+    and (every i in start..readings.size { lots.zones_of(readings[i]) == lots.zones_of(newest) })
+    and (start == 0 or lots.zones_of(readings[start - 1]) != lots.zones_of(newest))
+}
+
+spec fn are_former(former_zones: [Zones?], levels: [Level], lots: Lots, kept: [Entry]) -> Bool {
+  former_zones.size == levels.size and every place, level in levels {
+    is_former(former_zones[place], level.zones, lots, run_of(kept, :of_level(place), :bridge))
+  }
+}
+
+spec fn is_former(former: Zones?, present: Zones, lots: Lots, readings: [LevelReading]) -> Bool {
+  former != some(present)
+    and if readings.last() is some(latest) { lots.zones_of(latest) == some(former else present) }
 }
 
 spec fn are_marked(

@@ -25,7 +25,7 @@ spec fn marks_involve(pattern: Pattern, window: [Marked]) -> [LevelReading] {
 }
 
 proof fn marks_decide(window: [Marked], pattern: Pattern, lots: Lots, readings: [LevelReading]) {
-  require are_marked(window, pattern, lots, readings)
+  require is_window_for(window, pattern, lots, readings), readings.size <= size_of_window(pattern)
 
   claim marks_complete(pattern, window) == completes(pattern, lots, readings)
   claim if marks_complete(pattern, window) {
@@ -33,6 +33,7 @@ proof fn marks_decide(window: [Marked], pattern: Pattern, lots: Lots, readings: 
   }
 
   newest = window.last() else return
+  if window.size < readings.size { return }
   prove identical(window.map(each => each.reading), readings)
   (:run(_, region) | :zone(_, _, region)) = pattern else return
   prove (newest.mark is not :miss) == counts_with(lots, region, newest.reading, newest.reading)
@@ -40,6 +41,96 @@ proof fn marks_decide(window: [Marked], pattern: Pattern, lots: Lots, readings: 
     every i, r in readings {
       (window[i].mark == newest.mark) == counts_with(lots, region, newest.reading, r)
     }
+  }
+}
+
+proof fn run_ends_with_latest(entries: [Entry], sequence: Sequence, on_missing: OnMissing) {
+  claim if run_of(entries, sequence, on_missing).last() is some(latest) {
+    identical(run_of(entries, sequence, :bridge).last(), some(latest))
+  }
+
+  if entries.size > 0 {
+    run_ends_with_latest(entries[..entries.size - 1], sequence, on_missing)
+  }
+}
+
+// A level's run, once this many of a round's entries have come.
+proof fn level_in_round(
+  kept: [Entry],
+  position: Size,
+  values: [F64?],
+  size: Int,
+  level: Size,
+  on_missing: OnMissing,
+) {
+  require 0 <= size <= values.size, level < values.size
+
+  spec earlier = run_of(kept, :of_level(level), on_missing)
+  spec run = run_of(kept + entries_of(position, values)[..size], :of_level(level), on_missing)
+
+  claim if size <= level or (values[level] is none and on_missing is :bridge) {
+    identical(run, earlier)
+  }
+
+  claim if size > level and values[level] is some(value) {
+    identical(run, earlier + [LevelReading { position, level, value }])
+  }
+
+  if size > 0 {
+    round = entries_of(position, values)
+    prove identical((kept + round[..size])[..kept.size + size - 1], kept + round[..size - 1])
+    level_in_round(kept, position, values, size - 1, level, on_missing)
+  }
+}
+
+proof fn trend_moves_on(
+  before: [Marked],
+  after: [Marked],
+  pattern: Pattern,
+  lots: Lots,
+  run: [LevelReading],
+  reading: LevelReading,
+  former: Zones?,
+  present: Zones,
+) {
+  spec count = size_of_window(pattern)
+
+  require pattern is :trend(_, _),
+    count >= 2,
+    is_window_for(before, pattern, lots, run.last_items(count))
+  require is_former(former, present, lots, run), identical(lots.zones_of(reading), some(present))
+  require identical(
+    after,
+    before.last_items(if former is none { count - 1 } else { 0 })
+      + [Marked { reading, mark: :miss }],
+  )
+
+  claim is_window_for(after, pattern, lots, (run + [reading]).last_items(count))
+}
+
+proof fn former_zones_end(
+  before: [Zones?],
+  after: [Zones?],
+  levels: [Level],
+  lots: Lots,
+  kept: [Entry],
+  position: Size,
+  values: [F64?],
+) {
+  require are_former(before, levels, lots, kept), lots.are_at(position, levels)
+  require after.size == values.size == levels.size, levels.size <= 1 << 56
+  require every level, value in values {
+    identical(after[level], if value is none { before[level] } else { none })
+  }
+
+  spec entries = kept + entries_of(position, values)
+
+  claim are_former(after, levels, lots, entries)
+
+  prove every place, level in levels {
+    is_former(after[place], level.zones, lots, run_of(entries, :of_level(place), :bridge))
+  } by {
+    level_in_round(kept, position, values, values.size, place, :bridge)
   }
 }
 
