@@ -300,3 +300,25 @@ test "a dropped reading under a new lot neither completes the old lot's trend no
   open_old_lot(edit undone)
   expect fed(edit undone, lows([101.5])) == ["reject; 10: 0 low, 1 low, 2 low, 3 low, 4 low, 6 low"]
 }
+
+fn low_mid_and_high() -> List<Level> {
+  var levels = low_and_high()
+  levels.insert(1, Level { name: "mid", zones: Zones.by_sigma(150.0, 3.0) })
+  levels
+}
+
+fn first_round(levels: [Level], round: [F64?], on_missing: OnMissing = :bridge) -> Text {
+  var monitor = PanelMonitor.new(Panel.new(levels, westgard(on_missing), :start_afresh))
+  fed(edit monitor, [round.list()])[0]
+}
+
+test "two of three controls beyond line 2 on one side reject a round" {
+  levels = low_mid_and_high()
+  expect first_round(levels, [105.0, 150.0, 211.0])
+    == "reject; 1: 0 low; 1: 0 high; 4: 0 low, 0 high"
+  expect first_round(levels, [95.0, none, 189.0]) == "reject; 1: 0 low; 1: 0 high; 4: 0 low, 0 high"
+  expect first_round(levels, [95.0, none, 189.0], :break_run) == "warn; 1: 0 low; 1: 0 high"
+  expect first_round(levels, [105.0, 157.0, 211.0])
+    == "reject; 1: 0 low; 1: 0 mid; 1: 0 high; 4: 0 low, 0 mid; 4: 0 low, 0 mid, 0 high"
+  expect first_round(levels, [105.0, 150.0, 200.0]) == "warn; 1: 0 low"
+}
