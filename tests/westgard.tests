@@ -1,5 +1,6 @@
 // A laboratory's cases, with Westgard's table. Its rules go by their numbers, from 1.
 
+import random
 import runrules {
   AfterRejection, InvalidRound, Level, NoSuchLevel, OnMissing, Panel, PanelMonitor, PanelRule,
   Pattern, Probabilities, RoundOutcome, Zones, westgard,
@@ -321,4 +322,38 @@ test "two of three controls beyond line 2 on one side reject a round" {
   expect first_round(levels, [105.0, 157.0, 211.0])
     == "reject; 1: 0 low; 1: 0 mid; 1: 0 high; 4: 0 low, 0 mid; 4: 0 low, 0 mid, 0 high"
   expect first_round(levels, [105.0, 150.0, 200.0]) == "warn; 1: 0 low"
+}
+
+fn unit_levels(count: Size) -> List<Level> {
+  List.filled(count, Level { name: "", zones: Zones.by_sigma(0.0, 1.0) })
+}
+
+// A reading in every zone, and a missing one.
+const scores: List<F64?> = [none, -3.5, -2.5, -1.5, -0.5, 0.0, 0.5, 1.5, 2.5, 3.5]
+
+test "a round of three is rejected for any two beyond line 2 or one beyond line 3, in any order" {
+  round = [scores[each(0..scores.size)], scores[each(0..scores.size)], scores[each(0..scores.size)]]
+  distances = round.filter_map(score => score?.abs())
+  is_out =
+    distances.count(distance => distance > 2.0) >= 2 or distances.any(distance => distance > 3.0)
+  expect first_round(unit_levels(3), round).starts_with("reject") == is_out
+}
+
+test "with more levels, the fourth rule looks at a round's last three readings" {
+  expect first_round(unit_levels(4), [0.0, 2.5, 0.0, 2.5]).starts_with("reject")
+  expect first_round(unit_levels(4), [2.5, none, 0.0, 2.5]).starts_with("reject")
+  expect first_round(unit_levels(4), [2.5, 0.0, 0.0, 2.5]).starts_with("warn")
+}
+
+test "with two levels, the fourth rule is just two in a row" (seed: u32) {
+  var rng = random.new(seed)
+  rules = westgard(each(OnMissing.all))
+  var in_a_row = copy rules
+  in_a_row[3].pattern = :this_round(:run(2, :same_side(2)))
+
+  after_rejection = each(AfterRejection.all)
+  var found = PanelMonitor.new(Panel.new(unit_levels(2), rules, after_rejection))
+  var expected = PanelMonitor.new(Panel.new(unit_levels(2), in_a_row, after_rejection))
+  rounds = List.filled_by(20, _ => List.filled_by(2, _ => scores[rng.below(scores.size)]))
+  expect fed(edit found, rounds) == fed(edit expected, rounds)
 }
