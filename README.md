@@ -126,22 +126,24 @@ A rejected round is judged in full, and the panel declares what follows. Positio
 
 `Panel.new` fails with `:no_levels`, or with `:unusable_rule` and the first such rule's place, name and flaw. If a level lacks the rule's line, the flaw names the first that does. A rule is unusable if any level's chart would refuse it, or if it's a trend that isn't for each level, a rule for this round whose count exceeds the number of levels, or a spread with only one level or without its line on each side of every level.
 
-`runrules.westgard(on_missing)` returns Westgard's table for two levels, which need three boundaries on each side. The first rule warns, and the rest reject whether or not it fired.
+`runrules.westgard(on_missing)` returns Westgard's table for two or three levels, which need three boundaries on each side. The first rule warns, and the rest reject whether or not it fired.
 1. One beyond line 2, each level.
 2. One beyond line 3, each level.
 3. Two in a row beyond line 2 on one side, each level.
-4. The same, this round.
+4. Two of the last three beyond line 2 on one side, this round.
 5. A spread at line 2.
 6. Four in a row beyond line 1 on one side, each level.
 7. The same, across levels.
 8. Ten in a row on one side, each level.
 9. The same, across levels.
 
+With up to three levels, rule 4 catches any two in a round, unless you declare that a missing reading between them breaks it. The order of the levels still matters with more than three, since it only looks at a round's last three readings, and in the rules across levels.
+
 A monitor keeps one window of readings for each rule, or one on every level for a rule about each level, and at most one earlier lot's zones for each level. A round takes time in proportion to the levels times the rules' windows at worst. Westgard's table judged about 2 million rounds a second on one core.
 
 `panel.false_alarm_wait(probabilities, state_budget)` takes a list with each level's probabilities, and fails with `WrongLevelCount` if there are more or fewer. It returns the expected number of rounds up to and including the first with any firing, taking the levels as independent, so what follows a rejection makes no difference. Its precision, its default budget and its other refusals are a chart's.
 
-The budget limits the states that the rules can be in when any one level's reading comes, counting what they remember of the round so far. Rules for each level multiply their states with every level. Westgard's rejecting rules took 40 ms for two levels. For three they're over the default budget, and with one of 3 million they took 10 s and 3.4 GB. A state also takes more memory with every level, so lower the budget if you have dozens: with 100 levels, those rules took 4 GB to reach the default.
+The budget limits the states that the rules can be in when any one level's reading comes, counting what they remember of the round so far. Rules for each level multiply their states with every level. Westgard's rejecting rules took 40 ms for two levels. For three they're over the default budget, and with one of 3 million they took 10 s and 3.4 GB. A state also takes more memory with every level, so lower the budget if you have dozens: with 100 levels, those rules took 7 GB to reach the default.
 
 ### Starting afresh
 A dropped round changes nothing, so once every reading would complete some rule, a panel that drops is stuck. Below, a low reading under 100.3 would be the seventh falling, and any other the tenth above the center. That can happen by chance: with this table and nothing wrong, about 1 monitor in 200 sticks within 1,000 rounds.

@@ -84,17 +84,16 @@ pub fn nelson(on_missing: OnMissing) -> List<Rule> {
   ]
 }
 
-// Westgard's rules (1981), for a panel of two levels. The first warns, and the rest reject whether
-// or not it fired.
+// Westgard's rules (1981), for a panel of two or three levels. The first warns, and the rest reject
+// whether or not it fired.
 pub fn westgard(on_missing: OnMissing) -> List<PanelRule> {
-  two_far = Pattern.run(2, :same_side(2))
   four_off = Pattern.run(4, :same_side(1))
   ten_on_a_side = Pattern.run(10, :same_side(0))
   rows: List<(Str, PanelPattern, Severity)> = [
     ("1 beyond 2 sigma", :each_level(:run(1, :either_side(2))), :warn),
     ("1 beyond 3 sigma", :each_level(:run(1, :either_side(3))), :reject),
-    ("2 beyond 2 sigma on a level", :each_level(two_far), :reject),
-    ("2 beyond 2 sigma in a round", :this_round(two_far), :reject),
+    ("2 beyond 2 sigma on a level", :each_level(:run(2, :same_side(2))), :reject),
+    ("2 beyond 2 sigma in a round", :this_round(:zone(2, 3, :same_side(2))), :reject),
     ("spread beyond 2 sigma", :spread(2), :reject),
     ("4 beyond 1 sigma on a level", :each_level(four_off), :reject),
     ("4 beyond 1 sigma across levels", :across_levels(four_off), :reject),
