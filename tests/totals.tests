@@ -1,5 +1,6 @@
 // Probabilities that were rounded before they were written down, in charts and in panels.
 
+import random
 import runrules { Chart, InvalidProbabilities, Level, Panel, Pattern, Probabilities, Zones }
 import /src/helpers { panel_rule, rule }
 
@@ -39,4 +40,30 @@ test "a total that's two millionths off is refused" {
     0.0,
     each(0.499998, 0.500002),
   ) fails InvalidProbabilities.total_is_not_one(_)
+}
+
+// Decimals with this many places, which add up to exactly `total` units of the last place.
+fn some_decimals(edit rng: random.Rng, count: Size, places: Size, total: Int) -> List<F64> {
+  cuts = [0] + List.filled_by(count - 1, _ => rng.between(0, total)).sorted() + [total]
+  List.filled_by(count, i => F64.from_decimal(cuts[i + 1] - cuts[i], -places))
+}
+
+test "it's the total as written that decides, however many numbers and places there are" (
+  seed: u32,
+) {
+  var rng = random.new(seed)
+  (lines, places) = (rng.below([2, 5, 300][rng.below(3)]), rng.between(6, 15))
+  (one, millionth) = (Int(10).pow(places), Int(10).pow(places - 6))
+  billionth = millionth / 1000
+  off = each(rng.between(0, millionth), millionth, millionth + billionth + 1)
+  p = some_decimals(edit rng, lines + 3, places, one + each(-off, off))
+
+  zones = Zones.new(0.0, [], List.filled_by(lines, i => F64(i + 1)))
+  given = Probabilities { below: [p[0]], on_center: p[1], above: p[2..] }
+  _ = wait_for(each(false, true), zones, :run(1, :above(0)), given) catch e {
+    expect off > millionth and e is InvalidProbabilities(:total_is_not_one(_))
+    return
+  }
+
+  expect off <= millionth
 }
