@@ -28,6 +28,7 @@ None.
 22. I can start a panel's monitor afresh between any two rounds. My rounds then get the outcomes that a new monitor of the current panel would give, apart from positions, which carry on.
 23. Runs and zone rules carry on over a change of zones, on that level and across levels.
 24. No trend cites readings that came under different zones, and no trend under the same zones is overlooked. Zones are the same if their centers and boundaries are equal. Only the kept readings' own zones count, so a change that's undone before the level has a reading kept ends no trend.
+25. Probabilities that add up to anything from 0.999999 to 1.000001, as I wrote them, are accepted in charts and panels. A total that's more than a billionth outside those ends is refused.
 
 ## Other rules
 - A missing reading is accepted, however many come in a row.
@@ -41,7 +42,6 @@ None.
 - `Zones.by_sigma` works out its boundaries in decimal, so 0.8 is exactly one sigma of 0.7 above 0.1. If that takes more than about 18 digits, it uses floats.
 - A chart refuses a rule with a count of 0, a count above its window, a trend of fewer than 2 readings, or a line that's missing from a side that it looks at. It gives the place and name of the first such rule.
 - A chart may have no rules, and then accepts everything. Rules may share a name.
-- Probabilities have to add up to 1 within a millionth, and are then scaled to do so exactly.
 - A wait of more than about 1e300 readings fails with `:too_long`.
 - `Probabilities.normal` never gives a zone a probability of 0. One that's too small for a float is given as 5e-324.
 - The search for a wait looks at most 1,000 of the longest windows ahead, and then fails with `:not_settled`. No chart is known to need more than 25.

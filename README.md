@@ -69,7 +69,7 @@ A monitor keeps at most about twice its longest window, and a reading takes time
 ## False alarms
 `chart.false_alarm_wait(probabilities, state_budget)` returns the *average run length*: the expected number of readings from a fresh start, up to and including the first on which any of the chart's rules fires. It assumes that readings are independent and that none is missing. It's good to about nine significant digits, and is infinite if no rule can fire. One that's finite but more than 1e300 fails with `:too_long`.
 
-- List each side's probabilities from the center outward, as in `Probabilities { below: [0.45, 0.05], above: [0.45, 0.05] }` for one boundary a side. Add `on_center` if readings can equal the center. `Probabilities.normal` works them out for a normal distribution.
+- List each side's probabilities from the center outward, as in `Probabilities { below: [0.45, 0.05], above: [0.45, 0.05] }` for one boundary a side. Add `on_center` if readings can equal the center. They have to add up to between 0.999999 and 1.000001, ends included, and are then scaled to add up to 1. `Probabilities.normal` works them out for a normal distribution.
 - How often a trend fires doesn't follow from the zones' probabilities, so a chart with one is refused. Leave those out with `rules.filter(rule => rule.pattern.is_about_zones())`. To get the wait for a rejection, leave out the rules that only warn.
 - A state is something that the rules may have to remember of past readings. Every state that can be reached counts, however unlikely. If they need more than `state_budget`, which is 100,000 by default, the call fails with `:over_budget`. The budget doesn't limit the time, which grows with the states times the longest window. Nelson's zone rules took a millisecond, 16 of 20 on one side took 40 ms, and a window of 100,000 took about two minutes.
 
@@ -236,7 +236,7 @@ For all panels, and any rounds, given singly or in batches, with any changes of 
 
 The number that's given for a wait is only tested. It's worked out from a *chain*, which is a table of the rules' states and of where each zone leads from them. Below, a *possible* reading is one that isn't missing, in a zone whose probability isn't 0. For charts and panels alike, this much is proved:
 - For any possible readings, the chain raises its alarm on the very reading, or in the very round, that first sets off a new monitor whose zones don't change.
-- The chain has each possible zone once, with the probability that it's handed, divided by a total that's within a millionth of 1. It has no more states, at any level, than the budget that it's handed.
+- The chain has each possible zone once, with the probability that it's handed, divided by a total that's within a millionth and a billionth of 1. It has no more states, at any level, than the budget that it's handed.
 - The wait is infinite only if no possible readings would ever set off a rule. `Probabilities.normal` gives no zone a probability of 0, so with it a chart's wait is infinite only if a monitor accepts all readings that are off the center (proved.stet).
 - The call fails with `:over_budget` only if possible readings lead to more states than you allowed, and the failure gives your own budget. What every rule remembers is counted, even if that rule could never be the first to fire.
 - The call always ends. That holds because the search has a limit of 1,000 windows ahead, which is checked on every call, and fails with `:not_settled` beyond it. For the longest windows, reaching that limit would take hours.

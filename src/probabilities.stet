@@ -3,8 +3,9 @@
 import math
 import ./zones { Zones, zones_of_lines }
 
-// Allows for probabilities that were rounded to seven places or so before they got here.
-const total_tolerance = 1e-6
+// Decimals may add up to a millionth more or less than 1. The little extra is for their becoming
+// floats, which moves the total by less than 1e-15, however many there are.
+const total_tolerance = 1e-6 + 1e-12
 
 // The smallest F64 above 0. Adding it to a zone's probability makes no difference to any wait
 // that's short enough to be returned.
@@ -98,7 +99,7 @@ pub fn chances(zones: Zones, given: Probabilities) -> List<Chance> fails Invalid
   // Each has its own zone's probability.
   claim if succeeds {
     any total: F64 {
-      total.is_near(1.0, 1e-6) and every chance in result {
+      total.is_near(1.0, 1.001e-6) and every chance in result {
         identical(chance.probability, given.of_zone(zones.zone_of(chance.value)) / total)
       }
     }
