@@ -123,3 +123,26 @@ test "each level needs probabilities of its own, which fit its zones" {
 
 expect "{WrongLevelCount { expected: 2 }}"
   == "the panel needs 2 sets of probabilities, one for each level"
+
+// What Westgard's table says in refusing these probabilities.
+fn refusal_of(given: [Probabilities]) -> Text {
+  _ = Panel.new(low_and_high(), westgard(:bridge), :keep).false_alarm_wait(given) catch e {
+    return "{e}"
+  }
+
+  panic("the probabilities were accepted")
+}
+
+test "a refusal of probabilities says whose they are, and why" {
+  side: List<F64> = [0.3, 0.1, 0.05, 0.05]
+  good = Probabilities { below: side, above: side }
+  mistyped = Probabilities { below: side, above: [0.3, 0.1, 0.05, 0.06] }
+  halves = Probabilities { below: [0.5], above: [0.5] }
+  (low, high) = ("the level \"low\", at place 0,", "the level \"high\", at place 1,")
+  wrong_total = "the zones' probabilities add up to 1.01, and not to 1"
+  wrong_count = "the zones need 4 probabilities below the center and 4 above it"
+
+  expect refusal_of([good, mistyped]) == "{high} has unusable probabilities: {wrong_total}"
+  expect refusal_of([good, halves]) == "{high} has unusable probabilities: {wrong_count}"
+  expect refusal_of([halves, halves]) == "{low} has unusable probabilities: {wrong_count}"
+}
