@@ -43,6 +43,7 @@ pub type Panel = panels.Panel
 pub type InvalidPanel = panels.InvalidPanel
 pub type PanelFlaw = panels.PanelFlaw
 pub type WrongLevelCount = panels.WrongLevelCount
+pub type InvalidLevelProbabilities = panels.InvalidLevelProbabilities
 
 pub type PanelMonitor = panel_monitors.PanelMonitor
 pub type RoundOutcome = panel_monitors.RoundOutcome

@@ -158,6 +158,15 @@ pub WrongLevelCount is Shown {
   }
 }
 
+// The level is the place, from 0, of the first whose probabilities a chart would refuse.
+pub data InvalidLevelProbabilities { level: Size, level_name: Text, reason: InvalidProbabilities }
+
+pub InvalidLevelProbabilities is Shown {
+  fn text(self) -> Text {
+    "the level \"{@level_name}\", at place {@level}, has unusable probabilities: {@reason}"
+  }
+}
+
 // The expected number of rounds that a new monitor takes, up to and including the first with any
 // firing, if all readings are independent and none is missing. The probabilities are those of each
 // level in turn. The rest is as for a chart, and what follows a rejection makes no difference.
@@ -165,7 +174,7 @@ pub fn Panel.false_alarm_wait(
   self,
   probabilities: [Probabilities],
   state_budget: Size = 100_000,
-) -> F64 fails WrongLevelCount | InvalidProbabilities | NoWait {
+) -> F64 fails WrongLevelCount | InvalidLevelProbabilities | NoWait {
   // It's infinite only if no rounds that can occur would ever set off a rule.
   claim if succeeds and not (result <= markov.longest_wait) {
     result == F64.infinity() and every log: List<List<F64?>> {
@@ -203,7 +212,7 @@ fn Panel.reach(self, chain: PanelChain) -> Size {
 }
 
 fn Panel.chain(self, probabilities: [Probabilities], state_budget: Size) -> PanelChain
-    fails WrongLevelCount | InvalidProbabilities | NoWait {
+    fails WrongLevelCount | InvalidLevelProbabilities | NoWait {
   claim if succeeds {
     every rows in result.rows { rows.size <= state_budget }
   }

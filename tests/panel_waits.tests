@@ -1,5 +1,6 @@
+import random
 import runrules {
-  AfterRejection, InvalidProbabilities, Level, NoWait, Panel, PanelPattern, PanelRule,
+  AfterRejection, Chart, InvalidLevelProbabilities, InvalidProbabilities, Level, NoWait, Panel, PanelPattern, PanelRule,
   Probabilities, WrongLevelCount, Zones, westgard,
 }
 import /src/helpers { is_close, low_and_high, panel_rule }
@@ -118,7 +119,7 @@ test "each level needs probabilities of its own, which fit its zones" {
   expect panel.false_alarm_wait([
     fair[0],
     Probabilities { below: [0.5], above: [0.5] },
-  ]) fails InvalidProbabilities.wrong_zone_count(4, 4)
+  ]) fails InvalidLevelProbabilities { level: 1, level_name: "high", reason: :wrong_zone_count(4, 4) }
 }
 
 expect "{WrongLevelCount { expected: 2 }}"
@@ -145,4 +146,29 @@ test "a refusal of probabilities says whose they are, and why" {
   expect refusal_of([good, mistyped]) == "{high} has unusable probabilities: {wrong_total}"
   expect refusal_of([good, halves]) == "{high} has unusable probabilities: {wrong_count}"
   expect refusal_of([halves, halves]) == "{low} has unusable probabilities: {wrong_count}"
+}
+
+test "a panel refuses the first level that a chart would, for the chart's reason" (seed: u32) {
+  var rng = random.new(seed)
+  levels = List.filled_by(rng.between(1, 5), _ => Level {
+    name: "lot {rng.below(3)}",
+    zones: Zones.new(0.0, [], [1.0][..rng.below(2)]),
+  })
+
+  // Each level may have the wrong number of zones, a negative number or the wrong total.
+  given = levels.map(level => Probabilities {
+    below: List.filled(if rng.chance(0.15) { 2 } else { 1 }, 0.5),
+    above: [[-0.5, 0.6, 0.5][min(rng.below(7), 2)]] + level.zones.above.map(_ => 0.0),
+  })
+
+  panel = Panel.new(levels, [], :keep)
+  for place, level in levels {
+    _ = Chart.new(level.zones, []).false_alarm_wait(given[place]) catch InvalidProbabilities(reason) {
+      expect panel.false_alarm_wait(given) fails InvalidLevelProbabilities(found)
+        and found == InvalidLevelProbabilities { level: place, level_name: level.name, reason }
+      return
+    }
+  }
+
+  expect panel.false_alarm_wait(given) == F64.infinity()
 }

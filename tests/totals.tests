@@ -1,7 +1,7 @@
 // Probabilities that were rounded before they were written down, in charts and in panels.
 
 import random
-import runrules { Chart, InvalidProbabilities, Level, Panel, Pattern, Probabilities, Zones }
+import runrules { Chart, InvalidLevelProbabilities, InvalidProbabilities, Level, Panel, Pattern, Probabilities, Zones }
 import /src/helpers { panel_rule, rule }
 
 // The wait of a chart with one rule, or of the panel that has it as its one level.
@@ -11,7 +11,7 @@ fn wait_for(is_panel: Bool, zones: Zones, pattern: Pattern, given: Probabilities
   }
 
   panel = Panel.new([Level { name: "only", zones }], [panel_rule(:each_level(pattern))], :keep)
-  panel.false_alarm_wait([given])
+  panel.false_alarm_wait([given]) catch InvalidLevelProbabilities(e) { fail e.reason }
 }
 
 fn wait_for_high(below: F64, on_center: F64, above: F64) -> F64 {
