@@ -29,6 +29,7 @@ None.
 23. Runs and zone rules carry on over a change of zones, on that level and across levels.
 24. No trend cites readings that came under different zones, and no trend under the same zones is overlooked. Zones are the same if their centers and boundaries are equal. Only the kept readings' own zones count, so a change that's undone before the level has a reading kept ends no trend.
 25. Probabilities that add up to anything from 0.999999 to 1.000001, as I wrote them, are accepted in charts and panels. A total that's more than a billionth outside those ends is refused.
+26. When a panel refuses a level's probabilities, the failure and its message give the first such level's place and name, and the reason that a chart would give.
 
 ## Other rules
 - A missing reading is accepted, however many come in a row.

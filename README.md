@@ -141,7 +141,7 @@ With up to three levels, rule 4 catches any two in a round, unless you declare t
 
 A monitor keeps one window of readings for each rule, or one on every level for a rule about each level, and at most one earlier lot's zones for each level. A round takes time in proportion to the levels times the rules' windows at worst. Westgard's table judged about 2 million rounds a second on one core.
 
-`panel.false_alarm_wait(probabilities, state_budget)` takes a list with each level's probabilities, and fails with `WrongLevelCount` if there are more or fewer. It returns the expected number of rounds up to and including the first with any firing, taking the levels as independent, so what follows a rejection makes no difference. Its precision, its default budget and its other refusals are a chart's.
+`panel.false_alarm_wait(probabilities, state_budget)` takes a list with each level's probabilities, and fails with `WrongLevelCount` if there are more or fewer. If a chart would refuse a level's, it fails with `InvalidLevelProbabilities`, which gives the first such level's place and name, and the chart's reason. It returns the expected number of rounds up to and including the first with any firing, taking the levels as independent, so what follows a rejection makes no difference. Its precision, its default budget and its other refusals are a chart's.
 
 The budget limits the states that the rules can be in when any one level's reading comes, counting what they remember of the round so far. Rules for each level multiply their states with every level. Westgard's rejecting rules took 40 ms for two levels. For three they're over the default budget, and with one of 3 million they took 10 s and 3.4 GB. A state also takes more memory with every level, so lower the budget if you have dozens: with 100 levels, those rules took 7 GB to reach the default.
 

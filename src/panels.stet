@@ -240,7 +240,13 @@ fn Panel.chain(self, probabilities: [Probabilities], state_budget: Size) -> Pane
   triggers = @triggers()
   if probabilities.size != @levels.size { fail WrongLevelCount { expected: @levels.size } }
   var possible = List<List<Chance>>()
-  for i, level in @levels { possible.push(chances(level.zones, probabilities[i])) }
+  for i, level in @levels {
+    found = chances(level.zones, probabilities[i]) catch reason {
+      fail InvalidLevelProbabilities { level: i, level_name: level.name, reason }
+    }
+
+    possible.push(found)
+  }
 
   chain = panel_chains.build(triggers, @levels, possible, state_budget)
     else fail NoWait.over_budget(state_budget)

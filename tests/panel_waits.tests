@@ -1,7 +1,7 @@
 import random
 import runrules {
-  AfterRejection, Chart, InvalidLevelProbabilities, InvalidProbabilities, Level, NoWait, Panel, PanelPattern, PanelRule,
-  Probabilities, WrongLevelCount, Zones, westgard,
+  AfterRejection, Chart, InvalidLevelProbabilities, InvalidProbabilities, Level, NoWait, Panel,
+  PanelPattern, PanelRule, Probabilities, WrongLevelCount, Zones, westgard,
 }
 import /src/helpers { is_close, low_and_high, panel_rule }
 
@@ -119,7 +119,11 @@ test "each level needs probabilities of its own, which fit its zones" {
   expect panel.false_alarm_wait([
     fair[0],
     Probabilities { below: [0.5], above: [0.5] },
-  ]) fails InvalidLevelProbabilities { level: 1, level_name: "high", reason: :wrong_zone_count(4, 4) }
+  ]) fails InvalidLevelProbabilities {
+    level: 1,
+    level_name: "high",
+    reason: :wrong_zone_count(4, 4),
+  }
 }
 
 expect "{WrongLevelCount { expected: 2 }}"
@@ -163,7 +167,8 @@ test "a panel refuses the first level that a chart would, for the chart's reason
 
   panel = Panel.new(levels, [], :keep)
   for place, level in levels {
-    _ = Chart.new(level.zones, []).false_alarm_wait(given[place]) catch InvalidProbabilities(reason) {
+    _ = Chart.new(level.zones, [])
+        .false_alarm_wait(given[place]) catch InvalidProbabilities(reason) {
       expect panel.false_alarm_wait(given) fails InvalidLevelProbabilities(found)
         and found == InvalidLevelProbabilities { level: place, level_name: level.name, reason }
       return

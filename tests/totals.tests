@@ -1,7 +1,10 @@
 // Probabilities that were rounded before they were written down, in charts and in panels.
 
 import random
-import runrules { Chart, InvalidLevelProbabilities, InvalidProbabilities, Level, Panel, Pattern, Probabilities, Zones }
+import runrules {
+  Chart, InvalidLevelProbabilities, InvalidProbabilities, Level, Panel, Pattern, Probabilities,
+  Zones,
+}
 import /src/helpers { panel_rule, rule }
 
 // The wait of a chart with one rule, or of the panel that has it as its one level.
