@@ -226,7 +226,7 @@ For all panels, and any rounds, given singly or in batches, with any changes of 
 - Each cited reading was really given, at that position and level. A firing's readings are in order, end in the round being judged, are in the rule's scope and satisfy its pattern.
 - No trend cites readings that came under different zones, and none whose readings came under equal zones is overlooked.
 - After a rejection, the rules forget just the readings and gaps that you declared, and no later firing cites one.
-- `start_afresh` makes the rules forget every reading and gap so far, and no later firing cites one. It takes no position, and leaves the panel as it is.
+- `start_afresh` makes the rules forget every reading and gap so far, and no later firing cites one. It takes no position, and leaves the panel as it is. The rounds after it get the outcomes that a new monitor of the current panel gives, apart from positions, for as long as the zones don't change again (proved.stet).
 - However the rounds are cut into batches, they get the outcomes that they get singly (proved.stet).
 - A batch is refused exactly when a round has a NaN or the wrong number of readings. The refusal gives the first such round's position, and the monitor is unchanged.
 - A change of zones is accepted exactly when there's a level at its place and each rule is still usable. It alters those zones and nothing else in the panel, takes no position, and forgets no reading or gap. A refusal leaves the monitor unchanged, and if it's for a rule, gives the place and name of the first that's unusable.
@@ -246,7 +246,8 @@ The number that's given for a wait is only tested. It's worked out from a *chain
 - The number that's given for a panel's wait. It's compared with Westgard's table's known values, with formulas for up to 61 levels, and with a slow model that asks a real monitor, for up to 5 levels. A one-level panel's wait, and the budget that it needs, are compared with its chart's.
 - That `false_alarm_wait` hands the chain your probabilities and no more than your budget, and that the default budget is 100,000.
 - That a wait is given when it should be, for a chart or a panel: `:too_long` is only for waits beyond 1e300, and the wait is infinite whenever no rule can fire. No chart or panel is known that fails with `:not_settled`, and no chart that needs more than 25 windows. Windows so long that they need more than the default budget haven't been tried.
-- Which probabilities are refused, and the reason that any refusal gives, including the level that it names. A refused change of zones is compared with a new panel's refusal.
+- Which probabilities are refused, and the reason that any refusal gives, including the level that it names. Drawn tables of decimals are compared with their exact totals, a panel's refusal of probabilities with each level's chart's, and a refused change of zones with a new panel's refusal.
+- That a monitor which has started afresh still agrees with a new one after both get further changes of zones.
 - `by_sigma`'s boundaries, the values of the normal probabilities, and the three ready-made tables.
 
 The proofs don't limit time, or the memory that a wait takes. Indexes and arithmetic are checked at run time where the compiler couldn't prove them safe.

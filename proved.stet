@@ -3,8 +3,8 @@
 import ./src/charts { Chart, NoWait, as_log }
 import ./src/monitors { Monitor, NotANumber, Outcome }
 import ./src/panel_monitors {
-  InvalidRound, NoSuchLevel, PanelMonitor, RoundOutcome, ZoneChange, as_due, entries_of, is_bad,
-  kept_of, own_to_others, spares_others,
+  FreshStart, InvalidRound, NoSuchLevel, PanelMonitor, RoundOutcome, ZoneChange, as_due, entries_of,
+  is_bad, is_moved, kept_of, own_to_others, rounds_are_moved, spares_others,
 }
 import ./src/panels { InvalidPanel }
 import ./src/probabilities { InvalidProbabilities, Probabilities }
@@ -67,6 +67,24 @@ pub fn change_spares_other_levels(
       own_to_others(level, as_due(expected.firings)),
     )
   )
+}
+
+// Gives the same rounds to a monitor that has just started afresh, and to a new monitor of its
+// panel. They get the same outcomes, apart from positions.
+pub fn fresh_start_is_as_new(monitor: PanelMonitor, rounds: [List<F64?>]) -> ProofOnly<Bool>
+    fails InvalidRound {
+  claim succeeds == not rounds.any(values => is_bad(values, monitor.panel))
+  claim if succeeds { result }
+
+  var restarted = copy monitor, new = PanelMonitor.new(monitor.panel)
+  restarted.start_afresh()
+  (found, expected) = (restarted.add_all(rounds), new.add_all(rounds))
+  spec start = FreshStart { position: monitor.log.size, lots: monitor.lots, new_lots: new.lots }
+  prove every at, outcome in found { is_moved(outcome, expected[at], start.position) } by {
+    rounds_are_moved(start, monitor.panel, monitor.log, rounds[..at + 1])
+  }
+
+  proof_only(every at, outcome in found { is_moved(outcome, expected[at], monitor.next_position) })
 }
 
 // If the wait for normal readings is infinite, then a real monitor accepts all readings, however

@@ -1,6 +1,6 @@
 // A panel's monitor takes its rounds in order, and gives one verdict on each.
 
-part proofs/lots, proofs/one_level, proofs/panel_monitors
+part proofs/fresh_starts, proofs/lots, proofs/one_level, proofs/panel_monitors
 
 import ./charts { Chart, OnMissing, Rule }
 import ./monitors { Outcome, Verdict, is_nan, verdict_for }
