@@ -212,12 +212,6 @@ proof fn all_due_are_moved(
   }
 }
 
-proof fn verdicts_agree(firings: [Due], of_new: [Due], start: Int) {
-  require are_firings_moved(firings, of_new, start)
-
-  claim most_severe(firings) == most_severe(of_new)
-}
-
 // The rounds after a fresh start have the firings that they'd have in a new monitor, so long as the
 // two give each reading the same zones.
 pub proof fn rounds_are_moved(
@@ -245,7 +239,6 @@ pub proof fn rounds_are_moved(
 
   values = rounds.last() else return
   earlier = rounds[..rounds.size - 1]
-  prove identical(log[..log.size - 1], past + earlier)
   rounds_are_moved(start, panel, past, earlier)
   all_due_are_moved(
     start,
@@ -255,5 +248,4 @@ pub proof fn rounds_are_moved(
     entries_of(log.size - 1, values),
     entries_of(earlier.size, values),
   )
-  verdicts_agree(firings, of_new, past.size)
 }

@@ -77,8 +77,6 @@ proof fn level_in_round(
   }
 
   if size > 0 {
-    round = entries_of(position, values)
-    prove identical((kept + round[..size])[..kept.size + size - 1], kept + round[..size - 1])
     level_in_round(kept, position, values, size - 1, level, on_missing)
   }
 }

@@ -248,7 +248,6 @@ proof fn along_is_honest(
 
   newest = round.last() else return
   entries = kept + round
-  prove identical(entries[..entries.size - 1], kept + round[..round.size - 1])
   along_is_honest(rule, pattern, lots, kept, round[..round.size - 1], position)
   window = window_of(rule, pattern, position, newest.level, entries)
   if newest.value is not none and completes(pattern, lots, window) {
