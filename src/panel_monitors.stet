@@ -59,9 +59,9 @@ pub type PanelMonitor {
   pub readonly log: ProofOnly<List<List<F64?>>> = proof_only([]),  // Every round so far.
   pub readonly lots: ProofOnly<Lots>,                              // Every level's zones so far.
 
-  // For each level, the zones that its latest kept reading came under, if it has different ones
-  // now. Its next reading then starts its trends again.
-  former_zones: List<Zones?>,
+  // The zones that a level's latest kept reading came under, if it has different ones now. Its next
+  // reading then starts its trends again.
+  former_zones: Map<Size, Zones> = Map(),
 
   // The position at which it was last told to start afresh, or 0 if it never was.
   pub readonly since: ProofOnly<Size> = proof_only(0),
@@ -77,9 +77,8 @@ pub fn PanelMonitor.new(take panel: Panel) -> PanelMonitor {
   claim identical(result.lots, unchanged(result.panel.levels))
 
   windows = empty_windows(panel)
-  former_zones = List<Zones?>.filled(panel.levels.size, none)
   spec lots = unchanged(panel.levels)
-  PanelMonitor { panel, windows, former_zones, lots: proof_only(lots) }
+  PanelMonitor { panel, windows, lots: proof_only(lots) }
 }
 
 fn empty_windows(panel: Panel) -> List<Windows> {
@@ -179,11 +178,11 @@ pub fn PanelMonitor.change_zones(edit self, level: Int, take zones: Zones)
 
   if not (0 <= level < @panel.levels.size) { fail NoSuchLevel { level } }
   spec change = ZoneChange { position: @next_position, level, zones }
-  former = @former_zones[level] else @panel.levels[level].zones
+  former = @former_zones.get(level) else @panel.levels[level].zones
   var levels = @panel.levels
   levels[level].zones = zones
   @panel = Panel.new(levels, copy @panel.rules, @panel.after_rejection)
-  @former_zones[level] = if former == zones { none } else { former }
+  if former == zones { _ = @former_zones.swap_remove(level) } else { @former_zones[level] = former }
   proof past_stands(before, @panel, @lots, change, @since, @log)
   proof marks_stand(@windows, before, @lots, change, kept_of(before, @lots, @since, @log))
   @lots = proof_only(@lots.after(change))
@@ -248,7 +247,7 @@ fn PanelMonitor.judge(edit self, values: [F64?]) -> RoundOutcome {
   match if verdict is :reject { @panel.after_rejection } else { AfterRejection.keep } {
     :keep => {
       @windows = windows
-      end_former_zones(edit @former_zones, values)
+      if not @former_zones.is_empty() { @former_zones.retain((level, _) => values[level] is none) }
       proof former_zones_end(
         old @former_zones,
         @former_zones,
@@ -268,24 +267,11 @@ fn PanelMonitor.judge(edit self, values: [F64?]) -> RoundOutcome {
   RoundOutcome { position, values, verdict, firings }
 }
 
-// Once a level's reading is kept, its latest came under the zones that it has now.
-fn end_former_zones(edit former_zones: List<Zones?>, values: [F64?]) {
-  proved require former_zones.size == values.size
-
-  claim former_zones.size == values.size and every level, value in values {
-    identical(former_zones[level], if value is none { (old former_zones)[level] } else { none })
-  }
-
-  for level, edit former in former_zones {
-    if former is not none and values[level] is not none { former = none }
-  }
-}
-
 // Moves the rule's windows on by a round, and tries it on each of the round's readings.
 fn try_rule(
   rule: PanelRule,
   levels: [Level],
-  former_zones: [Zones?],
+  former_zones: Map<Size, Zones>,
   edit windows: Windows,
   position: Size,
   values: [F64?],
@@ -311,6 +297,7 @@ fn try_rule(
   }
 
   if rule.pattern is :this_round(_) { windows[0].clear() }
+  may_start_again = pattern is :trend(_, _) and not former_zones.is_empty()
   var firings = List<PanelFiring>()
   proof run_is_from_entries(kept, :of_round(position), rule.on_missing)
   for level, entry in values {
@@ -330,9 +317,7 @@ fn try_rule(
     edit window = windows[if rule.pattern is :each_level(_) { level } else { 0 }]
     if entry is some(value) {
       spec before = window
-
-      // The rare case is tested first, which is measurably faster.
-      if former_zones[level] is not none and pattern is :trend(_, _) { window.clear() }
+      if may_start_again and former_zones.has(level) { window.clear() }
       if window.size == pattern.window() { window.remove(0) }
       mark = mark_of(pattern, levels[level].zones, value)
       window.push(Marked { reading: LevelReading { position, level, value }, mark })
@@ -348,7 +333,7 @@ fn try_rule(
           lots,
           run_of(kept, :of_level(level), rule.on_missing),
           LevelReading { position, level, value },
-          former_zones[level],
+          former_zones.get(level),
           levels[level].zones,
         )
       }
@@ -723,10 +708,17 @@ spec fn trend_starts_at(start: Int, lots: Lots, readings: [LevelReading]) -> Boo
     and (start == 0 or lots.zones_of(readings[start - 1]) != lots.zones_of(newest))
 }
 
-spec fn are_former(former_zones: [Zones?], levels: [Level], lots: Lots, kept: [Entry]) -> Bool {
-  former_zones.size == levels.size and every place, level in levels {
-    is_former(former_zones[place], level.zones, lots, run_of(kept, :of_level(place), :bridge))
-  }
+spec fn are_former(
+  former_zones: Map<Size, Zones>,
+  levels: [Level],
+  lots: Lots,
+  kept: [Entry],
+) -> Bool {
+  levels.size <= 1 << 56
+    and (every place, _ in former_zones { place < levels.size })
+    and every place, level in levels {
+      is_former(former_zones.get(place), level.zones, lots, run_of(kept, :of_level(place), :bridge))
+    }
 }
 
 spec fn is_former(former: Zones?, present: Zones, lots: Lots, readings: [LevelReading]) -> Bool {

@@ -107,8 +107,8 @@ proof fn trend_moves_on(
 }
 
 proof fn former_zones_end(
-  before: [Zones?],
-  after: [Zones?],
+  before: Map<Size, Zones>,
+  after: Map<Size, Zones>,
   levels: [Level],
   lots: Lots,
   kept: [Entry],
@@ -116,9 +116,9 @@ proof fn former_zones_end(
   values: [F64?],
 ) {
   require are_former(before, levels, lots, kept), lots.are_at(position, levels)
-  require after.size == values.size == levels.size, levels.size <= 1 << 56
+  require values.size == levels.size, every level, _ in after { before.has(level) }
   require every level, value in values {
-    identical(after[level], if value is none { before[level] } else { none })
+    identical(after.get(level), if value is none { before.get(level) } else { none })
   }
 
   spec entries = kept + entries_of(position, values)
@@ -126,7 +126,7 @@ proof fn former_zones_end(
   claim are_former(after, levels, lots, entries)
 
   prove every place, level in levels {
-    is_former(after[place], level.zones, lots, run_of(entries, :of_level(place), :bridge))
+    is_former(after.get(place), level.zones, lots, run_of(entries, :of_level(place), :bridge))
   } by {
     level_in_round(kept, position, values, values.size, place, :bridge)
   }
