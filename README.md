@@ -235,8 +235,8 @@ For all panels, and any rounds, given singly or in batches, with any changes of 
 - A one-level panel that keeps rejected rounds, with a chart's rules for each level or across levels, gives that chart's positions, verdicts, firings and cited readings, so long as its zones don't change and it isn't told to start afresh.
 
 The number that's given for a wait is only tested. It's worked out from a *chain*, which is a table of the rules' states and of where each zone leads from them. Below, a *possible* reading is one that isn't missing, in a zone whose probability isn't 0. For charts and panels alike, this much is proved:
-- For any possible readings, the chain raises its alarm on the very reading, or in the very round, that first sets off a new monitor whose zones don't change.
-- The chain has each possible zone once, with the probability that it's handed, divided by a total that's within a millionth and a billionth of 1. It has no more states, at any level, than the budget that it's handed.
+- For any possible readings, the chain raises its alarm on the very reading, or in the very round, that first sets off a new monitor whose zones don't change and that isn't told to start afresh.
+- The chain has each possible zone once, with the probability that it's handed, divided by a total that's within 1.001 millionths of 1. It has no more states, at any level, than the budget that it's handed.
 - The wait is infinite only if no possible readings would ever set off a rule. `Probabilities.normal` gives no zone a probability of 0, so with it a chart's wait is infinite only if a monitor accepts all readings that are off the center (proved.stet).
 - The call fails with `:over_budget` only if possible readings lead to more states than you allowed, and the failure gives your own budget. What every rule remembers is counted, even if that rule could never be the first to fire.
 - The call always ends. That holds because the search has a limit of 1,000 windows ahead, which is checked on every call, and fails with `:not_settled` beyond it. For the longest windows, reaching that limit would take hours.
