@@ -1,6 +1,7 @@
 import random
 import ./charts { Chart, OnMissing, Rule, Severity }
-import ./panels { Level, PanelPattern, PanelRule }
+import ./panel_monitors { PanelMonitor, RoundOutcome }
+import ./panels { AfterRejection, Level, Panel, PanelPattern, PanelRule }
 import ./patterns { Pattern }
 import ./zones { Region, Zones }
 
@@ -39,3 +40,17 @@ pub fn low_and_high() -> List<Level> {
     Level { name: "high", zones: Zones.by_sigma(200.0, 5.0) },
   ]
 }
+
+// The second lot of "low". Its line 2 is at 104 and 116, where the first lot's is at 96 and 104.
+pub fn new_lot() -> Zones { Zones.by_sigma(110.0, 3.0) }
+
+pub fn monitor_of(rules: [PanelRule], after_rejection: AfterRejection = :keep) -> PanelMonitor {
+  PanelMonitor.new(Panel.new(low_and_high(), rules, after_rejection))
+}
+
+// The position and level of each reading that each firing cites.
+pub fn cited_in(outcome: RoundOutcome) -> List<List<(Size, Size)>> {
+  outcome.firings.map(firing => firing.readings.map(r => (r.position, r.level)))
+}
+
+pub const two_high = Pattern.run(2, :above(2))

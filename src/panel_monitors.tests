@@ -1,23 +1,14 @@
+// How a round is judged, and what the monitor keeps of it.
+
 import ./charts { OnMissing }
-import ./helpers { low_and_high, panel_rule }
+import ./helpers { cited_in, low_and_high, monitor_of, new_lot, panel_rule, two_high }
 import ./panels { PanelPattern }
-import ./patterns { Direction }
 
-fn monitor_of(rules: [PanelRule], after_rejection: AfterRejection = :keep) -> PanelMonitor {
-  PanelMonitor.new(Panel.new(low_and_high(), rules, after_rejection))
-}
-
-// The position and level of each reading that each firing cites, in the last of the rounds.
+// What's cited in the last of the rounds.
 fn cited(rule: PanelRule, rounds: [List<F64?>]) -> List<List<(Size, Size)>> {
   var monitor = monitor_of([rule])
   cited_in(monitor.add_all(rounds)[rounds.size - 1])
 }
-
-fn cited_in(outcome: RoundOutcome) -> List<List<(Size, Size)>> {
-  outcome.firings.map(firing => firing.readings.map(r => (r.position, r.level)))
-}
-
-const two_high = Pattern.run(2, :above(2))
 
 test "an outcome has the round, its verdict, and the readings responsible" {
   rule = panel_rule(:this_round(two_high))
@@ -89,47 +80,6 @@ test "the most severe firing sets the round's verdict, and firings keep the tabl
   expect outcome.verdict == :reject and outcome.firings.map(firing => firing.rule) == rules
 }
 
-// A round is rejected if it has a reading beyond line 3. Before that comes a round that only warns.
-test "after a rejection, every scope and level sees just the rounds that were declared" {
-  (after_rejection, expected) = each(
-    (AfterRejection.keep, [0, 1, 2].list()),
-    (AfterRejection.drop, [0, 2].list()),
-    (AfterRejection.start_afresh, [2].list()),
-  )
-
-  high = Pattern.zone(1, 9, :above(0))
-  rules = [
-    panel_rule(:each_level(high)),
-    panel_rule(:across_levels(high)),
-    panel_rule(:each_level(:run(1, :above(3))), severity: :reject),
-  ]
-
-  var monitor = monitor_of(rules, after_rejection)
-  outcomes = monitor.add_all([[101.0, 201.0], [107.0, 201.0], [101.0, 201.0]])
-  expect outcomes.map(outcome => outcome.verdict) == [:warn, :reject, :warn]
-  expect outcomes[1].firings.map(firing => firing.readings.size) == [2, 2, 3, 4, 1]
-  expect outcomes[2].position == 2 and outcomes[2].firings.size == 4
-  for firing in outcomes[2].firings {
-    expect Set.of(firing.readings.map(r => Int(r.position))).keys() == expected
-  }
-}
-
-test "a bad round is refused with its position, and nothing of its batch is taken" {
-  bad: List<List<F64?>> = [[], [105.0], [F64.nan(), none, none], [100.0, F64.nan()]]
-  at = each(0..4)
-  flaw: RoundFlaw = if at < 3 { :wrong_reading_count(2) } else { :not_a_number(1) }
-
-  var monitor = monitor_of([panel_rule(:each_level(two_high), :break_run)])
-  _ = monitor.add([105.0, 200.0])
-  expect monitor.add(bad[at]) fails e and e == InvalidRound { position: 1, flaw }
-  expect monitor.add_all([[none, none], bad[at], []]) fails later
-    and later == InvalidRound { position: 2, flaw }
-  expect monitor.add([105.0, 200.0]) is RoundOutcome { position: 1, verdict: :warn, .. }
-}
-
-expect "{InvalidRound { position: 4, flaw: :wrong_reading_count(2) }}"
-  == "the round at position 4 doesn't have 2 readings"
-
 test "memory doesn't grow with the rounds, even while a bridged level stays missing" {
   patterns: List<PanelPattern> = [
     :each_level(two_high),
@@ -151,73 +101,7 @@ test "a window may be far longer than the rounds" {
   expect cited(rule, [[101.0, 200.0], [100.0, 201.0]]) == [[(0, 0), (1, 1)]]
 }
 
-// Line 2 is at 104 and 116, where the first lot of "low" has it at 96 and 104.
-fn new_lot() -> Zones { Zones.by_sigma(110.0, 3.0) }
-
-// What's cited in the last round, if "low" gets the new lot just before it.
-fn cited_by_new_lot(pattern: PanelPattern, rounds: [List<F64?>]) -> List<List<(Size, Size)>> {
-  var monitor = monitor_of([panel_rule(pattern, each(OnMissing.all))])
-  _ = monitor.add_all(rounds[..rounds.size - 1])
-  monitor.change_zones(0, new_lot())
-  cited_in(monitor.add(rounds[rounds.size - 1]))
-}
-
-test "a change alters one level's zones, and nothing else in the panel" {
-  (place, after_rejection) = (each(0, 1), each(AfterRejection.all))
-  rules = [panel_rule(:each_level(two_high)), panel_rule(:spread(1))]
-  var monitor = monitor_of(rules, after_rejection), levels = low_and_high()
-  monitor.change_zones(place, new_lot())
-  levels[place].zones = new_lot()
-  expect monitor.panel == Panel.new(levels, rules, after_rejection) and monitor.next_position == 0
-}
-
-test "an earlier reading isn't judged again by the new zones" {
-  two_low = each(Pattern.run(2, :below(2)), Pattern.zone(2, 3, :same_side(2)))
-  expect cited_by_new_lot(:each_level(two_low), [[100.0, 200.0], [103.0, 200.0]]).is_empty()
-  expect cited_by_new_lot(:across_levels(two_low), [[100.0, 200.0], [103.0, 200.0]]).is_empty()
-}
-
-test "a run carries on through a change, on every level and across them" {
-  rounds: List<List<F64?>> = [[105.0, 211.0], [117.0, 211.0]]
-  expect cited_by_new_lot(:each_level(two_high), rounds) == [[(0, 0), (1, 0)], [(0, 1), (1, 1)]]
-  expect cited_by_new_lot(:across_levels(:run(4, :same_side(2))), rounds)
-    == [[(0, 0), (0, 1), (1, 0), (1, 1)]]
-}
-
-test "a trend in any direction starts again if any one line differs, and only then" {
-  (zones, are_equal) = each(
-    (Zones.new(0.0, [-1.0], [1.0]), true),
-    (Zones.new(-0.0, [-1.0], [1.0]), true),
-    (Zones.new(0.5, [-1.0], [1.0]), false),
-    (Zones.new(0.0, [-2.0], [1.0]), false),
-    (Zones.new(0.0, [-1.0], [2.0]), false),
-    (Zones.new(0.0, [-1.0], [1.0, 2.0]), false),
-  )
-
-  (direction, step) = each(
-    (Direction.rising, 1.0),
-    (Direction.falling, -1.0),
-    (Direction.rising_or_falling, 1.0),
-    (Direction.alternating, 1.0),
-  )
-
-  var monitor = monitor_of([panel_rule(:each_level(:trend(2, direction)), each(OnMissing.all))])
-  monitor.change_zones(1, Zones.new(0.0, [-1.0], [1.0]))
-  _ = monitor.add([none, 0.0])
-  monitor.change_zones(1, zones)
-  expect monitor.add([none, step]).firings.size == if are_equal { 1 } else { 0 }
-  expect cited_in(monitor.add([none, 2.0 * step])) == [[(1, 1), (2, 1)]]
-}
-
-test "a dropped round takes neither a change nor the run before it away" {
-  out = panel_rule(:each_level(:run(1, :above(3))), severity: :reject)
-  var monitor = monitor_of([panel_rule(:each_level(two_high)), out], :drop)
-  _ = monitor.add([105.0, 200.0])
-  monitor.change_zones(0, new_lot())
-  expect monitor.add([110.0, 220.0]).verdict == :reject
-  expect cited_in(monitor.add([117.0, 200.0])) == [[(0, 0), (2, 0)]]
-}
-
+// This test and the next look at the monitor's private fields. The rest on lots are in tests/.
 test "a refused change leaves the monitor just as it was" {
   var monitor = monitor_of([panel_rule(:each_level(two_high)), panel_rule(:spread(1))])
   _ = monitor.add([105.0, 211.0])
@@ -233,8 +117,6 @@ test "a refused change leaves the monitor just as it was" {
   expect monitor.panel == before.panel and monitor.windows == before.windows
   expect monitor.next_position == 1
 }
-
-expect "{NoSuchLevel { level: 2 }}" == "the panel has no level at place 2"
 
 test "a bridged reading keeps its mark through any number of changes, which take no memory" {
   var monitor = monitor_of([panel_rule(:each_level(two_high))])

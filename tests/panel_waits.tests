@@ -1,7 +1,7 @@
 import random
 import runrules {
   AfterRejection, Chart, InvalidLevelProbabilities, InvalidProbabilities, Level, NoWait, Panel,
-  PanelPattern, PanelRule, Probabilities, WrongLevelCount, Zones, westgard,
+  PanelPattern, Probabilities, WrongLevelCount, Zones, westgard,
 }
 import /src/helpers { is_close, low_and_high, panel_rule }
 
