@@ -31,6 +31,15 @@ test "the most severe firing sets the verdict, wherever its rule is in the table
   expect outcomes(rules, [3.5])[0].firings.map(firing => firing.rule) == rules
 }
 
+test "rules that share a name, or are just the same, each fire in the table's order" {
+  one = Rule { ..rule(:run(1, :above(2))), name: "far" }
+  two = Rule { ..rule(:run(2, :above(1)), severity: :reject), name: "far" }
+  found = outcomes([one, two, one], [1.5, 2.5])
+  expect found.map(outcome => outcome.verdict) == [:accept, :reject]
+  expect found[1].firings.map(firing => firing.rule) == [one, two, one]
+  expect found[1].firings.map(f => f.readings.map(r => r.position)) == [[1], [0, 1], [1]]
+}
+
 test "a gap breaks or bridges each kind of pattern as its own rule declares" {
   pattern =
     each(Pattern.run(2, :above(0)), Pattern.zone(2, 5, :above(0)), Pattern.trend(2, :rising))

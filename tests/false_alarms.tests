@@ -1,5 +1,5 @@
 import math
-import runrules { Chart, NoWait, Pattern, Probabilities, Zones }
+import runrules { Chart, NoWait, Pattern, Probabilities, Rule, Zones, nelson }
 import /src/helpers { is_close, rule, unit_chart }
 
 // Readings are normal, and their mean has moved by `shift` standard deviations.
@@ -101,6 +101,24 @@ test "a trend rule is refused by name" {
   trend = Pattern.trend(6, :rising)
   expect not trend.is_about_zones() and limit.is_about_zones() and two_of_three.is_about_zones()
   expect normal_wait([limit, trend]) fails NoWait.has_trend_rule(name) and name == "{trend}"
+}
+
+// What a chart says in refusing a wait with a budget of 0.
+fn refusal_of(rules: [Rule], given: Probabilities) -> Text {
+  _ = unit_chart(rules).false_alarm_wait(given, 0) catch e { return "{e}" }
+  panic("the wait was given")
+}
+
+test "a trend is refused first, then the probabilities, and then the budget" {
+  halves = Probabilities { below: [0.5], above: [0.5] }
+  expect refusal_of(nelson(:bridge), halves)
+    == "the zones' probabilities don't say how often \"6 rising or falling\" fires"
+
+  zone_rules = nelson(:bridge).filter(each => each.pattern.is_about_zones())
+  expect refusal_of(zone_rules, halves)
+    == "the zones need 4 probabilities below the center and 4 above it"
+  expect refusal_of(zone_rules, Probabilities.normal(Zones.by_sigma(0.0, 1.0), 0.0, 1.0))
+    == "the rules need more states than the state_budget, 0"
 }
 
 test "the wait is infinite only if no rule can fire" {

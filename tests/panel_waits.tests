@@ -1,8 +1,9 @@
 import random
 import runrules {
   AfterRejection, Chart, InvalidLevelProbabilities, InvalidProbabilities, Level, NoWait, Panel,
-  PanelPattern, Probabilities, WrongLevelCount, Zones, westgard,
+  PanelPattern, PanelRule, Probabilities, WrongLevelCount, Zones, westgard,
 }
+import ./laboratory { low_mid_and_high }
 import /src/helpers { is_close, low_and_high, panel_rule }
 
 // The readings of "low" and "high" are normal, with these means.
@@ -33,6 +34,23 @@ test "Westgard's rules have their known waits, whatever follows a rejection" {
   (last, expected) = each((2, "185.4495"), (5, "112.8701"), (9, "64.0606"))
   expect rejecting(last, each(AfterRejection.all)).false_alarm_wait(normal()).to_fixed(4)
     == expected
+}
+
+// The wait for "low", "mid" and "high", with normal readings at each one's own center and sigma.
+fn wait_of_three(rules: [PanelRule], budget: Size = 100_000) -> F64 {
+  levels = low_mid_and_high()
+  var given = normal()
+  given.insert(1, Probabilities.normal(levels[1].zones, 150.0, 3.0))
+  Panel.new(levels, rules, :keep).false_alarm_wait(given, budget)
+}
+
+test "with three levels, Westgard's rules 2 to 5 have their known wait" {
+  expect wait_of_three(westgard(:bridge)[1..5]).to_fixed(4) == "63.9438"
+}
+
+test "a spread over three levels needs a budget of 3" {
+  expect wait_of_three(westgard(:bridge)[4..5], 3).to_fixed(4) == "329.5151"
+  expect wait_of_three(westgard(:bridge)[4..5], 2) fails NoWait.over_budget(2)
 }
 
 test "a shift of one sigma is noticed in about six rounds" {
@@ -176,4 +194,25 @@ test "a panel refuses the first level that a chart would, for the chart's reason
   }
 
   expect panel.false_alarm_wait(given) == F64.infinity()
+}
+
+test "a trend is refused first, then the number of sets, a level's own set, and the budget" {
+  trend = panel_rule(:each_level(:trend(3, :rising)), severity: :reject)
+  side: List<F64> = [0.3, 0.1, 0.05, 0.05]
+  good = Probabilities { below: side, above: side }
+  halves = Probabilities { below: [0.5], above: [0.5] }
+
+  with_trend = Panel.new(low_and_high(), westgard(:bridge) + [trend], :keep)
+  expect with_trend.false_alarm_wait([good], 0) fails NoWait.has_trend_rule(name)
+    and name == trend.name
+
+  panel = Panel.new(low_and_high(), westgard(:bridge), :keep)
+  expect panel.false_alarm_wait([good], 0) fails WrongLevelCount { expected: 2 }
+  expect panel.false_alarm_wait([good, halves], 0) fails InvalidLevelProbabilities {
+    level: 1,
+    level_name: "high",
+    reason: :wrong_zone_count(4, 4),
+  }
+
+  expect panel.false_alarm_wait([good, good], 0) fails NoWait.over_budget(0)
 }

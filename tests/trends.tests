@@ -1,6 +1,6 @@
-// A trend in a panel only spans readings that came under the same zones.
+// Trends in a panel, which only span readings that came under the same zones.
 
-import runrules { Direction, OnMissing, Zones, westgard }
+import runrules { Direction, OnMissing, PanelRule, Zones, westgard }
 import ./laboratory { are_accepted, fed, lows, open_new_lot, open_old_lot, trend_of }
 import /src/helpers { cited_in, monitor_of, panel_rule }
 
@@ -65,4 +65,35 @@ test "a dropped reading under a new lot neither completes the old lot's trend no
   expect fed(edit monitor, lows([110.0])) == ["accept"]
   open_old_lot(edit undone)
   expect fed(edit undone, lows([101.5])) == ["reject; 10: 0 low, 1 low, 2 low, 3 low, 4 low, 6 low"]
+}
+
+fn three_rising() -> PanelRule {
+  panel_rule(:each_level(:trend(3, :rising)), severity: :reject)
+}
+
+test "a lot that opened before a fresh start ends just the trend that began after it" {
+  var monitor = monitor_of([three_rising()], :keep)
+  expect are_accepted(fed(edit monitor, lows([99.0, 100.0])))
+  open_new_lot(edit monitor)
+  monitor.start_afresh()
+  expect are_accepted(fed(edit monitor, lows([107.0])))
+  open_old_lot(edit monitor)
+  expect fed(edit monitor, lows([108.0, 109.0, 110.0]))
+    == ["accept", "accept", "reject; 1: 3 low, 4 low, 5 low"]
+}
+
+test "going back to the old lot brings back no trend that a rejection ended" {
+  var monitor = monitor_of([three_rising()], :start_afresh)
+  expect are_accepted(fed(edit monitor, [[99.0, 196.0], [100.0, 197.0]]))
+  open_new_lot(edit monitor)
+  expect fed(edit monitor, [[none, 198.0]]) == ["reject; 1: 0 high, 1 high, 2 high"]
+  open_old_lot(edit monitor)
+  expect fed(edit monitor, lows([101.0, 102.0, 103.0]))
+    == ["accept", "accept", "reject; 1: 3 low, 4 low, 5 low"]
+}
+
+test "infinite readings are part of a trend, and two alike are a tie" {
+  var monitor = monitor_of([three_rising()], :keep)
+  expect fed(edit monitor, lows([-F64.infinity(), 100.0, F64.infinity(), F64.infinity()]))
+    == ["accept", "accept", "reject; 1: 0 low, 1 low, 2 low", "accept"]
 }

@@ -16,6 +16,11 @@ test "both levels high, or one high and one low, reject a round" {
     ]
 }
 
+test "infinite readings are beyond every line on their sides" {
+  expect judged([[F64.infinity(), -F64.infinity()]], :keep)
+    == ["reject; 1: 0 low; 1: 0 high; 2: 0 low; 2: 0 high; 5: 0 low, 0 high"]
+}
+
 test "far readings of different levels in different rounds only warn" {
   expect judged([[100.0, 211.0], [105.0, 200.0], [100.0, 189.0]])
     == ["warn; 1: 0 high", "warn; 1: 1 low", "warn; 1: 2 high"]
