@@ -1,6 +1,6 @@
 // Laws about several calls. This file is only here for its proofs, and users can't import it.
 
-import ./src/charts { Chart, NoWait, as_log }
+import ./src/charts { Chart, as_log }
 import ./src/monitors { Monitor, NotANumber, Outcome }
 import ./src/panel_monitors {
   FreshStart, InvalidRound, NoSuchLevel, PanelMonitor, RoundOutcome, ZoneChange, as_due, entries_of,
@@ -8,6 +8,7 @@ import ./src/panel_monitors {
 }
 import ./src/panels { InvalidPanel }
 import ./src/probabilities { InvalidProbabilities, Probabilities }
+import ./src/waits { NoWait }
 import ./src/zones { Zones }
 
 // Feeds the same readings to two copies of a monitor: singly, and cut into batches at the given

@@ -9,6 +9,7 @@ import ./src/panel_monitors
 import ./src/panels
 import ./src/patterns
 import ./src/probabilities
+import ./src/waits
 import ./src/zones
 
 pub type Zones = zones.Zones
@@ -33,7 +34,7 @@ pub type NotANumber = monitors.NotANumber
 
 pub type Probabilities = probabilities.Probabilities
 pub type InvalidProbabilities = probabilities.InvalidProbabilities
-pub type NoWait = charts.NoWait
+pub type NoWait = waits.NoWait
 
 pub type Level = panels.Level
 pub type PanelPattern = panels.PanelPattern

@@ -7,6 +7,7 @@ import ./markov
 import ./monitors { is_set_off, rules_set_off, run_of }
 import ./patterns { Pattern, Reading, completes, has_enough }
 import ./probabilities { Chance, InvalidProbabilities, Probabilities, chances, stand_for }
+import ./waits { NoWait, default_budget, wait_for_alarm }
 import ./zones { Region, Zones }
 
 pub type Severity = warn | reject
@@ -69,28 +70,6 @@ pub spec fn is_usable(pattern: Pattern, zones: Zones) -> Bool {
   }
 }
 
-pub type NoWait =
-  | has_trend_rule(name: Text)
-  | over_budget(state_budget: Size)
-  | too_long
-  | not_settled  // Rounding kept the sum from settling. No chart is known to cause this.
-
-pub NoWait is Shown {
-  fn text(self) -> Text {
-    match self {
-      :has_trend_rule(name) => "the zones' probabilities don't say how often \"{name}\" fires"
-      :over_budget(state_budget) =>
-        "the rules need more states than the state_budget, {state_budget}"
-      :too_long => "the wait is more than {markov.longest_wait} readings"
-      :not_settled => "the wait can't be worked out precisely enough in floats"
-    }
-  }
-}
-
-// The sum for a wait settles as the start is forgotten, which took under 25 windows on every chart
-// that was tried. This limit is only here so that rounding can't keep the search going forever.
-const windows_to_settle = 1000
-
 // The expected number of readings that a new monitor takes, up to and including the first on which
 // any rule fires, if they're independent and none is missing. It's also called the average run
 // length. It's infinite if the probabilities let no rule fire.
@@ -99,7 +78,7 @@ const windows_to_settle = 1000
 pub fn Chart.false_alarm_wait(
   self,
   probabilities: Probabilities,
-  state_budget: Size = 100_000,
+  state_budget: Size = default_budget,
 ) -> F64 fails InvalidProbabilities | NoWait {
   // It's infinite only if no readings that can occur would ever set off a rule.
   claim if succeeds and not (result <= markov.longest_wait) {
@@ -130,17 +109,6 @@ pub fn Chart.false_alarm_wait(
 
   // A rule that can fire at all can do so from every state, given enough hits in a row.
   wait_for_alarm([chain.states()], @reach(chain))
-}
-
-// The wait of a chain whose every state can lead to an alarm, which depends on at most `reach`
-// steps.
-pub fn wait_for_alarm(stages: [markov.Stage], reach: Size) -> F64 fails NoWait {
-  markov.expected_wait(stages, windows_to_settle * reach) catch problem {
-    match problem {
-      :too_long => fail NoWait.too_long
-      :not_settled => fail NoWait.not_settled
-    }
-  }
 }
 
 // How many readings back an alarm can depend on. A chain needs a state for each of those that it

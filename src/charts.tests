@@ -1,5 +1,6 @@
 import random
 import ./helpers { is_close, rule, some_region, unit_chart }
+import ./waits { windows_to_settle }
 
 test "a rule that would watch for nothing is refused, with its place in the table" {
   (pattern, flaw) = each(

@@ -4,8 +4,7 @@ part proofs/panels
 
 import ./chains { Counter }
 import ./charts {
-  Flaw, NoWait, OnMissing, Severity, counters_of, flaw_in, is_counter_for, is_usable, sides_of,
-  wait_for_alarm,
+  Flaw, OnMissing, Severity, counters_of, flaw_in, is_counter_for, is_usable, sides_of,
 }
 import ./markov
 import ./panel_chains {
@@ -17,6 +16,7 @@ import ./panel_monitors {
 }
 import ./patterns { Pattern, size_of_window }
 import ./probabilities { Chance, InvalidProbabilities, Probabilities, chances, stand_for }
+import ./waits { NoWait, default_budget, wait_for_alarm }
 import ./zones { Region, Zones }
 
 // A control material, with the zones that its readings are judged against.
@@ -173,7 +173,7 @@ pub InvalidLevelProbabilities is Shown {
 pub fn Panel.false_alarm_wait(
   self,
   probabilities: [Probabilities],
-  state_budget: Size = 100_000,
+  state_budget: Size = default_budget,
 ) -> F64 fails WrongLevelCount | InvalidLevelProbabilities | NoWait {
   // It's infinite only if no rounds that can occur would ever set off a rule.
   claim if succeeds and not (result <= markov.longest_wait) {
