@@ -1,20 +1,13 @@
-// Turns zone rules into a Markov chain, whose states are what the rules remember of past readings.
+// Turns a chart's zone rules into a Markov chain, whose states are what the rules remember of past
+// readings.
 
 part proofs/chains
 
 import math
+import ./counters { Counter, Memory, Streak, alarms, step_is_right }
 import ./markov { Move, State }
 import ./probabilities { Chance }
-import ./zones { Region, Zones, zone_decides }
-
-// Fires when `count` of the last `window` readings are hits, which are those in its region.
-pub data Counter { region: Region, count: Size, window: Size } where 1 <= count <= window
-
-// Some hits that came in a row, and the number of misses since then.
-pub data Streak { hits: Size, misses: Size }
-
-// The streaks that each counter remembers, oldest first.
-pub type Memory = List<List<Streak>>
+import ./zones { Zones, zone_decides }
 
 // Which state follows which, kept apart from how likely that is so that it can be proved exactly.
 pub type Chain { pub readonly chances: List<Chance>, pub readonly rows: List<Row> }
@@ -28,45 +21,6 @@ pub type Chain { pub readonly chances: List<Chance>, pub readonly rows: List<Row
 // A state's row has an entry for each of the chain's chances: the state that a reading in that zone
 // leads to, or none if it raises the alarm.
 pub type Row = List<Size?>
-
-// A rule about the same side needs a counter for each side.
-pub fn counters_for(region: Region, count: Size, window: Size) -> List<Counter> {
-  require 1 <= count <= window
-
-  claim watch_for(result, region, count, window)
-
-  sides: List<Region> = if region is :same_side(line) {
-    [:above(line), :below(line)]
-  } else {
-    [region]
-  }
-
-  sides.map(side => Counter { region: side, count, window })
-}
-
-// Returns what the counter remembers after one more reading, or none if it fires.
-//
-// A hit is forgotten as soon as too many misses have followed for it to be part of a firing. So
-// histories with the same future share a state, and a run of n needs n states and not 2^n.
-pub fn Counter.after(self, streaks: [Streak], is_hit: Bool) -> List<Streak>? {
-  claim if result is some(next) { @steps_to(streaks, is_hit, next) }
-  claim (result is none) == alarms(self, streaks, is_hit)
-
-  if not is_hit {
-    useful = streaks.filter(streak => streak.misses < @window - @count)
-    return useful.map(streak => Streak { ..streak, misses: streak.misses + 1 })
-  }
-
-  if streaks.sum(streak => streak.hits) + 1 >= @count { return none }
-  var next = copy streaks
-  if edit next.last() is some(latest) and latest.misses == 0 {
-    latest.hits += 1
-  } else {
-    next.push(Streak { hits: 1, misses: 0 })
-  }
-
-  next
-}
 
 // Returns none if any counter fires on the value.
 fn memory_after(memory: Memory, counters: [Counter], zones: Zones, value: F64) -> Memory? {
@@ -185,17 +139,18 @@ fn probability_of(row: Row, entry: Size?, chances: [Chance]) -> F64 {
 // The claims are written in terms of these definitions, which are never compiled.
 
 // A history is the values of all the readings so far, oldest first.
-pub spec fn Counter.fires_on(self, zones: Zones, history: [F64]) -> Bool {
+pub spec fn fires_on(counter: Counter, zones: Zones, history: [F64]) -> Bool {
   history.last() is some(newest)
-    and zones.is_in(@region, newest)
-    and history.last_items(@window).count(value => zones.is_in(@region, value)) >= @count
+    and zones.is_in(counter.region, newest)
+    and history.last_items(counter.window).count(value => zones.is_in(counter.region, value))
+      >= counter.count
 }
 
 // Whether any counter has fired, on the newest reading or before.
 pub spec fn have_fired(counters: [Counter], zones: Zones, history: [F64]) -> Bool {
   history.size > 0
     and (have_fired(counters, zones, history[..history.size - 1])
-      or any counter in counters { counter.fires_on(zones, history) })
+      or any counter in counters { fires_on(counter, zones, history) })
 }
 
 // Which of the chances is for the value's zone.
@@ -218,18 +173,6 @@ pub spec fn Chain.follows(self, counters: [Counter], zones: Zones, history: [F64
   if every value in history { @column_of(zones, value) is not none } {
     (@state_after(zones, history) is none) == have_fired(counters, zones, history)
   }
-}
-
-// Whether these are just the counters for `count` of `window` in the region.
-pub spec fn watch_for(counters: [Counter], region: Region, count: Int, window: Int) -> Bool {
-  (every counter in counters { counter.count == count and counter.window == window })
-    and if region is :same_side(line) {
-      counters.size == 2
-        and counters[0].region == :above(line)
-        and counters[1].region == :below(line)
-    } else {
-      counters.size == 1 and counters[0].region == region
-    }
 }
 
 // Whether readings can bring the counters to more different memories than this, with no alarm.
@@ -269,38 +212,6 @@ spec fn leads_to(
     not any_alarms(memory, counters, zones, chance.value)
       and all_step_to(memory, counters, zones, chance.value, next)
   }
-}
-
-// The remembered hits that have had at most this many misses since.
-spec fn held(streaks: [Streak], misses: Int) -> Int {
-  streaks.sum(streak => if streak.misses <= misses { streak.hits } else { 0 })
-}
-
-// Whether each streak is recent enough to be part of a firing.
-spec fn Counter.are_fresh(self, streaks: [Streak]) -> Bool {
-  every streak in streaks { streak.misses <= @window - @count }
-}
-
-// Whether no streak is empty, split in two or out of order. There's then just one way to hold the
-// same hits, so they can't take up two states.
-spec fn are_tidy(streaks: [Streak]) -> Bool {
-  every j, streak in streaks {
-    streak.hits >= 1 and every i in 0..j { streaks[i].misses > streak.misses }
-  }
-}
-
-pub spec fn alarms(counter: Counter, streaks: [Streak], is_hit: Bool) -> Bool {
-  is_hit and streaks.sum(streak => streak.hits) + 1 >= counter.count
-}
-
-// A hit adds to the hits held, and a miss makes each of them one miss older.
-pub spec fn Counter.steps_to(self, streaks: [Streak], is_hit: Bool, next: [Streak]) -> Bool {
-  (if @are_fresh(streaks) { @are_fresh(next) })
-    and (if are_tidy(streaks) { are_tidy(next) })
-    and every misses in 0..=@window - @count {
-      held(next, misses)
-        == if is_hit { held(streaks, misses) + 1 } else { held(streaks, misses - 1) }
-    }
 }
 
 spec fn any_alarms(memory: Memory, counters: [Counter], zones: Zones, value: F64) -> Bool {

@@ -2,13 +2,14 @@
 
 part proofs/charts
 
-import ./chains { Chain, Counter, counters_for, have_fired, need_more_than, watch_for }
+import ./chains { Chain, fires_on, have_fired, need_more_than }
+import ./counters { Counter, counters_of, is_counter_for, sides_of }
 import ./markov
 import ./monitors { is_set_off, rules_set_off, run_of }
 import ./patterns { Pattern, Reading, completes, has_enough }
 import ./probabilities { Chance, InvalidProbabilities, Probabilities, chances, stand_for }
 import ./waits { NoWait, default_budget, wait_for_alarm }
-import ./zones { Region, Zones }
+import ./zones { Zones }
 
 pub type Severity = warn | reject
 
@@ -157,14 +158,6 @@ fn Chart.counters(self) -> List<Counter> fails NoWait {
   }
 
   counters
-}
-
-pub fn counters_of(pattern: Pattern) -> List<Counter>? {
-  match pattern {
-    :run(count, region) => counters_for(region, count, count)
-    :zone(count, window, region) => counters_for(region, count, window)
-    :trend(_, _) => none
-  }
 }
 
 // Whether the rules' counters need more states than this, for readings in the zones that can occur.

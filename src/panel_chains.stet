@@ -3,7 +3,8 @@
 
 part proofs/panel_chains
 
-import ./chains { Counter, Memory, Row, Streak, alarms, step_is_right, number_of, states_of }
+import ./chains { Row, number_of, states_of }
+import ./counters { Counter, Memory, Streak, alarms, step_is_right }
 import ./markov { Stage }
 import ./panel_monitors { Entry, Sequence, lies_in, run_is_from_entries, run_of, unchanged }
 import ./panels { Level }

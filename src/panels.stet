@@ -2,10 +2,8 @@
 
 part proofs/panels
 
-import ./chains { Counter }
-import ./charts {
-  Flaw, OnMissing, Severity, counters_of, flaw_in, is_counter_for, is_usable, sides_of,
-}
+import ./charts { Flaw, OnMissing, Severity, flaw_in, is_usable }
+import ./counters { Counter, counters_of, is_counter_for, sides_of }
 import ./markov
 import ./panel_chains {
   PanelChain, Trigger, are_in_turn, have_fired, hits_of, need_more_than, place_after,

@@ -2,23 +2,6 @@
 
 part of charts
 
-pub spec fn is_counter_for(counter: Counter, pattern: Pattern, region: Region) -> Bool {
-  counter.region == region and match pattern {
-    :run(count, _) => counter.count == count and counter.window == count
-    :zone(count, window, _) => counter.count == count and counter.window == window
-    :trend(_, _) => false
-  }
-}
-
-// The regions that a pattern counts readings in.
-pub spec fn sides_of(pattern: Pattern) -> [Region] {
-  match pattern {
-    :run(_, :same_side(line)) | :zone(_, _, :same_side(line)) => [:above(line), :below(line)]
-    :run(_, region) | :zone(_, _, region) => [region]
-    :trend(_, _) => []
-  }
-}
-
 spec fn are_counters_for(counters: [Counter], rules: [Rule]) -> Bool {
   (every rule in rules {
     rule.pattern is not :trend(_, _) and every side in sides_of(rule.pattern) {
@@ -66,7 +49,8 @@ proof fn counter_has_enough(counter: Counter, zones: Zones, history: [F64], on_m
 
   spec window = run_of(as_log(history), on_missing).last_items(counter.window)
 
-  claim counter.fires_on(zones, history) == has_enough(zones, counter.region, counter.count, window)
+  claim fires_on(counter, zones, history)
+    == has_enough(zones, counter.region, counter.count, window)
 
   run_is_history(history, on_missing)
 }
@@ -82,7 +66,7 @@ proof fn rule_fires_alike(chart: Chart, rule: Rule, counters: [Counter], history
   claim is_set_off(rule, chart, as_log(history)) == any counter in counters {
     sides_of(rule.pattern).has(counter.region)
       and is_counter_for(counter, rule.pattern, counter.region)
-      and counter.fires_on(chart.zones, history)
+      and fires_on(counter, chart.zones, history)
   }
 
   (count, size) = match rule.pattern {
@@ -94,7 +78,7 @@ proof fn rule_fires_alike(chart: Chart, rule: Rule, counters: [Counter], history
   completes_on_a_side(rule.pattern, chart.zones, window, count)
   prove every counter in counters {
     if counter.count == count and counter.window == size {
-      counter.fires_on(chart.zones, history)
+      fires_on(counter, chart.zones, history)
         == has_enough(chart.zones, counter.region, count, window)
     }
   } by {
@@ -106,13 +90,13 @@ proof fn newest_fires_alike(chart: Chart, counters: [Counter], history: [F64]) {
   require 1 <= history.size <= 1 << 56, are_counters_for(counters, chart.rules)
 
   claim (rules_set_off(chart, as_log(history)).size > 0)
-    == any counter in counters { counter.fires_on(chart.zones, history) }
+    == any counter in counters { fires_on(counter, chart.zones, history) }
 
   prove every rule in chart.rules {
     is_set_off(rule, chart, as_log(history)) == any counter in counters {
       sides_of(rule.pattern).has(counter.region)
         and is_counter_for(counter, rule.pattern, counter.region)
-        and counter.fires_on(chart.zones, history)
+        and fires_on(counter, chart.zones, history)
     }
   } by {
     rule_fires_alike(chart, rule, counters, history)
