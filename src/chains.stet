@@ -3,10 +3,10 @@
 
 part proofs/chains
 
-import math
 import ./counters { Counter, Memory, Streak, alarms, step_is_right }
-import ./markov { Move, State }
+import ./markov { State }
 import ./probabilities { Chance }
+import ./waits { Row, has_alarm, row_for, states_of }
 import ./zones { Zones, zone_decides }
 
 // Which state follows which, kept apart from how likely that is so that it can be proved exactly.
@@ -17,10 +17,6 @@ pub type Chain { pub readonly chances: List<Chance>, pub readonly rows: List<Row
       if entry is some(to) { to < @rows.size }
     }
   }
-
-// A state's row has an entry for each of the chain's chances: the state that a reading in that zone
-// leads to, or none if it raises the alarm.
-pub type Row = List<Size?>
 
 // Returns none if any counter fires on the value.
 fn memory_after(memory: Memory, counters: [Counter], zones: Zones, value: F64) -> Memory? {
@@ -63,7 +59,10 @@ pub fn build(
     decreases budget - rows.size
 
     if memories.size > budget { return none }
-    rows.push(row_for(rows.size, edit memories, counters, zones, chances))
+    memory = copy memories.key_at(rows.size)
+    rows.push(
+      row_for(chances, edit memories, value => memory_after(memory, counters, zones, value))
+    )
   }
 
   chain = Chain { chances, rows }
@@ -74,67 +73,7 @@ pub fn build(
   chain
 }
 
-// Adds the memories that the state leads to, if they're new.
-fn row_for(
-  state: Size,
-  edit memories: Set<Memory>,
-  counters: [Counter],
-  zones: Zones,
-  chances: [Chance],
-) -> Row {
-  require state < memories.size
-
-  claim (old memories).keys().is_prefix_of(memories.keys())
-  claim is_row(result, (old memories).key_at(state), memories.keys(), counters, zones, chances)
-  claim every added in (old memories).size..memories.size {
-    leads_to((old memories).key_at(state), memories.key_at(added), counters, zones, chances)
-  }
-
-  memory = copy memories.key_at(state)
-  var row = Row()
-  for chance in chances {
-    next = memory_after(memory, counters, zones, chance.value) else {
-      row.push(none)
-      continue
-    }
-
-    row.push(number_of(next, edit memories))
-  }
-
-  row
-}
-
-// The number of the memory's state, which is added if it's new.
-pub fn number_of(take memory: Memory, edit memories: Set<Memory>) -> Size {
-  memories.position(memory) else {
-    _ = memories.put(memory)
-    memories.size - 1
-  }
-}
-
-pub fn Chain.has_alarm(self) -> Bool { @rows.any(row => row.has(none)) }
-
 pub fn Chain.states(self) -> List<State> { states_of(@rows, @chances) }
-
-// The states with the probability of each step. Zones that lead to the same state make one move, so
-// that neither the work nor the rounding in each step of the search grows with the number of zones.
-pub fn states_of(rows: [Row], chances: [Chance]) -> List<State> {
-  rows.map(row => {
-    next_states = Set.of(row.filter_map(entry => entry))
-    moves = next_states.map(to => Move { to, probability: probability_of(row, to, chances) })
-    State { alarm: probability_of(row, none, chances), moves }
-  })
-}
-
-// The probability that a reading is in any of the zones for which the row has this entry.
-fn probability_of(row: Row, entry: Size?, chances: [Chance]) -> F64 {
-  var probabilities = List<F64>()
-  for i, chance in chances {
-    if row[i] == entry { probabilities.push(chance.probability) }
-  }
-
-  math.exact_sum(probabilities)
-}
 
 // The claims are written in terms of these definitions, which are never compiled.
 

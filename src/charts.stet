@@ -8,7 +8,7 @@ import ./markov
 import ./monitors { is_set_off, rules_set_off, run_of }
 import ./patterns { Pattern, Reading, completes, has_enough }
 import ./probabilities { Chance, InvalidProbabilities, Probabilities, chances, stand_for }
-import ./waits { NoWait, default_budget, wait_for_alarm }
+import ./waits { NoWait, default_budget, has_alarm, wait_for_alarm }
 import ./zones { Zones }
 
 pub type Severity = warn | reject
@@ -96,7 +96,7 @@ pub fn Chart.false_alarm_wait(
   claim terminates
 
   chain = @chain(probabilities, state_budget)
-  if not chain.has_alarm() {
+  if not has_alarm(chain.rows) {
     prove every history: List<F64> {
       if probabilities.allows_all(@zones, history) {
         chain.state_after(@zones, history) is not none

@@ -46,7 +46,7 @@ fn some_states(seed: u32) -> (List<markov.State>, Size)? {
   probabilities = Probabilities { below: p[..4], on_center: p[4], above: p[5..] }
 
   chain = chart.chain(probabilities, 300) catch NoWait.over_budget(_) { return none }
-  if chain.has_alarm() { (chain.states(), chart.reach(chain)) } else { none }
+  if has_alarm(chain.rows) { (chain.states(), chart.reach(chain)) } else { none }
 }
 
 test "the wait settles in a twentieth of the steps that it's allowed" (seed: u32) {

@@ -3,12 +3,12 @@
 
 part proofs/panel_chains
 
-import ./chains { Row, number_of, states_of }
 import ./counters { Counter, Memory, Streak, alarms, step_is_right }
 import ./markov { Stage }
 import ./panel_monitors { Entry, Sequence, lies_in, run_is_from_entries, run_of, unchanged }
 import ./panels { Level }
 import ./probabilities { Chance }
+import ./waits { Row, has_alarm, row_for, states_of }
 import ./zones { Region, Zones, zone_decides }
 
 // One way in which a rule can fire.
@@ -119,7 +119,13 @@ pub fn build(
     if max(memories[level].size, memories[next].size) > budget { return none }
     memory = copy memories[level].key_at(rows[level].size)
     spec before = memories
-    rows[level].push(row_for(memory, edit memories[next], triggers, levels, level, chances[level]))
+    rows[level].push(
+      row_for(
+        chances[level],
+        edit memories[next],
+        value => memory_after(memory, triggers, levels, level, value),
+      )
+    )
     prove every added in before[next].size..memories[next].size {
       is_reached(memories[next].key_at(added), next, triggers, levels, chances)
     } by {
@@ -143,35 +149,7 @@ fn level_after(level: Size, levels: Size) -> Size {
   if level + 1 < levels { level + 1 } else { 0 }
 }
 
-// Adds the memories that this one leads to, if they're new to the next level.
-fn row_for(
-  memory: Memory,
-  edit memories: Set<Memory>,
-  triggers: [Trigger],
-  levels: [Level],
-  level: Size,
-  chances: [Chance],
-) -> Row {
-  claim (old memories).keys().is_prefix_of(memories.keys())
-  claim is_row(result, memory, memories.keys(), triggers, levels, level, chances)
-  claim every added in (old memories).size..memories.size {
-    leads_to(memory, memories.key_at(added), triggers, levels, level, chances)
-  }
-
-  var row = Row()
-  for chance in chances {
-    next = memory_after(memory, triggers, levels, level, chance.value) else {
-      row.push(none)
-      continue
-    }
-
-    row.push(number_of(next, edit memories))
-  }
-
-  row
-}
-
-pub fn PanelChain.has_alarm(self) -> Bool { @rows.any(rows => rows.any(row => row.has(none))) }
+pub fn PanelChain.has_alarm(self) -> Bool { @rows.any(rows => has_alarm(rows)) }
 
 pub fn PanelChain.stages(self) -> List<Stage> {
   List.filled_by(@rows.size, level => states_of(@rows[level], @chances[level]))

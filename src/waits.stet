@@ -1,7 +1,10 @@
 // What a chart's wait for a false alarm shares with a panel's. Each turns its rules into a chain of
 // states, in chains.stet or panel_chains.stet, and the wait is worked out from that.
 
-import ./markov
+import math
+import ./counters { Memory }
+import ./markov { Move, State }
+import ./probabilities { Chance }
 
 // How many states a wait may use, unless its caller says otherwise.
 pub const default_budget = 100_000
@@ -37,4 +40,75 @@ pub fn wait_for_alarm(stages: [markov.Stage], reach: Size) -> F64 fails NoWait {
       :not_settled => fail NoWait.not_settled
     }
   }
+}
+
+// A state's row has an entry for each of the chain's chances: the state that a reading in that zone
+// leads to, or none if it raises the alarm.
+pub type Row = List<Size?>
+
+// The row of a state, where `after` gives the memory that a reading's value leads to, or none if it
+// raises the alarm. Adds those memories, if they're new.
+pub fn row_for(
+  chances: [Chance],
+  edit memories: Set<Memory>,
+  after: pure fn(F64) -> Memory?,
+) -> Row {
+  claim every chance in chances { successor(chance, after) returns _ }
+  claim (old memories).keys().is_prefix_of(memories.keys())
+  claim result.size == chances.size and every i, chance in chances {
+    (result[i] is none) == (successor(chance, after) is none)
+      and if result[i] is some(to) {
+        to < memories.size and successor(chance, after) == memories.key_at(to)
+      }
+  }
+
+  claim every added in (old memories).size..memories.size {
+    any chance in chances { successor(chance, after) == memories.key_at(added) }
+  }
+
+  var row = Row()
+  for chance in chances {
+    next = successor(chance, after) else {
+      row.push(none)
+      continue
+    }
+
+    row.push(number_of(next, edit memories))
+  }
+
+  row
+}
+
+// The proofs of row_for's callers need to know that `after` returned. A claim can say that of a
+// function, but not of a closure.
+fn successor(chance: Chance, after: pure fn(F64) -> Memory?) -> Memory? { after(chance.value) }
+
+// The number of the memory's state, which is added if it's new.
+fn number_of(take memory: Memory, edit memories: Set<Memory>) -> Size {
+  memories.position(memory) else {
+    _ = memories.put(memory)
+    memories.size - 1
+  }
+}
+
+pub fn has_alarm(rows: [Row]) -> Bool { rows.any(row => row.has(none)) }
+
+// The states with the probability of each step. Zones that lead to the same state make one move, so
+// that neither the work nor the rounding in each step of the search grows with the number of zones.
+pub fn states_of(rows: [Row], chances: [Chance]) -> List<State> {
+  rows.map(row => {
+    next_states = Set.of(row.filter_map(entry => entry))
+    moves = next_states.map(to => Move { to, probability: probability_of(row, to, chances) })
+    State { alarm: probability_of(row, none, chances), moves }
+  })
+}
+
+// The probability that a reading is in any of the zones for which the row has this entry.
+fn probability_of(row: Row, entry: Size?, chances: [Chance]) -> F64 {
+  var probabilities = List<F64>()
+  for i, chance in chances {
+    if row[i] == entry { probabilities.push(chance.probability) }
+  }
+
+  math.exact_sum(probabilities)
 }

@@ -120,7 +120,7 @@ proof fn chain_follows(
 }
 
 pub proof fn stays_quiet(chain: Chain, zones: Zones, history: [F64]) {
-  require not chain.has_alarm(),
+  require not has_alarm(chain.rows),
     every value in history { chain.column_of(zones, value) is not none }
 
   claim chain.state_after(zones, history) is some(state) and 0 <= state < chain.rows.size
