@@ -1,5 +1,9 @@
 // Turns a chart's zone rules into a Markov chain, whose states are what the rules remember of past
 // readings.
+//
+// panel_chains.stet has its own `build` and `memory_after`, which go from level to level. A chart
+// could use those as a panel of one level, but its wait would take a few percent more work, and its
+// proof would have to go through rounds and levels. What the two share is in waits.stet.
 
 part proofs/chains
 

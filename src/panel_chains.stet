@@ -1,5 +1,8 @@
 // Turns a panel's zone rules into a Markov chain with a stage for each level. A stage's states are
 // what the rules remember when that level's reading comes.
+//
+// chains.stet has a plainer and faster `build` and `memory_after`, for a chart's one stage of
+// counters. What the two share is in waits.stet.
 
 part proofs/panel_chains
 
@@ -29,6 +32,9 @@ fn Trigger.after(self, streaks: [Streak], level: Size, zones: Zones, value: F64)
     :on_level(_, counter) | :across_levels(counter) | :in_round(counter) => {
       counter.after(streaks, zones.is_in(counter.region, value))
     }
+    // A tally only needs a count, and its hits needn't have come in a row. It keeps that as one
+    // streak with no misses, or as no streak for 0, so that every trigger's memory has one type and
+    // starts out empty. The count stops at what's needed, since more would only add states.
     :tally(count, first, last) => {
       hits = streaks.sum(streak => streak.hits)
       if hits >= count and zones.is_in(last, value) { return none }
@@ -90,7 +96,7 @@ pub fn build(
   claim if result is none { need_more_than(budget, triggers, levels, old chances) }
   claim if result is some(chain) { identical(chain.chances, old chances) }
   claim if result is some(chain) {
-    every history: History { chain.follows(triggers, levels, history.entries) }
+    every list: EntryList { chain.follows(triggers, levels, list.entries) }
   }
 
   claim terminates
@@ -136,9 +142,9 @@ pub fn build(
   }
 
   chain = PanelChain { chances, rows }
-  prove every history: History { chain.follows(triggers, levels, history.entries) } by {
-    if are_in_turn(history.entries, levels.size) {
-      chain_follows(chain, memories, triggers, levels, history.entries)
+  prove every list: EntryList { chain.follows(triggers, levels, list.entries) } by {
+    if are_in_turn(list.entries, levels.size) {
+      chain_follows(chain, memories, triggers, levels, list.entries)
     }
   }
 
@@ -157,8 +163,9 @@ pub fn PanelChain.stages(self) -> List<Stage> {
 
 // The claims are written in terms of these definitions, which are never compiled.
 
-// Any number of readings, which may be more than a list in the code can hold.
-pub spec data History { entries: List<Entry> }
+// `every entries: List<Entry>` would stop at what a list in the code can hold, and the rounds of a
+// log can have more readings than that. A list in a spec type has no limit.
+spec data EntryList { entries: List<Entry> }
 
 pub spec fn level_following(level: Int, levels: Int) -> Int {
   if level + 1 < levels { level + 1 } else { 0 }
@@ -291,7 +298,9 @@ spec fn are_reached(
   }
 }
 
-spec data Readings { count: Int }
+// `any count: Int` would stop at 64 bits, and the proof has to be able to add one to any count. An
+// Int in a spec type has no limit.
+spec data ReadingCount { count: Int }
 
 spec fn is_reached(
   memory: Memory,
@@ -300,7 +309,7 @@ spec fn is_reached(
   levels: [Level],
   chances: [List<Chance>],
 ) -> Bool {
-  any readings: Readings {
+  any readings: ReadingCount {
     is_reached_in(readings.count, memory, level, triggers, levels, chances)
   }
 }

@@ -58,13 +58,13 @@ proof fn one_more_is_reached(
 
   claim is_reached(next, following, triggers, levels, chances)
 
-  prove every readings: Readings {
+  prove every readings: ReadingCount {
     if is_reached_in(readings.count, memory, level, triggers, levels, chances) {
       is_reached(next, following, triggers, levels, chances)
     }
   } by {
     reached_in(
-      Readings { count: max(readings.count, 0) + 1 },
+      ReadingCount { count: max(readings.count, 0) + 1 },
       next,
       following,
       triggers,
@@ -75,7 +75,7 @@ proof fn one_more_is_reached(
 }
 
 proof fn reached_in(
-  readings: Readings,
+  readings: ReadingCount,
   memory: Memory,
   level: Int,
   triggers: [Trigger],
