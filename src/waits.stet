@@ -56,14 +56,16 @@ pub fn row_for(
   claim every chance in chances { successor(chance, after) returns _ }
   claim (old memories).keys().is_prefix_of(memories.keys())
   claim result.size == chances.size and every i, chance in chances {
-    (result[i] is none) == (successor(chance, after) is none)
-      and if result[i] is some(to) {
-        to < memories.size and successor(chance, after) == memories.key_at(to)
-      }
+    if successor(chance, after) returns next {
+      (result[i] is none) == (next is none)
+        and if result[i] is some(to) { to < memories.size and next == memories.keys()[to] }
+    }
   }
 
-  claim every added in (old memories).size..memories.size {
-    any chance in chances { successor(chance, after) == memories.key_at(added) }
+  claim every memory in memories.keys()[(old memories).size..] {
+    any chance in chances {
+      if successor(chance, after) returns next { next == memory }
+    }
   }
 
   var row = Row()
