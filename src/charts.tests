@@ -1,6 +1,9 @@
 import random
-import ./helpers { is_close, rule, some_region, unit_chart }
-import ./waits { windows_to_settle }
+import ./helpers { is_close, rule, unit_chart }
+import ./wait_helpers {
+  expect_to_settle_despite_rounding, expect_to_settle_early, some_longest_window,
+  some_probabilities, some_rarity, some_zone_pattern,
+}
 
 test "a rule that would watch for nothing is refused, with its place in the table" {
   (pattern, flaw) = each(
@@ -32,18 +35,10 @@ expect "{InvalidRule { index: 0, name: "drift", flaw: :no_readings }}"
 // is large or has no alarm.
 fn some_states(seed: u32) -> (List<markov.State>, Size)? {
   var rng = random.new(seed)
-  longest = [2, 4, 12][rng.below(3)]
-  chart = unit_chart(List.filled_by(rng.between(1, 3), _ => {
-    window = rng.between(1, longest)
-    rule(:zone(rng.between(1, window), window, some_region(edit rng, rng.below(4))))
-  }))
-
-  rarest = [1.0, 5.0, 330.0][rng.below(3)]
-  var weights = List.filled_by(9, _ => F64(rng.below(2)) * F64(10).pow(-rarest * rng.float()))
-  weights[rng.below(weights.size)] += 1.0
-  total = weights.sum()
-  p = weights.map(weight => weight / total)
-  probabilities = Probabilities { below: p[..4], on_center: p[4], above: p[5..] }
+  longest = some_longest_window(edit rng)
+  rules = List.filled_by(rng.between(1, 3), _ => rule(some_zone_pattern(edit rng, longest)))
+  chart = unit_chart(rules)
+  probabilities = some_probabilities(edit rng, some_rarity(edit rng))
 
   chain = chart.chain(probabilities, 300) catch NoWait.over_budget(_) { return none }
   if has_alarm(chain.rows) { (chain.states(), chart.reach(chain)) } else { none }
@@ -51,17 +46,12 @@ fn some_states(seed: u32) -> (List<markov.State>, Size)? {
 
 test "the wait settles in a twentieth of the steps that it's allowed" (seed: u32) {
   (states, reach) = some_states(seed) else return
-  step_limit = windows_to_settle * reach / 20
-  expect (markov.expected_wait([states], step_limit) catch :too_long { 1.0 }) >= 1.0 - 1e-9
+  expect_to_settle_early([states], reach)
 }
 
-// In a very long window, rounding adds up to more than the usual tolerance. A tolerance of 0 puts a
-// short window in the same position.
 test "rounding never keeps the wait from settling" (seed: u32) {
   (states, reach) = some_states(seed) else return
-  step_limit = windows_to_settle * reach
-  usual = markov.expected_wait([states], step_limit) catch :too_long { return }
-  expect is_close(markov.expected_wait([states], step_limit, tolerance: 0.0), usual)
+  expect_to_settle_despite_rounding([states], reach)
 }
 
 test "a vast window that the chain never fills doesn't overflow the step limit" {

@@ -1,6 +1,9 @@
 import random
-import ./helpers { is_close, low_and_high, panel_rule, some_region }
-import ./markov
+import ./helpers { low_and_high, panel_rule }
+import ./wait_helpers {
+  expect_to_settle_despite_rounding, expect_to_settle_early, some_longest_window,
+  some_probabilities, some_rarity, some_zone_pattern,
+}
 
 fn panel_of(levels: [Level], patterns: [PanelPattern]) -> Panel {
   Panel.new(levels, patterns.map(pattern => panel_rule(pattern)), :keep)
@@ -79,31 +82,22 @@ test "levels may share a name, and a panel may have no rules" {
 expect "{InvalidPanel.unusable_rule(1, "far", :no_such_line(1, "high"))}"
   == "the rule \"far\" can't be used: the level \"high\" doesn't have the line that it names"
 
-// A chart allows the search 1,000 steps for each of its reach, and so does a panel.
 test "the wait settles in a twentieth of the steps that it's allowed, whatever the rounding" (
   seed: u32,
 ) {
   var rng = random.new(seed)
   levels = List.filled([2, 3, 7][rng.below(3)], low_and_high()[0])
   panel = panel_of(levels, List.filled_by(rng.between(1, 3), _ => {
-    window = rng.between(1, [2, 4, 12][rng.below(3)])
-    count = rng.between(1, window)
-    scopes = in_each_scope(:zone(count, window, some_region(edit rng, rng.below(4))))
-    scopes[rng.below(if count <= levels.size { 3 } else { 2 })]
+    pattern = some_zone_pattern(edit rng, some_longest_window(edit rng))
+    fits_a_round = pattern is :zone(count, _, _) and count <= levels.size
+    in_each_scope(pattern)[rng.below(if fits_a_round { 3 } else { 2 })]
   }))
 
-  rarest = [1.0, 5.0, 330.0][rng.below(3)]
-  given = levels.map(_ => {
-    var weights = List.filled_by(9, _ => F64(rng.below(2)) * F64(10).pow(-rarest * rng.float()))
-    weights[rng.below(weights.size)] += 1.0
-    total = weights.sum()
-    p = weights.map(weight => weight / total)
-    Probabilities { below: p[..4], on_center: p[4], above: p[5..] }
-  })
+  rarity = some_rarity(edit rng)
+  given = levels.map(_ => some_probabilities(edit rng, rarity))
 
   chain = panel.chain(given, 300) catch NoWait.over_budget(_) { return }
   if not chain.has_alarm() { return }
-  usual = markov.expected_wait(chain.stages(), 50 * panel.reach(chain)) catch :too_long { return }
-  exact = markov.expected_wait(chain.stages(), 1000 * panel.reach(chain), tolerance: 0.0)
-  expect usual >= 1.0 - 1e-9 and is_close(exact, usual)
+  expect_to_settle_early(chain.stages(), panel.reach(chain))
+  expect_to_settle_despite_rounding(chain.stages(), panel.reach(chain))
 }

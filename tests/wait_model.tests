@@ -7,6 +7,7 @@ import runrules {
   Pattern, Probabilities, Region, Rule, Severity, Zones,
 }
 import /src/helpers { is_close, panel_rule, rule, some_region }
+import /src/wait_helpers { as_probabilities, scaled, scaled_with_one_likely, some_chances }
 
 const longest_window = 4
 
@@ -87,17 +88,10 @@ test "the wait is that of the rules as a monitor applies them" (seed: u32) {
   chart = Chart.new(Zones.new(0.0, [-1.0], [1.0]), rules)
 
   // Some zones can't occur, which makes for periodic chains and rules that never fire.
-  var weights = List.filled_by(zone_values.size, _ => F64(rng.below(3)))
-  weights[rng.below(weights.size)] += 1.0
-  total = weights.sum()
-  p = weights.map(weight => weight / total)
+  weights = List.filled_by(zone_values.size, _ => F64(rng.below(3)))
+  p = scaled_with_one_likely(edit rng, weights)
 
-  found = chart.false_alarm_wait(Probabilities {
-    below: [p[1], p[0]],
-    on_center: p[2],
-    above: [p[3], p[4]],
-  })
-
+  found = chart.false_alarm_wait(as_probabilities(p, 2))
   expected = model_wait(chart, zone_values, p, longest_window)
   expect found == expected or is_close(found, expected)
 }
@@ -122,18 +116,9 @@ test "it is with long windows and lopsided zones too" (seed: u32) {
 
   chart = Chart.new(Zones.new(10.0, [8.0, 5.0, 1.0], [11.0, 13.0, 17.0, 22.0]), rules)
   values = [0.0, 3.0, 7.0, 9.0, 10.0, 10.5, 12.0, 15.0, 20.0, 25.0]
-  var weights =
-    List.filled_by(values.size, i => if i < zones_in_use { 1.0 + rng.float() } else { 0.0 })
-  rng.shuffle(edit weights)
-  total = weights.sum()
-  p = weights.map(weight => weight / total)
+  p = some_chances(edit rng, values.size, zones_in_use)
 
-  found = chart.false_alarm_wait(Probabilities {
-    below: p[..4].reversed(),
-    on_center: p[4],
-    above: p[5..],
-  })
-
+  found = chart.false_alarm_wait(as_probabilities(p, 4))
   expected = model_wait(chart, values, p, longest)
   expect found == expected or is_close(found, expected)
 }
@@ -144,11 +129,8 @@ test "one more rule never makes the wait longer, even with very rare zones" (see
   var rng = random.new(seed)
   rules = List.filled_by(rng.between(2, 4), _ => some_zone_rule(edit rng))
   exponents = [0, 0, -1, -8, -17, -80, -160, -320]
-  var weights = List.filled_by(zone_values.size, _ => F64.from_decimal(1, exponents[rng.below(8)]))
-  weights[rng.below(weights.size)] += 1.0
-  total = weights.sum()
-  p = weights.map(weight => weight / total)
-  probabilities = Probabilities { below: [p[1], p[0]], on_center: p[2], above: [p[3], p[4]] }
+  weights = List.filled_by(zone_values.size, _ => F64.from_decimal(1, exponents[rng.below(8)]))
+  probabilities = as_probabilities(scaled_with_one_likely(edit rng, weights), 2)
 
   waits = [rules[1..], rules[..]].map(some_rules => {
     chart = Chart.new(Zones.new(0.0, [-1.0], [1.0]), some_rules)
@@ -191,9 +173,7 @@ test "boundaries that no rule names make no difference to the wait" (seed: u32) 
     (Size(rng.between(1, window)), Size(window), some_region(edit rng, rng.below(2)))
   })
 
-  weights = List.filled_by(zone_values.size, _ => F64(10).pow(-6.0 * rng.float()))
-  total = weights.sum()
-  p = weights.map(weight => weight / total)
+  p = scaled(List.filled_by(zone_values.size, _ => F64(10).pow(-6.0 * rng.float())))
   expect wait_in_pieces(rules, p, 1 << rng.between(1, 8)) == wait_in_pieces(rules, p, 1)
 }
 
@@ -227,11 +207,8 @@ test "a panel's wait is that of the rules as its monitor applies them" (seed: u3
   for level in 0..size {
     center = F64(level)
     levels.push(Level { name: "{level}", zones: Zones.new(center, [center - 1.0], [center + 1.0]) })
-    var weights = List.filled_by(5, i => if i < zones_in_use { 1.0 + rng.float() } else { 0.0 })
-    rng.shuffle(edit weights)
-    total = weights.sum()
-    p = weights.map(weight => weight / total)
-    given.push(Probabilities { below: [p[1], p[0]], on_center: p[2], above: [p[3], p[4]] })
+    p = some_chances(edit rng, zone_values.size, zones_in_use)
+    given.push(as_probabilities(p, 2))
     rounds = rounds
       .flat_map(((values, chance)) => {
         List.filled_by(5, i => (values + [some(center + zone_values[i])], chance * p[i]))
