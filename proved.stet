@@ -2,12 +2,14 @@
 
 import ./src/charts { Chart, as_log }
 import ./src/monitors { Monitor, NotANumber, Outcome }
-import ./src/panel_monitors {
-  FreshStart, InvalidRound, NoSuchLevel, PanelMonitor, RoundOutcome, ZoneChange, as_due, entries_of,
-  is_bad, is_moved, kept_of, own_to_others, rounds_are_moved, spares_others,
-}
+import ./src/panel_monitors { InvalidRound, NoSuchLevel, PanelMonitor, RoundOutcome }
 import ./src/panels { InvalidPanel }
 import ./src/probabilities { InvalidProbabilities, Probabilities }
+import ./src/specs/due { as_due, entries_of }
+import ./src/specs/histories {
+  FreshStart, is_bad, is_moved, kept_of, own_to_others, rounds_are_moved, spares_others,
+}
+import ./src/specs/lots { ZoneChange }
 import ./src/waits { NoWait }
 import ./src/zones { Zones }
 
@@ -209,12 +211,6 @@ spec fn are_right_rounds(
   rounds: [List<F64?>],
 ) -> Bool {
   outcomes.size == rounds.size and every at, outcome in outcomes {
-    panel_monitors.is_right(
-      outcome,
-      start.panel,
-      start.lots,
-      start.since,
-      start.log + rounds[..at + 1],
-    )
+    histories.is_right(outcome, start.panel, start.lots, start.since, start.log + rounds[..at + 1])
   }
 }

@@ -8,9 +8,10 @@ part proofs/panel_chains
 
 import ./counters { Counter, Memory, Streak, alarms, step_is_right }
 import ./markov { Stage }
-import ./panel_monitors { Entry, Sequence, lies_in, run_is_from_entries, run_of, unchanged }
 import ./panels { Level }
 import ./probabilities { Chance }
+import ./specs/due { Entry, Sequence, run_is_from_entries, run_of }
+import ./specs/lots { lies_in, unchanged }
 import ./waits { Row, has_alarm, row_for, states_of }
 import ./zones { Region, Zones, zone_decides }
 

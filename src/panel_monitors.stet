@@ -1,11 +1,17 @@
 // A panel's monitor takes its rounds in order, and gives one verdict on each.
 
-part proofs/fresh_starts, proofs/lots, proofs/one_level, proofs/panel_monitors
+part proofs/marks, proofs/trends
 
-import ./charts { Chart, OnMissing, Rule }
-import ./monitors { Outcome, Verdict, is_nan, verdict_for }
-import ./panels { AfterRejection, InvalidPanel, Level, Panel, PanelPattern, PanelRule }
+import ./monitors { Verdict, is_nan, verdict_for }
+import ./panels { AfterRejection, InvalidPanel, Level, Panel, PanelRule }
 import ./patterns { Pattern, Reading, all_move, is_trend, size_of_window }
+import ./specs/due {
+  Entry, all_beyond, all_due, as_due, completes, counts_with, due, due_along, entries_of, involved,
+  is_spread, level_in_round, run_ends_with_latest, run_is_from_entries, run_of, sequence_of,
+  window_of, without_levels,
+}
+import ./specs/histories { is_bad, is_right, kept_of, past_stands }
+import ./specs/lots { Lots, ZoneChange, lies_in, unchanged, with_zones }
 import ./zones { Region, Zones }
 
 // The position is that of the reading's round, and the level is a place in the panel, from 0.
@@ -428,245 +434,8 @@ fn LevelReading.is_in(self, region: Region, levels: [Level]) -> Bool {
   levels[@level].zones.is_in(region, @value)
 }
 
-// The claims are written in terms of these definitions, which are never compiled. A log is every
-// round that a monitor has been given, up to and including the one that's being judged. `since` is
-// the position at which it was last told to start afresh.
-
-pub spec fn is_bad(values: [F64?], panel: Panel) -> Bool {
-  values.size != panel.levels.size
-    or any value in values { value is some(number) and number.is_nan() }
-}
-
-pub spec fn is_right(
-  outcome: RoundOutcome,
-  panel: Panel,
-  lots: Lots,
-  since: Int,
-  log: [List<F64?>],
-) -> Bool {
-  since <= outcome.position == log.size - 1
-    and identical(outcome.values, log[outcome.position])
-    and identical(as_due(outcome.firings), due_at_end(panel, lots, since, log))
-    and outcome.verdict == most_severe(as_due(outcome.firings))
-}
-
-// The levels that a monitor began with, and each change of zones that it has accepted, in order.
-pub spec data Lots { first: List<Level>, changes: List<ZoneChange> }
-
-// The position is that of the round that came next.
-pub spec data ZoneChange { position: Int, level: Int, zones: Zones }
-
-pub spec fn unchanged(levels: [Level]) -> Lots { Lots { first: levels, changes: [] } }
-
-pub spec fn Lots.after(self, change: ZoneChange) -> Lots {
-  Lots { first: @first, changes: @changes + [change] }
-}
-
-// The zones that the level's reading at this position is judged by. The latest change stands.
-pub spec fn Lots.zones_at(self, position: Int, level: Int) -> Zones? {
-  latest = @changes.last_where(change => change.level == level and change.position <= position)
-  if latest is some(change) { change.zones } else { @first.get(level)?.zones }
-}
-
-pub spec fn Lots.zones_of(self, reading: LevelReading) -> Zones? {
-  @zones_at(reading.position, reading.level)
-}
-
-spec fn Lots.are_at(self, position: Int, levels: [Level]) -> Bool {
-  every place, level in levels { identical(@zones_at(position, place), some(level.zones)) }
-}
-
-// Whether these levels judge every round from this position on.
-spec fn Lots.have_led_to(self, levels: [Level], position: Int) -> Bool {
-  every later: Int {
-    if later >= position { @are_at(later, levels) }
-  }
-}
-
-spec fn with_zones(levels: [Level], place: Int, zones: Zones) -> [Level] {
-  range_list(0, levels.size).map(i => Level {
-    name: levels[i].name,
-    zones: if i == place { zones } else { levels[i].zones },
-  })
-}
-
-// A level's place in a round, with its reading unless that's missing.
-pub spec data Entry { position: Int, level: Int, value: F64? }
-
-// A firing that's called for.
-pub spec data Due { rule: PanelRule, readings: List<LevelReading> }
-
-pub spec fn as_due(firings: [PanelFiring]) -> [Due] {
-  firings.map(firing => Due { rule: firing.rule, readings: firing.readings })
-}
-
-pub spec fn most_severe(firings: [Due]) -> Verdict {
-  if any firing in firings { firing.rule.severity is :reject } { return :reject }
-  if any firing in firings { firing.rule.severity is :warn } { :warn } else { :accept }
-}
-
-pub spec fn entries_of(position: Int, values: [F64?]) -> [Entry] {
-  range_list(0, values.size).map(level => Entry { position, level, value: values[level] })
-}
-
-// The entries of the log that the round after it may use.
-pub spec fn kept_of(panel: Panel, lots: Lots, since: Int, log: [List<F64?>]) -> [Entry] {
-  claim every entry in result {
-    0 <= entry.position < log.size
-      and 0 <= entry.level < log[entry.position].size
-      and identical(entry.value, log[entry.position][entry.level])
-  }
-
-  if log.size <= since { return [] }
-  values = log.last() else return []
-  kept = kept_of(panel, lots, since, log[..log.size - 1])
-  round = entries_of(log.size - 1, values)
-  if most_severe(all_due(panel.rules, lots, kept, round)) is not :reject { return kept + round }
-
-  match panel.after_rejection {
-    :keep => kept + round
-    :drop => kept
-    :start_afresh => []
-  }
-}
-
-// The firings of the log's last round.
-pub spec fn due_at_end(panel: Panel, lots: Lots, since: Int, log: [List<F64?>]) -> [Due] {
-  values = log.last() else return []
-  kept = kept_of(panel, lots, since, log[..log.size - 1])
-  all_due(panel.rules, lots, kept, entries_of(log.size - 1, values))
-}
-
-pub spec fn all_due(rules: [PanelRule], lots: Lots, kept: [Entry], round: [Entry]) -> [Due] {
-  rules.flat_map(rule => due(rule, lots, kept, round))
-}
-
-pub spec fn due(rule: PanelRule, lots: Lots, kept: [Entry], round: [Entry]) -> [Due] {
-  match rule.pattern {
-    :each_level(pattern) | :across_levels(pattern) | :this_round(pattern) => {
-      due_along(rule, pattern, lots, kept, round)
-    }
-    :spread(line) if is_spread(line, lots, round) => [
-      Due { rule, readings: all_beyond(line, lots, round) },
-    ]
-    :spread(_) => []
-  }
-}
-
-// A rule is tried on each of the round's readings in turn.
-pub spec fn due_along(
-  rule: PanelRule,
-  pattern: Pattern,
-  lots: Lots,
-  kept: [Entry],
-  round: [Entry],
-) -> [Due] {
-  newest = round.last() else return []
-  earlier = due_along(rule, pattern, lots, kept, round[..round.size - 1])
-  window = window_of(rule, pattern, newest.position, newest.level, kept + round)
-  if newest.value is none or not completes(pattern, lots, window) { return earlier }
-  earlier + [Due { rule, readings: involved(pattern, lots, window) }]
-}
-
-// Which entries a rule takes as one sequence.
-pub spec type Sequence = of_level(Int) | of_all | of_round(Int)
-
-pub spec fn Sequence.takes(self, entry: Entry) -> Bool {
-  match self {
-    :of_level(level) => entry.level == level
-    :of_all => true
-    :of_round(position) => entry.position == position
-  }
-}
-
-pub spec fn sequence_of(rule: PanelRule, position: Int, level: Int) -> Sequence {
-  match rule.pattern {
-    :each_level(_) => :of_level(level)
-    :across_levels(_) => :of_all
-    :this_round(_) | :spread(_) => :of_round(position)
-  }
-}
-
-// The sequence's readings that are taken as one unbroken run, up to the end of the entries.
-pub spec fn run_of(entries: [Entry], sequence: Sequence, on_missing: OnMissing) -> [LevelReading] {
-  entry = entries.last() else return []
-  earlier = run_of(entries[..entries.size - 1], sequence, on_missing)
-  if not sequence.takes(entry) { return earlier }
-  if entry.reading() is some(reading) { return earlier + [reading] }
-  if on_missing is :bridge { earlier } else { [] }
-}
-
-pub spec fn Entry.reading(self) -> LevelReading? {
-  LevelReading { position: try Size.of(@position), level: try Size.of(@level), value: try @value }
-}
-
-// What the rule looks at when it's tried on the reading at this position and level.
-pub spec fn window_of(
-  rule: PanelRule,
-  pattern: Pattern,
-  position: Int,
-  level: Int,
-  entries: [Entry],
-) -> [LevelReading] {
-  run_of(entries, sequence_of(rule, position, level), rule.on_missing)
-    .last_items(size_of_window(pattern))
-}
-
-// Whether the window holds the pattern, with its newest reading as part of it.
-pub spec fn completes(pattern: Pattern, lots: Lots, window: [LevelReading]) -> Bool {
-  newest = window.last() else return false
-  match pattern {
-    :run(count, region) => {
-      window.size == count and every r in window { counts_with(lots, region, newest, r) }
-    }
-    :zone(count, _, region) => {
-      counts_with(lots, region, newest, newest)
-        and window.count(r => counts_with(lots, region, newest, r)) >= count
-    }
-    :trend(count, direction) => {
-      window.size == count
-        and all_move(direction, without_levels(window))
-        and every r in window { lots.zones_of(r) == lots.zones_of(newest) }
-    }
-  }
-}
-
-// Every reading of the window that has a part in the pattern which its newest completes.
-pub spec fn involved(pattern: Pattern, lots: Lots, window: [LevelReading]) -> [LevelReading] {
-  :zone(_, _, region) = pattern else return window
-  newest = window.last() else return []
-  window.filter(r => counts_with(lots, region, newest, r))
-}
-
-// Whether a reading counts toward the same pattern in the region as the newest one does.
-pub spec fn counts_with(
-  lots: Lots,
-  region: Region,
-  newest: LevelReading,
-  reading: LevelReading,
-) -> Bool {
-  :same_side(line) = region else return lies_in(lots, region, reading)
-  (lies_in(lots, :above(line), newest) and lies_in(lots, :above(line), reading))
-    or (lies_in(lots, :below(line), newest) and lies_in(lots, :below(line), reading))
-}
-
-pub spec fn lies_in(lots: Lots, region: Region, reading: LevelReading) -> Bool {
-  lots.zones_of(reading) is some(zones) and zones.is_in(region, reading.value)
-}
-
-pub spec fn without_levels(readings: [LevelReading]) -> [Reading] {
-  readings.map(r => Reading { position: r.position, value: r.value })
-}
-
-pub spec fn is_spread(line: Size, lots: Lots, round: [Entry]) -> Bool {
-  readings = run_of(round, :of_all, :bridge)
-  (any r in readings { lies_in(lots, :above(line), r) })
-    and any r in readings { lies_in(lots, :below(line), r) }
-}
-
-pub spec fn all_beyond(line: Size, lots: Lots, round: [Entry]) -> [LevelReading] {
-  run_of(round, :of_all, :bridge).filter(r => lies_in(lots, :either_side(line), r))
-}
+// The claims are written in terms of these definitions and those in specs/, which are never
+// compiled.
 
 spec fn all_hold(windows: [Windows], panel: Panel, lots: Lots, kept: [Entry]) -> Bool {
   windows.size == panel.rules.size

@@ -8,12 +8,15 @@ import ./markov
 import ./panel_chains {
   PanelChain, Trigger, are_in_turn, have_fired, hits_of, need_more_than, place_after,
 }
-import ./panel_monitors {
-  Entry, LevelReading, Sequence, all_due, completes, due, due_along, due_at_end, entries_of,
-  is_spread, kept_of, lies_in, run_is_from_entries, run_of, sequence_of, unchanged, window_of,
-}
+import ./panel_monitors { LevelReading }
 import ./patterns { Pattern, size_of_window }
 import ./probabilities { Chance, InvalidProbabilities, Probabilities, chances, stand_for }
+import ./specs/due {
+  Entry, Sequence, all_due, completes, due, due_along, entries_of, is_spread, run_is_from_entries,
+  run_of, sequence_of, window_of,
+}
+import ./specs/histories { due_at_end, kept_of }
+import ./specs/lots { lies_in, unchanged }
 import ./waits { NoWait, default_budget, wait_for_alarm }
 import ./zones { Region, Zones }
 

@@ -1,6 +1,6 @@
 // Why a monitor that starts afresh judges its later rounds as a new one would.
 
-part of panel_monitors
+part of histories
 
 // Whether the first outcome is the second, with each of its positions later by `start`.
 pub spec fn is_moved(outcome: RoundOutcome, of_new: RoundOutcome, start: Int) -> Bool {

@@ -1,6 +1,6 @@
 // Why a panel's firings are what someone would find by hand, from the rounds that it was given.
 
-part of panel_monitors
+part of histories
 
 // Whether the round at this position is forgotten by the end of the log, through a fresh start or
 // as the panel declared.
@@ -166,18 +166,6 @@ spec fn is_in_order(readings: [LevelReading]) -> Bool {
       readings[i].position < b.position
         or (readings[i].position == b.position and readings[i].level < b.level)
     }
-  }
-}
-
-pub proof fn run_is_from_entries(entries: [Entry], sequence: Sequence, on_missing: OnMissing) {
-  claim every reading in run_of(entries, sequence, on_missing) {
-    any entry in entries {
-      sequence.takes(entry) and identical(entry.reading(), some(reading))
-    }
-  }
-
-  if entries.size > 0 {
-    run_is_from_entries(entries[..entries.size - 1], sequence, on_missing)
   }
 }
 

@@ -1,7 +1,7 @@
 // Why a one-level panel that keeps rejected rounds agrees with its chart, if its zones never
 // change and it's never told to start afresh.
 
-part of panel_monitors
+part of histories
 
 // Given the same readings, their monitors give the same verdict, from the same rules, which cite
 // the same readings.
