@@ -2,13 +2,11 @@
 
 import ./src/charts { Chart, as_log }
 import ./src/monitors { Monitor, NotANumber, Outcome }
-import ./src/panel_monitors { InvalidRound, NoSuchLevel, PanelMonitor, RoundOutcome }
+import ./src/panel_monitors { InvalidRound, NoSuchLevel, PanelMonitor, RoundOutcome, history_of }
 import ./src/panels { InvalidPanel }
 import ./src/probabilities { InvalidProbabilities, Probabilities }
 import ./src/specs/due { as_due, entries_of }
-import ./src/specs/histories {
-  FreshStart, is_bad, is_moved, kept_of, own_to_others, rounds_are_moved, spares_others,
-}
+import ./src/specs/histories { is_bad, is_moved, own_to_others, rounds_are_moved, spares_others }
 import ./src/specs/lots { ZoneChange }
 import ./src/waits { NoWait }
 import ./src/zones { Zones }
@@ -54,14 +52,13 @@ pub fn change_spares_other_levels(
   var changed = copy monitor, steady = copy monitor
   changed.change_zones(level, zones)
   (found, expected) = (changed.add(values), steady.add(values))
-  spec change = ZoneChange { position: monitor.log.size, level, zones }
-  spec kept = kept_of(monitor.panel, monitor.lots, monitor.since, monitor.log)
+  spec change = ZoneChange { position: monitor.next_position, level, zones }
   proof spares_others(
     monitor.panel.rules,
-    monitor.lots,
+    history_of(monitor).lots,
     change,
-    kept,
-    entries_of(monitor.log.size, values),
+    history_of(monitor).kept(),
+    entries_of(monitor.next_position, values),
   )
 
   proof_only(
@@ -82,9 +79,8 @@ pub fn fresh_start_is_as_new(monitor: PanelMonitor, rounds: [List<F64?>]) -> Pro
   var restarted = copy monitor, new = PanelMonitor.new(monitor.panel)
   restarted.start_afresh()
   (found, expected) = (restarted.add_all(rounds), new.add_all(rounds))
-  spec start = FreshStart { position: monitor.log.size, lots: monitor.lots, new_lots: new.lots }
-  prove every at, outcome in found { is_moved(outcome, expected[at], start.position) } by {
-    rounds_are_moved(start, monitor.panel, monitor.log, rounds[..at + 1])
+  prove every at, outcome in found { is_moved(outcome, expected[at], monitor.next_position) } by {
+    rounds_are_moved(history_of(monitor).after_fresh_start(), rounds[..at + 1])
   }
 
   proof_only(every at, outcome in found { is_moved(outcome, expected[at], monitor.next_position) })
@@ -199,10 +195,7 @@ fn feed_rounds_in_batches(
 }
 
 spec fn has_taken_rounds(monitor: PanelMonitor, start: PanelMonitor, rounds: [List<F64?>]) -> Bool {
-  identical(monitor.panel, start.panel)
-    and identical(monitor.lots, start.lots)
-    and monitor.since == start.since
-    and identical(monitor.log, start.log + rounds)
+  identical(history_of(monitor), history_of(start).after(rounds))
 }
 
 spec fn are_right_rounds(
@@ -211,6 +204,6 @@ spec fn are_right_rounds(
   rounds: [List<F64?>],
 ) -> Bool {
   outcomes.size == rounds.size and every at, outcome in outcomes {
-    histories.is_right(outcome, start.panel, start.lots, start.since, start.log + rounds[..at + 1])
+    histories.is_right(outcome, history_of(start).after(rounds[..at + 1]))
   }
 }

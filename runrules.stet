@@ -9,7 +9,6 @@ import ./src/panel_monitors
 import ./src/panels
 import ./src/patterns
 import ./src/probabilities
-import ./src/specs/lots
 import ./src/waits
 import ./src/zones
 
@@ -54,10 +53,6 @@ pub type LevelReading = panel_monitors.LevelReading
 pub type InvalidRound = panel_monitors.InvalidRound
 pub type RoundFlaw = panel_monitors.RoundFlaw
 pub type NoSuchLevel = panel_monitors.NoSuchLevel
-
-// These are only for claims, and never compiled.
-pub type Lots = lots.Lots
-pub type ZoneChange = lots.ZoneChange
 
 // The tables below are for Zones.by_sigma. In a chart's, a reading beyond three sigma is rejected,
 // and the other patterns only warn. Each is a plain list, so a caller can change a severity or drop

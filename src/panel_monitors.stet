@@ -10,8 +10,8 @@ import ./specs/due {
   is_spread, level_in_round, run_ends_with_latest, run_is_from_entries, run_of, sequence_of,
   window_of, without_levels,
 }
-import ./specs/histories { is_bad, is_right, kept_of, past_stands }
-import ./specs/lots { Lots, ZoneChange, lies_in, unchanged, with_zones }
+import ./specs/histories { History, is_bad, is_right, past_stands }
+import ./specs/lots { Lots, ZoneChange, lies_in, with_zones }
 import ./zones { Region, Zones }
 
 // The position is that of the reading's round, and the level is a place in the panel, from 0.
@@ -61,30 +61,29 @@ type Mark = miss | hit | hit_above | hit_below
 pub type PanelMonitor {
   pub readonly panel: Panel,
   pub readonly next_position: Size = 0,
-  windows: List<Windows>,                                          // For each of the panel's rules.
-  pub readonly log: ProofOnly<List<List<F64?>>> = proof_only([]),  // Every round so far.
-  pub readonly lots: ProofOnly<Lots>,                              // Every level's zones so far.
+  windows: List<Windows>,  // For each of the panel's rules.
 
   // The zones that a level's latest kept reading came under, if it has different ones now. Its next
   // reading then starts its trends again.
   former_zones: Map<Size, Zones> = Map(),
 
-  // The position at which it was last told to start afresh, or 0 if it never was.
-  pub readonly since: ProofOnly<Size> = proof_only(0),
+  // All that it has been told. Only claims can read this, and it takes no memory.
+  history: ProofOnly<History>,
 }
-  claim @since <= @log.size == @next_position
-  claim every values in @log { values.size == @panel.levels.size }
-  claim @lots.have_led_to(@panel.levels, @next_position)
-  claim all_hold(@windows, @panel, @lots, kept_of(@panel, @lots, @since, @log))
-  claim are_former(@former_zones, @panel.levels, @lots, kept_of(@panel, @lots, @since, @log))
+  claim identical(@history.panel, @panel)
+  claim 0 <= @history.since <= @history.log.size == @next_position
+  claim every values in @history.log { values.size == @panel.levels.size }
+  claim @history.lots.have_led_to(@panel.levels, @next_position)
+  claim all_hold(@windows, @panel, @history.lots, @history.kept())
+  claim are_former(@former_zones, @panel.levels, @history.lots, @history.kept())
 
 pub fn PanelMonitor.new(take panel: Panel) -> PanelMonitor {
-  claim identical(result.panel, old panel) and result.log.size == 0 and result.since == 0
-  claim identical(result.lots, unchanged(result.panel.levels))
+  claim identical(result.panel, old panel)
+  claim identical(result.history, History.of_new_monitor(result.panel, []))
 
   windows = empty_windows(panel)
-  spec lots = unchanged(panel.levels)
-  PanelMonitor { panel, windows, lots: proof_only(lots) }
+  spec history = History.of_new_monitor(panel, [])
+  PanelMonitor { panel, windows, history: proof_only(history) }
 }
 
 fn empty_windows(panel: Panel) -> List<Windows> {
@@ -99,13 +98,13 @@ fn empty_windows(panel: Panel) -> List<Windows> {
 // Judges the next round, which has a reading for each level in turn, or none if that's missing.
 pub fn PanelMonitor.add(edit self, values: [F64?]) -> RoundOutcome fails InvalidRound {
   claim fails == is_bad(values, @panel)
-  claim if fails InvalidRound { position, .. } { position == @log.size }
+  claim if fails InvalidRound { position, .. } { position == @next_position }
   claim if fails { identical(self, old self) }
   claim if succeeds {
-    identical(@log, old @log + [values]) and is_right(result, @panel, @lots, @since, @log)
+    identical(@history, (old @history).after([values])) and is_right(result, @history)
   }
 
-  claim identical(@panel, old @panel) and identical(@lots, old @lots) and @since == old @since
+  claim identical(@panel, old @panel)
 
   if flaw_in(values, @panel) is some(flaw) { fail InvalidRound { position: @next_position, flaw } }
   @judge(values)
@@ -116,21 +115,19 @@ pub fn PanelMonitor.add_all(edit self, rounds: [List<F64?>]) -> List<RoundOutcom
     fails InvalidRound {
   claim fails == any values in rounds { is_bad(values, @panel) }
   claim if fails InvalidRound { position, .. } {
-    rounds.find_where(values => is_bad(values, @panel)) == position - @log.size
+    rounds.find_where(values => is_bad(values, @panel)) == position - @next_position
   }
 
   claim if fails { identical(self, old self) }
   claim if succeeds {
-    identical(@log, old @log + rounds) and result.size == rounds.size
+    identical(@history, (old @history).after(rounds)) and result.size == rounds.size
   }
 
   claim if succeeds {
-    every at, outcome in result {
-      is_right(outcome, @panel, @lots, @since, old @log + rounds[..at + 1])
-    }
+    every at, outcome in result { is_right(outcome, (old @history).after(rounds[..at + 1])) }
   }
 
-  claim identical(@panel, old @panel) and identical(@lots, old @lots) and @since == old @since
+  claim identical(@panel, old @panel)
 
   for at, values in rounds {
     if flaw_in(values, @panel) is some(flaw) {
@@ -141,7 +138,7 @@ pub fn PanelMonitor.add_all(edit self, rounds: [List<F64?>]) -> List<RoundOutcom
   var outcomes = List<RoundOutcome>()
   for done, values in rounds {
     // Each round so far has been taken, and has its outcome.
-    invariant identical(@log, old @log + rounds[..done]) and outcomes.size == done
+    invariant identical(@history, (old @history).after(rounds[..done])) and outcomes.size == done
 
     outcomes.push(@judge(values))
   }
@@ -157,6 +154,7 @@ pub fn PanelMonitor.change_zones(edit self, level: Int, take zones: Zones)
   spec before = old @panel
   spec has_level = 0 <= level < before.levels.size
   spec wanted = with_zones(before.levels, level, old zones)
+  spec change = ZoneChange { position: old @next_position, level, zones: old zones }
 
   claim succeeds == (has_level and every rule in before.rules { rule.pattern.suits(wanted) })
   claim (fails NoSuchLevel { .. }) == not has_level
@@ -171,39 +169,33 @@ pub fn PanelMonitor.change_zones(edit self, level: Int, take zones: Zones)
     identical(@panel.levels, wanted)
       and @panel.rules == before.rules
       and @panel.after_rejection == before.after_rejection
-      and identical(@lots, (old @lots).after(ZoneChange {
-        position: @log.size,
-        level,
-        zones: old zones,
-      }))
+      and identical(@history, (old @history).after_change(change, @panel))
   }
 
   // It isn't a round, and no reading or gap is forgotten or brought back.
-  claim identical(@log, old @log) and @since == old @since
-  claim identical(kept_of(@panel, @lots, @since, @log), kept_of(before, old @lots, @since, @log))
+  claim @next_position == old @next_position and identical(@history.kept(), (old @history).kept())
 
   if not (0 <= level < @panel.levels.size) { fail NoSuchLevel { level } }
-  spec change = ZoneChange { position: @next_position, level, zones }
   former = @former_zones.get(level) else @panel.levels[level].zones
   var levels = @panel.levels
   levels[level].zones = zones
   @panel = Panel.new(levels, copy @panel.rules, @panel.after_rejection)
   if former == zones { _ = @former_zones.swap_remove(level) } else { @former_zones[level] = former }
-  proof past_stands(before, @panel, @lots, change, @since, @log)
-  proof marks_stand(@windows, before, @lots, change, kept_of(before, @lots, @since, @log))
-  @lots = proof_only(@lots.after(change))
+  proof past_stands(@history, change, @panel)
+  proof marks_stand(@windows, before, @history.lots, change, @history.kept())
+  @history = proof_only(@history.after_change(change, @panel))
 }
 
 // Makes every rule forget all readings and gaps so far, on every level. This is the way out for a
 // panel that drops rejected rounds and has come to reject them all.
 pub fn PanelMonitor.start_afresh(edit self) {
-  claim @since == @log.size and kept_of(@panel, @lots, @since, @log).size == 0
+  claim identical(@history, (old @history).after_fresh_start()) and @history.kept().size == 0
 
   // It isn't a round, and the latest zones stay.
-  claim identical(@log, old @log) and identical(@panel, old @panel) and identical(@lots, old @lots)
+  claim @next_position == old @next_position and identical(@panel, old @panel)
 
   @windows = empty_windows(@panel)
-  @since = proof_only(@next_position)
+  @history = proof_only(@history.after_fresh_start())
 }
 
 fn flaw_in(values: [F64?], panel: Panel) -> RoundFlaw? {
@@ -214,22 +206,20 @@ fn flaw_in(values: [F64?], panel: Panel) -> RoundFlaw? {
 fn PanelMonitor.judge(edit self, values: [F64?]) -> RoundOutcome {
   proved require values.size == @panel.levels.size
 
-  claim identical(@log, old @log + [values])
-    and identical(@panel, old @panel)
-    and identical(@lots, old @lots)
-    and @since == old @since
-  claim is_right(result, @panel, @lots, @since, @log)
+  claim identical(@history, (old @history).after([values])) and identical(@panel, old @panel)
+  claim is_right(result, @history)
 
-  spec kept = kept_of(@panel, @lots, @since, @log)
+  spec lots = @history.lots
+  spec kept = @history.kept()
   spec round = entries_of(@next_position, values)
   position = @next_position
   var windows = copy @windows, firings = List<PanelFiring>()
   for i, rule in @panel.rules {
-    invariant identical(as_due(firings), all_due(@panel.rules[..i], @lots, kept, round))
+    invariant identical(as_due(firings), all_due(@panel.rules[..i], lots, kept, round))
     invariant windows.size == @windows.size
     invariant every j, each in @panel.rules {
       if j < i {
-        hold(windows[j], each, @panel.levels.size, @lots, kept + round)
+        hold(windows[j], each, @panel.levels.size, lots, kept + round)
       } else {
         identical(windows[j], @windows[j])
       }
@@ -243,7 +233,7 @@ fn PanelMonitor.judge(edit self, values: [F64?]) -> RoundOutcome {
         edit windows[i],
         position,
         values,
-        @lots,
+        proof_only(lots),
         proof_only(kept),
       )
     )
@@ -258,7 +248,7 @@ fn PanelMonitor.judge(edit self, values: [F64?]) -> RoundOutcome {
         old @former_zones,
         @former_zones,
         @panel.levels,
-        @lots,
+        lots,
         kept,
         position,
         values,
@@ -269,7 +259,7 @@ fn PanelMonitor.judge(edit self, values: [F64?]) -> RoundOutcome {
   }
 
   @next_position += 1
-  @log = proof_only(@log + [values])
+  @history = proof_only(@history.after([values]))
   RoundOutcome { position, values, verdict, firings }
 }
 
@@ -436,6 +426,10 @@ fn LevelReading.is_in(self, region: Region, levels: [Level]) -> Bool {
 
 // The claims are written in terms of these definitions and those in specs/, which are never
 // compiled.
+
+// For the laws in proved.stet. If the field were public, or this were a method, runrules.stet would
+// have to export History and all of its parts, which no caller can use.
+pub spec fn history_of(monitor: PanelMonitor) -> History { monitor.history }
 
 spec fn all_hold(windows: [Windows], panel: Panel, lots: Lots, kept: [Entry]) -> Bool {
   windows.size == panel.rules.size

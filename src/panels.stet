@@ -15,7 +15,7 @@ import ./specs/due {
   Entry, Sequence, all_due, completes, due, due_along, entries_of, is_spread, run_is_from_entries,
   run_of, sequence_of, window_of,
 }
-import ./specs/histories { due_at_end, kept_of }
+import ./specs/histories { History }
 import ./specs/lots { lies_in, unchanged }
 import ./waits { NoWait, default_budget, wait_for_alarm }
 import ./zones { Region, Zones }
@@ -326,7 +326,7 @@ pub spec fn PanelPattern.suits(self, levels: [Level]) -> Bool {
 // firings that are due.
 pub spec fn Panel.has_fired(self, log: [List<F64?>]) -> Bool {
   any size in 1..=log.size {
-    due_at_end(self, unchanged(@levels), 0, log[..size]).size > 0
+    History.of_new_monitor(self, log[..size]).due_at_end().size > 0
   }
 }
 

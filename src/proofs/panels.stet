@@ -314,11 +314,16 @@ proof fn fire_alike(panel: Panel, triggers: [Trigger], log: [List<F64?>]) {
 
   claim have_fired(triggers, panel.levels, all_entries(log)) == panel.has_fired(log)
   claim panel.has_fired(log)
-    or identical(kept_of(panel, unchanged(panel.levels), 0, log), all_entries(log))
+    or identical(History.of_new_monitor(panel, log).kept(), all_entries(log))
 
   values = log.last() else return
   (earlier, levels) = (log[..log.size - 1], panel.levels)
   (kept, round) = (all_entries(earlier), entries_of(earlier.size, values))
+  history = History.of_new_monitor(panel, log)
+  prove identical(history.before(earlier.size), History.of_new_monitor(panel, earlier))
+  prove identical(log[..log.size], log)
+  prove every size in 1..=earlier.size { identical(earlier[..size], log[..size]) }
+  prove panel.has_fired(log) == (panel.has_fired(earlier) or history.due_at_end().size > 0)
   fire_alike(panel, triggers, earlier)
   log_is_in_turn(earlier, levels.size)
   log_is_in_turn(log, levels.size)

@@ -11,6 +11,7 @@ pub spec data Lots { first: List<Level>, changes: List<ZoneChange> }
 // The position is that of the round that came next.
 pub spec data ZoneChange { position: Int, level: Int, zones: Zones }
 
+// The lots of a monitor whose zones have never changed.
 pub spec fn unchanged(levels: [Level]) -> Lots { Lots { first: levels, changes: [] } }
 
 pub spec fn Lots.after(self, change: ZoneChange) -> Lots {

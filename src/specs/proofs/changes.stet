@@ -94,28 +94,21 @@ proof fn all_due_stand(
 }
 
 // The rounds before a change have the firings that they had, and so the same ones are kept.
-pub proof fn past_stands(
-  before: Panel,
-  after: Panel,
-  lots: Lots,
-  change: ZoneChange,
-  since: Int,
-  log: [List<F64?>],
-) {
-  require after.rules == before.rules, after.after_rejection == before.after_rejection
-  require log.size <= change.position
+pub proof fn past_stands(history: History, change: ZoneChange, panel: Panel) {
+  require panel.rules == history.panel.rules, panel.after_rejection == history.panel.after_rejection
+  require history.log.size <= change.position
+  decreases history.log.size
 
-  claim identical(
-    due_at_end(after, lots.after(change), since, log),
-    due_at_end(before, lots, since, log),
-  )
-  claim identical(kept_of(after, lots.after(change), since, log), kept_of(before, lots, since, log))
+  spec changed = history.after_change(change, panel)
 
-  values = log.last() else return
-  earlier = log[..log.size - 1]
-  past_stands(before, after, lots, change, since, earlier)
-  (kept, round) = (kept_of(before, lots, since, earlier), entries_of(earlier.size, values))
-  all_due_stand(before.rules, lots, change, kept, round)
+  claim identical(changed.due_at_end(), history.due_at_end())
+  claim identical(changed.kept(), history.kept())
+
+  values = history.log.last() else return
+  last = history.log.size - 1
+  earlier = history.before(last)
+  past_stands(earlier, change, panel)
+  all_due_stand(history.panel.rules, history.lots, change, earlier.kept(), entries_of(last, values))
 }
 
 // The firings that rules for each level give on the levels other than this one.

@@ -25,7 +25,7 @@ spec fn are_moved(readings: [LevelReading], of_new: [LevelReading], start: Int) 
 }
 
 // The position of a fresh start, with the zones of that monitor and those of a new one.
-pub spec data FreshStart { position: Int, lots: Lots, new_lots: Lots }
+spec data FreshStart { position: Int, lots: Lots, new_lots: Lots }
 
 spec fn FreshStart.has_same_zones(self, position: Int, level: Int) -> Bool {
   identical(@lots.zones_at(@position + position, level), @new_lots.zones_at(position, level))
@@ -214,38 +214,31 @@ proof fn all_due_are_moved(
 
 // The rounds after a fresh start have the firings that they'd have in a new monitor, so long as the
 // two give each reading the same zones.
-pub proof fn rounds_are_moved(
-  start: FreshStart,
-  panel: Panel,
-  past: [List<F64?>],
-  rounds: [List<F64?>],
-) {
-  require start.position == past.size, past.size + rounds.size <= 1 << 56
+pub proof fn rounds_are_moved(restarted: History, rounds: [List<F64?>]) {
+  spec history = restarted.after(rounds)
+  spec of_new = History.of_new_monitor(restarted.panel, rounds)
+  spec start = FreshStart { position: restarted.since, lots: history.lots, new_lots: of_new.lots }
+
+  require restarted.since == restarted.log.size, history.log.size <= 1 << 56
   require every position, values in rounds {
     every level in 0..values.size { start.has_same_zones(position, level) }
   }
 
-  spec log = past + rounds
-  spec firings = due_at_end(panel, start.lots, past.size, log)
-  spec of_new = due_at_end(panel, start.new_lots, 0, rounds)
-
-  claim start.pairs_entries(
-    kept_of(panel, start.lots, past.size, log),
-    kept_of(panel, start.new_lots, 0, rounds),
-  )
+  claim start.pairs_entries(history.kept(), of_new.kept())
   claim if rounds.size > 0 {
-    are_firings_moved(firings, of_new, past.size) and most_severe(firings) == most_severe(of_new)
+    are_firings_moved(history.due_at_end(), of_new.due_at_end(), start.position)
+      and most_severe(history.due_at_end()) == most_severe(of_new.due_at_end())
   }
 
   values = rounds.last() else return
   earlier = rounds[..rounds.size - 1]
-  rounds_are_moved(start, panel, past, earlier)
+  rounds_are_moved(restarted, earlier)
   all_due_are_moved(
     start,
-    panel.rules,
-    kept_of(panel, start.lots, past.size, past + earlier),
-    kept_of(panel, start.new_lots, 0, earlier),
-    entries_of(log.size - 1, values),
+    history.panel.rules,
+    restarted.after(earlier).kept(),
+    of_new.before(earlier.size).kept(),
+    entries_of(history.log.size - 1, values),
     entries_of(earlier.size, values),
   )
 }

@@ -4,82 +4,60 @@ part of histories
 
 // Whether the round at this position is forgotten by the end of the log, through a fresh start or
 // as the panel declared.
-pub spec fn is_forgotten(
-  position: Int,
-  panel: Panel,
-  lots: Lots,
-  since: Int,
-  log: [List<F64?>],
-) -> Bool {
-  position < since or match panel.after_rejection {
+pub spec fn History.is_forgotten(self, position: Int) -> Bool {
+  position < @since or match @panel.after_rejection {
     :keep => false
-    :drop => was_rejected(position, panel, lots, since, log)
-    :start_afresh => any later in position..log.size {
-      was_rejected(later, panel, lots, since, log)
-    }
+    :drop => @was_rejected(position)
+    :start_afresh => any later in position..@log.size { @was_rejected(later) }
   }
 }
 
-pub spec fn was_rejected(
-  position: Int,
-  panel: Panel,
-  lots: Lots,
-  since: Int,
-  log: [List<F64?>],
-) -> Bool {
-  0 <= position < log.size
-    and most_severe(due_at_end(panel, lots, since, log[..position + 1])) is :reject
+pub spec fn History.was_rejected(self, position: Int) -> Bool {
+  0 <= position < @log.size and most_severe(@before(position + 1).due_at_end()) is :reject
 }
 
 // A reading, or a gap, is kept unless its round was declared forgotten.
-pub proof fn forgets_just_as_declared(
-  panel: Panel,
-  lots: Lots,
-  since: Int,
-  log: [List<F64?>],
-  position: Int,
-  level: Int,
-) {
-  require 0 <= position < log.size, 0 <= level < log[position].size
+pub proof fn forgets_just_as_declared(history: History, position: Int, level: Int) {
+  require 0 <= position < history.log.size, 0 <= level < history.log[position].size
+  decreases history.log.size
 
-  claim (any entry in kept_of(panel, lots, since, log) {
-    entry.position == position and entry.level == level
-  }) == not is_forgotten(position, panel, lots, since, log)
+  claim (any entry in history.kept() { entry.position == position and entry.level == level })
+    == not history.is_forgotten(position)
 
-  earlier = log[..log.size - 1]
+  last = history.log.size - 1
 
-  if position < earlier.size {
-    forgets_just_as_declared(panel, lots, since, earlier, position, level)
+  if position < last {
+    earlier = history.before(last)
+    forgets_just_as_declared(earlier, position, level)
+    prove every at in 0..last { identical(earlier.before(at + 1), history.before(at + 1)) }
+    prove every at in 0..last { earlier.was_rejected(at) == history.was_rejected(at) }
+    prove identical(history.before(last + 1), history)
   } else {
-    prove entries_of(position, log[position])[level].level == level
+    prove identical(history.before(last + 1), history)
+    prove entries_of(position, history.log[position])[level].level == level
   }
 }
 
 // What someone would check by hand against the log, to see that no firing is a false accusation.
-pub proof fn firings_are_honest(
-  outcome: RoundOutcome,
-  panel: Panel,
-  lots: Lots,
-  since: Int,
-  log: [List<F64?>],
-) {
-  require is_right(outcome, panel, lots, since, log),
-    every values in log { values.size == panel.levels.size }
+pub proof fn firings_are_honest(outcome: RoundOutcome, history: History) {
+  spec panel = history.panel
+  spec lots = history.lots
+
+  require is_right(outcome, history),
+    every values in history.log { values.size == panel.levels.size }
 
   claim every firing in outcome.firings {
     panel.rules.has(firing.rule)
       and is_well_cited(firing.rule, firing.readings, lots, outcome.position)
-      and every r in firing.readings { may_cite(r, panel, lots, since, log) }
+      and every r in firing.readings { history.may_cite(r) }
   }
 
-  earlier = log[..log.size - 1]
-  kept = kept_of(panel, lots, since, earlier)
-  round = entries_of(log.size - 1, log[log.size - 1])
-  kept_is_in_order(panel, lots, since, earlier)
-  prove every entry in kept {
-    not is_forgotten(entry.position, panel, lots, since, earlier)
-  } by {
-    forgets_just_as_declared(panel, lots, since, earlier, entry.position, entry.level)
+  last = history.log.size - 1
+  earlier = history.before(last)
+  (kept, round) = (earlier.kept(), entries_of(last, history.log[last]))
+  kept_is_in_order(earlier)
+  prove every entry in kept { not earlier.is_forgotten(entry.position) } by {
+    forgets_just_as_declared(earlier, entry.position, entry.level)
   }
 
   prove every rule in panel.rules {
@@ -100,17 +78,11 @@ pub proof fn firings_are_honest(
 }
 
 // The reading is in the log, and wasn't forgotten before the last round.
-spec fn may_cite(
-  reading: LevelReading,
-  panel: Panel,
-  lots: Lots,
-  since: Int,
-  log: [List<F64?>],
-) -> Bool {
-  reading.position < log.size
-    and reading.level < log[reading.position].size
-    and identical(log[reading.position][reading.level], some(reading.value))
-    and not is_forgotten(reading.position, panel, lots, since, log[..log.size - 1])
+spec fn History.may_cite(self, reading: LevelReading) -> Bool {
+  reading.position < @log.size
+    and reading.level < @log[reading.position].size
+    and identical(@log[reading.position][reading.level], some(reading.value))
+    and not @before(@log.size - 1).is_forgotten(reading.position)
 }
 
 // The readings are in order, end in this round, are in the rule's scope and make up its pattern.
@@ -184,10 +156,12 @@ spec fn come_in_order(entries: [Entry]) -> Bool {
   }
 }
 
-proof fn kept_is_in_order(panel: Panel, lots: Lots, since: Int, log: [List<F64?>]) {
-  claim come_in_order(kept_of(panel, lots, since, log))
+proof fn kept_is_in_order(history: History) {
+  decreases history.log.size
 
-  if log.size > 0 { kept_is_in_order(panel, lots, since, log[..log.size - 1]) }
+  claim come_in_order(history.kept())
+
+  if history.log.size > 0 { kept_is_in_order(history.before(history.log.size - 1)) }
 }
 
 proof fn run_is_in_order(entries: [Entry], sequence: Sequence, on_missing: OnMissing) {

@@ -14,7 +14,7 @@ pub proof fn agrees_with_chart(
   of_chart: Outcome,
 ) {
   require is_panel_of(panel, chart), are_rounds_of(rounds, log)
-  require is_right(of_panel, panel, unchanged(panel.levels), 0, rounds),
+  require is_right(of_panel, History.of_new_monitor(panel, rounds)),
     monitors.is_right(of_chart, chart, log)
 
   claim of_panel.position == of_chart.position and of_panel.verdict == of_chart.verdict
@@ -73,7 +73,7 @@ proof fn runs_agree(
   require panel.after_rejection is :keep, are_rounds_of(rounds, log), log.size <= (1 << 56) + 1
   require sequence is :of_all or sequence == :of_level(0)
 
-  spec run = run_of(kept_of(panel, unchanged(panel.levels), 0, rounds), sequence, on_missing)
+  spec run = run_of(History.of_new_monitor(panel, rounds).kept(), sequence, on_missing)
 
   claim identical(without_levels(run), monitors.run_of(log, on_missing))
   claim every r in run { r.level == 0 }
@@ -104,7 +104,7 @@ proof fn rule_agrees(panel: Panel, chart: Chart, rounds: [List<F64?>], log: [F64
   require 0 <= index < panel.rules.size
 
   spec last = log.size - 1
-  spec kept = kept_of(panel, unchanged(panel.levels), 0, rounds[..last])
+  spec kept = History.of_new_monitor(panel, rounds[..last]).kept()
   spec round = entries_of(last, rounds[last])
   spec rule = chart.rules[index]
 
@@ -117,7 +117,7 @@ proof fn rule_agrees(panel: Panel, chart: Chart, rounds: [List<F64?>], log: [F64
 
   runs_agree(panel, rounds, log, sequence_of(panel.rules[index], last, 0), rule.on_missing)
   window = window_of(panel.rules[index], rule.pattern, last, 0, kept + round)
-  prove identical(kept_of(panel, unchanged(panel.levels), 0, rounds), kept + round)
+  prove identical(History.of_new_monitor(panel, rounds).kept(), kept + round)
   prove identical(without_levels(window), monitors.window_of(rule, log))
   patterns_agree(rule.pattern, panel.levels, window)
 }
@@ -132,7 +132,7 @@ proof fn rules_agree(panel: Panel, chart: Chart, rounds: [List<F64?>], log: [F64
     all_due(
       panel.rules[..count],
       unchanged(panel.levels),
-      kept_of(panel, unchanged(panel.levels), 0, rounds[..last]),
+      History.of_new_monitor(panel, rounds[..last]).kept(),
       entries_of(last, rounds[last]),
     ),
     chart.rules[..count].filter(rule => monitors.is_set_off(rule, chart, log)),
