@@ -1,7 +1,8 @@
 // A panel's monitor takes its rounds in order, and gives one verdict on each.
 
-part proofs/marks, proofs/trends
+part proofs/marks
 
+import ./former_zones { FormerZones, former_zones_end, trends_end_in_time }
 import ./monitors { Verdict, is_nan, verdict_for }
 import ./panels { AfterRejection, InvalidPanel, Level, Panel, PanelRule }
 import ./patterns { Pattern, Reading, all_move, is_trend, size_of_window }
@@ -49,23 +50,20 @@ pub NoSuchLevel is Shown {
 // The latest readings of each sequence that a rule judges, oldest first. A rule for each level has
 // a window for every level, and any other has just one. A trend's readings all came under the same
 // zones.
-type Windows = List<List<Marked>>
+pub type Windows = List<List<Marked>>
 
 // A reading is judged against its level's zones just once, as it comes, and keeps that mark.
-data Marked { reading: LevelReading, mark: Mark }
+pub data Marked { reading: LevelReading, mark: Mark }
 
 // Whether a reading is in a rule's region. Readings only count together if their marks are equal,
 // so a rule about the same side has one for each side.
-type Mark = miss | hit | hit_above | hit_below
+pub type Mark = miss | hit | hit_above | hit_below
 
 pub type PanelMonitor {
   pub readonly panel: Panel,
   pub readonly next_position: Size = 0,
   windows: List<Windows>,  // For each of the panel's rules.
-
-  // The zones that a level's latest kept reading came under, if it has different ones now. Its next
-  // reading then starts its trends again.
-  former_zones: Map<Size, Zones> = Map(),
+  former_zones: FormerZones,
 
   // All that it has been told. Only claims can read this, and it takes no memory.
   history: ProofOnly<History>,
@@ -75,7 +73,7 @@ pub type PanelMonitor {
   claim every values in @history.log { values.size == @panel.levels.size }
   claim @history.lots.have_led_to(@panel.levels, @next_position)
   claim all_hold(@windows, @panel, @history.lots, @history.kept())
-  claim are_former(@former_zones, @panel.levels, @history.lots, @history.kept())
+  claim @former_zones.are_right(@panel.levels, @history.lots, @history.kept())
 
 pub fn PanelMonitor.new(take panel: Panel) -> PanelMonitor {
   claim identical(result.panel, old panel)
@@ -83,7 +81,7 @@ pub fn PanelMonitor.new(take panel: Panel) -> PanelMonitor {
 
   windows = empty_windows(panel)
   spec history = History.of_new_monitor(panel, [])
-  PanelMonitor { panel, windows, history: proof_only(history) }
+  PanelMonitor { panel, windows, former_zones: FormerZones.new(), history: proof_only(history) }
 }
 
 fn empty_windows(panel: Panel) -> List<Windows> {
@@ -176,11 +174,11 @@ pub fn PanelMonitor.change_zones(edit self, level: Int, take zones: Zones)
   claim @next_position == old @next_position and identical(@history.kept(), (old @history).kept())
 
   if not (0 <= level < @panel.levels.size) { fail NoSuchLevel { level } }
-  former = @former_zones.get(level) else @panel.levels[level].zones
   var levels = @panel.levels
   levels[level].zones = zones
-  @panel = Panel.new(levels, copy @panel.rules, @panel.after_rejection)
-  if former == zones { _ = @former_zones.swap_remove(level) } else { @former_zones[level] = former }
+  changed = Panel.new(levels, copy @panel.rules, @panel.after_rejection)
+  @former_zones.note_change(level, from: @panel.levels[level].zones, to: zones)
+  @panel = changed
   proof past_stands(@history, change, @panel)
   proof marks_stand(@windows, before, @history.lots, change, @history.kept())
   @history = proof_only(@history.after_change(change, @panel))
@@ -194,7 +192,7 @@ pub fn PanelMonitor.start_afresh(edit self) {
   // It isn't a round, and the latest zones stay.
   claim @next_position == old @next_position and identical(@panel, old @panel)
 
-  @windows = empty_windows(@panel)
+  (@windows, @former_zones) = (empty_windows(@panel), FormerZones.new())
   @history = proof_only(@history.after_fresh_start())
 }
 
@@ -225,11 +223,21 @@ fn PanelMonitor.judge(edit self, values: [F64?]) -> RoundOutcome {
       }
     }
 
+    @former_zones.end_trends(rule, edit windows[i], values)
+    proof trends_end_in_time(
+      @former_zones,
+      rule,
+      @windows[i],
+      windows[i],
+      @panel.levels,
+      lots,
+      kept,
+      values,
+    )
     firings.append(
       try_rule(
         rule,
         @panel.levels,
-        @former_zones,
         edit windows[i],
         position,
         values,
@@ -243,7 +251,7 @@ fn PanelMonitor.judge(edit self, values: [F64?]) -> RoundOutcome {
   match if verdict is :reject { @panel.after_rejection } else { AfterRejection.keep } {
     :keep => {
       @windows = windows
-      if not @former_zones.is_empty() { @former_zones.retain((level, _) => values[level] is none) }
+      @former_zones.note_kept(values)
       proof former_zones_end(
         old @former_zones,
         @former_zones,
@@ -255,7 +263,7 @@ fn PanelMonitor.judge(edit self, values: [F64?]) -> RoundOutcome {
       )
     }
     :drop => {}
-    :start_afresh => @windows = empty_windows(@panel)
+    :start_afresh => (@windows, @former_zones) = (empty_windows(@panel), FormerZones.new())
   }
 
   @next_position += 1
@@ -267,7 +275,6 @@ fn PanelMonitor.judge(edit self, values: [F64?]) -> RoundOutcome {
 fn try_rule(
   rule: PanelRule,
   levels: [Level],
-  former_zones: Map<Size, Zones>,
   edit windows: Windows,
   position: Size,
   values: [F64?],
@@ -275,8 +282,8 @@ fn try_rule(
   kept: ProofOnly<List<Entry>>,
 ) -> List<PanelFiring> {
   proved require values.size == levels.size and levels.size >= 1 and rule.pattern.suits(levels)
-  proved require lots.are_at(position, levels) and hold(windows, rule, levels.size, lots, kept)
-  proved require are_former(former_zones, levels, lots, kept)
+  proved require lots.are_at(position, levels)
+    and are_ready(windows, rule, levels, lots, kept, values)
   proved require every entry in kept { entry.position < position and entry.level < levels.size }
 
   spec round = entries_of(position, values)
@@ -293,14 +300,14 @@ fn try_rule(
   }
 
   if rule.pattern is :this_round(_) { windows[0].clear() }
-  may_start_again = pattern is :trend(_, _) and not former_zones.is_empty()
   var firings = List<PanelFiring>()
   proof run_is_from_entries(kept, :of_round(position), rule.on_missing)
   for level, entry in values {
     invariant identical(as_due(firings), due_along(rule, pattern, lots, kept, round[..level]))
     invariant windows.size == (old windows).size
     invariant every lane, window in windows {
-      is_window_for(
+      is_ready_for(
+        if lane >= level { zones_to_come(levels, values, lane) } else { none },
         window,
         pattern,
         lots,
@@ -313,27 +320,18 @@ fn try_rule(
     edit window = windows[if rule.pattern is :each_level(_) { level } else { 0 }]
     if entry is some(value) {
       spec before = window
-      if may_start_again and former_zones.has(level) { window.clear() }
       if window.size == pattern.window() { window.remove(0) }
       mark = mark_of(pattern, levels[level].zones, value)
       window.push(Marked { reading: LevelReading { position, level, value }, mark })
-      prove if pattern is :trend(_, _) {
-        is_window_for(window, pattern, lots, window_of(rule, pattern, position, level, entries))
-      } by {
-        level_in_round(kept, position, values, level, level, rule.on_missing)
-        run_ends_with_latest(kept, :of_level(level), rule.on_missing)
-        trend_moves_on(
-          before,
-          window,
-          pattern,
-          lots,
-          run_of(kept, :of_level(level), rule.on_missing),
-          LevelReading { position, level, value },
-          former_zones.get(level),
-          levels[level].zones,
-        )
-      }
-
+      proof window_moves_on(
+        before,
+        window,
+        pattern,
+        lots,
+        run_of(kept + round[..level], sequence_of(rule, position, level), rule.on_missing),
+        LevelReading { position, level, value },
+        levels[level].zones,
+      )
       proof marks_decide(window, pattern, lots, window_of(rule, pattern, position, level, entries))
       if responsible(pattern, window) is some(readings) {
         firings.push(PanelFiring { rule, readings })
@@ -438,7 +436,13 @@ spec fn all_hold(windows: [Windows], panel: Panel, lots: Lots, kept: [Entry]) ->
 
 // Whether these are the windows that the rule needs for the round after the entries. However many
 // those are, no window is longer than the rule's own.
-spec fn hold(windows: Windows, rule: PanelRule, levels: Int, lots: Lots, kept: [Entry]) -> Bool {
+pub spec fn hold(
+  windows: Windows,
+  rule: PanelRule,
+  levels: Int,
+  lots: Lots,
+  kept: [Entry],
+) -> Bool {
   windows.size == (if rule.pattern is :each_level(_) { levels } else { 1 })
     and every level, window in windows {
       match rule.pattern {
@@ -448,6 +452,47 @@ spec fn hold(windows: Windows, rule: PanelRule, levels: Int, lots: Lots, kept: [
         :spread(_) => window.size == 0
       }
     }
+}
+
+// The same, once a trend's windows are empty wherever this round's reading starts it again.
+pub spec fn are_ready(
+  windows: Windows,
+  rule: PanelRule,
+  levels: [Level],
+  lots: Lots,
+  kept: [Entry],
+  values: [F64?],
+) -> Bool {
+  :each_level(pattern) = rule.pattern else return hold(windows, rule, levels.size, lots, kept)
+  windows.size == levels.size and every level, window in windows {
+    is_ready_for(
+      zones_to_come(levels, values, level),
+      window,
+      pattern,
+      lots,
+      window_of(rule, pattern, 0, level, kept),
+    )
+  }
+}
+
+// The zones that the level's reading in this round comes under, unless it's missing.
+spec fn zones_to_come(levels: [Level], values: [F64?], level: Int) -> Zones? {
+  if values.get(level) is some(some(_)) { levels.get(level)?.zones } else { none }
+}
+
+// Whether the window is right for these readings, with the next about to come under those zones.
+spec fn is_ready_for(
+  next: Zones?,
+  window: [Marked],
+  pattern: Pattern,
+  lots: Lots,
+  readings: [LevelReading],
+) -> Bool {
+  ends_trend = pattern is :trend(_, _)
+    and next is not none
+    and readings.last() is some(latest)
+    and lots.zones_of(latest) != next
+  if ends_trend { window.size == 0 } else { is_window_for(window, pattern, lots, readings) }
 }
 
 // Whether the window has all of the readings, or for a trend, those since their zones last
@@ -469,24 +514,6 @@ spec fn trend_starts_at(start: Int, lots: Lots, readings: [LevelReading]) -> Boo
   0 <= start < readings.size
     and (every i in start..readings.size { lots.zones_of(readings[i]) == lots.zones_of(newest) })
     and (start == 0 or lots.zones_of(readings[start - 1]) != lots.zones_of(newest))
-}
-
-spec fn are_former(
-  former_zones: Map<Size, Zones>,
-  levels: [Level],
-  lots: Lots,
-  kept: [Entry],
-) -> Bool {
-  levels.size <= 1 << 56
-    and (every place, _ in former_zones { place < levels.size })
-    and every place, level in levels {
-      is_former(former_zones.get(place), level.zones, lots, run_of(kept, :of_level(place), :bridge))
-    }
-}
-
-spec fn is_former(former: Zones?, present: Zones, lots: Lots, readings: [LevelReading]) -> Bool {
-  former != some(present)
-    and if readings.last() is some(latest) { lots.zones_of(latest) == some(former else present) }
 }
 
 spec fn are_marked(

@@ -82,3 +82,22 @@ proof fn rule_marks_stand(
     }
   }
 }
+
+proof fn window_moves_on(
+  before: [Marked],
+  after: [Marked],
+  pattern: Pattern,
+  lots: Lots,
+  run: [LevelReading],
+  reading: LevelReading,
+  zones: Zones,
+) {
+  spec size = size_of_window(pattern)
+  spec marked = Marked { reading, mark: mark_of(pattern, zones, reading.value) }
+
+  require size >= 1, identical(lots.zones_of(reading), some(zones))
+  require is_ready_for(some(zones), before, pattern, lots, run.last_items(size))
+  require identical(after, before.last_items(size - 1) + [marked])
+
+  claim is_window_for(after, pattern, lots, (run + [reading]).last_items(size))
+}

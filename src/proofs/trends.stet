@@ -1,53 +1,65 @@
 // Why the former zones say just when a trend has to start again.
 
-part of panel_monitors
+part of former_zones
 
-proof fn trend_moves_on(
-  before: [Marked],
-  after: [Marked],
-  pattern: Pattern,
+pub proof fn trends_end_in_time(
+  former: FormerZones,
+  rule: PanelRule,
+  before: Windows,
+  after: Windows,
+  levels: [Level],
   lots: Lots,
-  run: [LevelReading],
-  reading: LevelReading,
-  former: Zones?,
-  present: Zones,
+  kept: [Entry],
+  values: [F64?],
 ) {
-  spec count = size_of_window(pattern)
+  require former.are_right(levels, lots, kept), hold(before, rule, levels.size, lots, kept)
+  require values.size == levels.size,
+    after.size == before.size,
+    every level, window in after {
+      identical(window, if former.ends_trend(rule, level, values) { [] } else { before[level] })
+    }
 
-  require pattern is :trend(_, _),
-    count >= 2,
-    is_window_for(before, pattern, lots, run.last_items(count))
-  require is_former(former, present, lots, run), identical(lots.zones_of(reading), some(present))
-  require identical(
-    after,
-    before.last_items(if former is none { count - 1 } else { 0 })
-      + [Marked { reading, mark: :miss }],
-  )
+  claim are_ready(after, rule, levels, lots, kept, values)
 
-  claim is_window_for(after, pattern, lots, (run + [reading]).last_items(count))
+  prove every level in 0..levels.size {
+    if run_of(kept, :of_level(level), rule.on_missing).last() is some(latest) {
+      identical(run_of(kept, :of_level(level), :bridge).last(), some(latest))
+    }
+  } by {
+    run_ends_with_latest(kept, :of_level(level), rule.on_missing)
+  }
 }
 
-proof fn former_zones_end(
-  before: Map<Size, Zones>,
-  after: Map<Size, Zones>,
+pub proof fn former_zones_end(
+  before: FormerZones,
+  after: FormerZones,
   levels: [Level],
   lots: Lots,
   kept: [Entry],
   position: Size,
   values: [F64?],
 ) {
-  require are_former(before, levels, lots, kept), lots.are_at(position, levels)
-  require values.size == levels.size, every level, _ in after { before.has(level) }
+  require before.are_right(levels, lots, kept), lots.are_at(position, levels)
+  require values.size == levels.size,
+    every level, _ in after.by_level { before.by_level.has(level) }
   require every level, value in values {
-    identical(after.get(level), if value is none { before.get(level) } else { none })
+    identical(
+      after.by_level.get(level),
+      if value is none { before.by_level.get(level) } else { none },
+    )
   }
 
   spec entries = kept + entries_of(position, values)
 
-  claim are_former(after, levels, lots, entries)
+  claim after.are_right(levels, lots, entries)
 
   prove every place, level in levels {
-    is_former(after.get(place), level.zones, lots, run_of(entries, :of_level(place), :bridge))
+    is_former(
+      after.by_level.get(place),
+      level.zones,
+      lots,
+      run_of(entries, :of_level(place), :bridge),
+    )
   } by {
     level_in_round(kept, position, values, values.size, place, :bridge)
   }

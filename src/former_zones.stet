@@ -1,0 +1,75 @@
+// Ends a level's trends when its lot changes.
+//
+// A change can't end them itself, since it may be undone before the level has another reading kept,
+// and the trends then carry on. So the monitor only notes the change, and the level's next reading
+// ends them. That also spares every other reading a comparison of zones.
+
+part proofs/trends
+
+import ./panel_monitors { LevelReading, Windows, are_ready, hold }
+import ./panels { Level, PanelRule }
+import ./specs/due { Entry, entries_of, level_in_round, run_ends_with_latest, run_of }
+import ./specs/lots { Lots }
+import ./zones { Zones }
+
+// The zones that a level's latest kept reading came under, for each level that has different ones
+// now. It's usually empty.
+pub type FormerZones { by_level: Map<Size, Zones> }
+
+pub fn FormerZones.new() -> FormerZones { FormerZones { by_level: Map() } }
+
+pub fn FormerZones.note_change(edit self, level: Size, from: Zones, to: Zones) {
+  former = @by_level.get(level) else from
+  if former == to { _ = @by_level.swap_remove(level) } else { @by_level[level] = copy former }
+}
+
+// If the rule is a trend, empties its window for each level whose reading in this round comes under
+// different zones from the one before.
+pub fn FormerZones.end_trends(self, rule: PanelRule, edit windows: Windows, values: [F64?]) {
+  claim windows.size == (old windows).size and every level, window in windows {
+    identical(window, if @ends_trend(rule, level, values) { [] } else { (old windows)[level] })
+  }
+
+  if rule.pattern is not :each_level(:trend(_, _)) { return }
+  for level, _ in @by_level {
+    invariant windows.size == (old windows).size and every lane, window in windows {
+      identical(
+        window,
+        if @ends_trend(rule, lane, values) and not _rest.has(lane) {
+          []
+        } else {
+          (old windows)[lane]
+        },
+      )
+    }
+
+    if values[level] is not none { windows[level].clear() }
+  }
+}
+
+// Once a round is kept, the latest reading of each level that it measured is under the present
+// zones. A round that's dropped leaves the former zones, as it does the windows.
+pub fn FormerZones.note_kept(edit self, values: [F64?]) {
+  if not @by_level.is_empty() { @by_level.retain((level, _) => values[level] is none) }
+}
+
+// The claims are written in terms of these definitions, which are never compiled.
+
+pub spec fn FormerZones.are_right(self, levels: [Level], lots: Lots, kept: [Entry]) -> Bool {
+  levels.size <= 1 << 56
+    and (every place, _ in @by_level { place < levels.size })
+    and every place, level in levels {
+      is_former(@by_level.get(place), level.zones, lots, run_of(kept, :of_level(place), :bridge))
+    }
+}
+
+spec fn FormerZones.ends_trend(self, rule: PanelRule, level: Int, values: [F64?]) -> Bool {
+  rule.pattern is :each_level(:trend(_, _))
+    and @by_level.has(level)
+    and values.get(level) is some(some(_))
+}
+
+spec fn is_former(former: Zones?, present: Zones, lots: Lots, readings: [LevelReading]) -> Bool {
+  former != some(present)
+    and if readings.last() is some(latest) { lots.zones_of(latest) == some(former else present) }
+}
