@@ -2,7 +2,7 @@
 
 import ./charts { OnMissing }
 import ./helpers { cited_in, low_and_high, monitor_of, new_lot, panel_rule, two_high }
-import ./panels { PanelPattern }
+import ./panels { Level, PanelPattern }
 
 // What's cited in the last of the rounds.
 fn cited(rule: PanelRule, rounds: [List<F64?>]) -> List<List<(Size, Size)>> {

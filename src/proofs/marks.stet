@@ -1,6 +1,6 @@
 // Why a reading's mark is all that a rule needs of its zones, even once those have changed.
 
-part of panel_monitors
+part of windows
 
 spec fn marks_complete(pattern: Pattern, window: [Marked]) -> Bool {
   newest = window.last() else return false
@@ -44,7 +44,7 @@ proof fn marks_decide(window: [Marked], pattern: Pattern, lots: Lots, readings: 
   }
 }
 
-proof fn marks_stand(
+pub proof fn marks_stand(
   windows: [Windows],
   panel: Panel,
   lots: Lots,
@@ -81,23 +81,4 @@ proof fn rule_marks_stand(
       r.position < change.position
     }
   }
-}
-
-proof fn window_moves_on(
-  before: [Marked],
-  after: [Marked],
-  pattern: Pattern,
-  lots: Lots,
-  run: [LevelReading],
-  reading: LevelReading,
-  zones: Zones,
-) {
-  spec size = size_of_window(pattern)
-  spec marked = Marked { reading, mark: mark_of(pattern, zones, reading.value) }
-
-  require size >= 1, identical(lots.zones_of(reading), some(zones))
-  require is_ready_for(some(zones), before, pattern, lots, run.last_items(size))
-  require identical(after, before.last_items(size - 1) + [marked])
-
-  claim is_window_for(after, pattern, lots, (run + [reading]).last_items(size))
 }
