@@ -2,8 +2,8 @@
 
 import ./charts { Chart, OnMissing, Rule, Severity }
 import ./patterns {
-  Reading, all_involved, completes, counts_with, is_drawn_from, is_in_order, responsible, satisfies,
-  size_of_window,
+  Reading, all_involved, completes, counts_with, is_drawn_from, is_in_order, responsible_by_zones,
+  satisfies, size_of_window,
 }
 
 pub type Verdict = accept | warn | reject
@@ -131,7 +131,8 @@ fn Monitor.firings(self) -> List<Firing> {
     invariant every firing in firings { is_honest(firing, @chart, @log) }
     invariant every firing in firings { cites_all(firing, @chart, @log) }
 
-    if responsible(rule.pattern, @chart.zones, @seen_by(rule.on_missing)) is some(readings) {
+    if responsible_by_zones(rule.pattern, @chart.zones, @seen_by(rule.on_missing))
+        is some(readings) {
       proof window_is_honest(Firing { rule, readings }, @chart, @log)
       firings.push(Firing { rule, readings })
     }

@@ -27,7 +27,11 @@ pub fn Pattern.window(self) -> Size {
 pub fn Pattern.is_about_zones(self) -> Bool { self is not :trend(_, _) }
 
 // If the newest reading completes the pattern, returns the readings responsible, oldest first.
-pub fn responsible(pattern: Pattern, zones: Zones, recent: [Reading]) -> List<Reading>? {
+//
+// This is for a chart, whose zones never change, so its rules can share one list of plain readings
+// and ask the zones about them. A panel has responsible_by_marks, in windows.stet, since its zones
+// can. One function for both, with closures for what differs, made charts up to 8% slower.
+pub fn responsible_by_zones(pattern: Pattern, zones: Zones, recent: [Reading]) -> List<Reading>? {
   spec latest = recent.last_items(size_of_window(pattern))
 
   claim (result is not none) == completes(pattern, zones, latest)
@@ -58,7 +62,8 @@ pub fn responsible(pattern: Pattern, zones: Zones, recent: [Reading]) -> List<Re
   }
 }
 
-// Narrows "the same side" to the side that the newest value is on.
+// Narrows "the same side" to the side that the newest value is on. A panel gets the same effect
+// from mark_of, which gives each side a mark of its own.
 pub fn side_of(zones: Zones, region: Region, newest: F64) -> Region {
   :same_side(line) = region else return region
   if zones.is_in(:above(line), newest) { :above(line) } else { :below(line) }

@@ -1,8 +1,11 @@
 // The positions that are cited when the last value arrives, with boundaries at 1, 2 and 3.
 fn cited(pattern: Pattern, values: [F64]) -> List<Size>? {
   readings = List.filled_by(values.size, i => Reading { position: i, value: values[i] })
-  found =
-    try responsible(pattern, Zones.by_sigma(0.0, 1.0) catch _ { panic("valid zones") }, readings)
+  found = try responsible_by_zones(
+    pattern,
+    Zones.by_sigma(0.0, 1.0) catch _ { panic("valid zones") },
+    readings,
+  )
   found.map(reading => reading.position)
 }
 

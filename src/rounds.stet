@@ -9,7 +9,9 @@ import ./specs/due {
   run_is_from_entries, run_of, sequence_of, window_of,
 }
 import ./specs/lots { Lots, lies_in }
-import ./windows { Windows, are_ready, hold, is_ready_for, responsible, slide, zones_to_come }
+import ./windows {
+  Windows, are_ready, hold, is_ready_for, responsible_by_marks, slide, zones_to_come,
+}
 import ./zones { Region }
 
 // The round that's being judged, with a value for each level. Only claims read the last two fields.
@@ -105,7 +107,7 @@ fn try_pattern(
       reading = LevelReading { position: round.position, level, value }
       spec run = round.run_before(level, rule)
       slide(edit window, pattern, round.levels[level].zones, reading, round.lots, proof_only(run))
-      if responsible(pattern, window) is some(readings) {
+      if responsible_by_marks(pattern, window) is some(readings) {
         firings.push(PanelFiring { rule, readings })
       }
     } else if rule.on_missing is :break_run {

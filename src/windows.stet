@@ -20,8 +20,8 @@ pub type Windows = List<Window>
 // A reading is judged against its level's zones just once, as it comes, and keeps that mark.
 pub data Marked { reading: LevelReading, mark: Mark }
 
-// Whether a reading is in a rule's region. Readings only count together if their marks are equal,
-// so a rule about the same side has one for each side.
+// Whether a reading counts toward a rule's pattern. Readings only count together if their marks are
+// equal, so a rule about the same side has one for each side.
 pub type Mark = miss | hit | hit_above | hit_below
 
 pub fn empty_windows(panel: Panel) -> List<Windows> {
@@ -62,16 +62,22 @@ pub fn slide(
   proof marks_decide(window, pattern, lots, readings)
 }
 
+// A chart handles "the same side" by side_of instead, which asks the zones about each reading
+// again.
 fn mark_of(pattern: Pattern, zones: Zones, value: F64) -> Mark {
-  // A trend has no region.
-  (:run(_, region) | :zone(_, _, region)) = pattern else return :miss
+  // A trend has no region, so every reading counts.
+  (:run(_, region) | :zone(_, _, region)) = pattern else return :hit
   :same_side(line) = region else return if zones.is_in(region, value) { :hit } else { :miss }
   if zones.is_in(:above(line), value) { return :hit_above }
   if zones.is_in(:below(line), value) { :hit_below } else { :miss }
 }
 
 // If the window's newest reading completes the pattern, returns the readings responsible.
-pub fn responsible(pattern: Pattern, window: [Marked]) -> List<LevelReading>? {
+//
+// This is a panel's form of responsible_by_zones, in patterns.stet, which says why they aren't one
+// function. It goes by marks, since a window's readings can be of different levels and lots, and
+// the zones that they came under may be gone.
+pub fn responsible_by_marks(pattern: Pattern, window: [Marked]) -> List<LevelReading>? {
   proved require window.size <= size_of_window(pattern)
 
   claim (result is not none) == marks_complete(pattern, window)

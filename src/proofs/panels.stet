@@ -10,7 +10,8 @@ spec fn PanelRule.sides(self) -> [Region] {
   }
 }
 
-spec fn side_of(trigger: Trigger) -> Region {
+// The region that a trigger counts readings in.
+spec fn counted_region(trigger: Trigger) -> Region {
   match trigger {
     :on_level(_, counter) | :across_levels(counter) | :in_round(counter) => counter.region
     :tally(_, first, _) => first
@@ -24,7 +25,7 @@ spec fn count_of(pattern: Pattern) -> Int {
 }
 
 spec fn is_trigger_for(trigger: Trigger, rule: PanelRule, levels: Int) -> Bool {
-  side = side_of(trigger)
+  side = counted_region(trigger)
   rule.sides().has(side) and match rule.pattern {
     :each_level(pattern) => {
       trigger is :on_level(level, counter)
@@ -43,7 +44,7 @@ spec fn is_trigger_for(trigger: Trigger, rule: PanelRule, levels: Int) -> Bool {
 }
 
 spec fn watches(trigger: Trigger, side: Region, level: Int) -> Bool {
-  side_of(trigger) == side and if trigger is :on_level(own, _) { own == level }
+  counted_region(trigger) == side and if trigger is :on_level(own, _) { own == level }
 }
 
 // Whether the rule has a trigger for each of its sides, on every level.
@@ -109,7 +110,7 @@ proof fn trigger_has_enough(
   require rule.pattern.inner() == pattern, is_trigger_for(trigger, rule, levels.size)
 
   spec newest = entries[entries.size - 1]
-  spec side = side_of(trigger)
+  spec side = counted_region(trigger)
   spec window = window_of(rule, pattern, newest.position, newest.level, entries)
 
   claim trigger.fires_on(levels, entries)
@@ -154,8 +155,8 @@ proof fn pattern_fires_alike(
   prove every trigger in triggers {
     if is_trigger_for(trigger, rule, levels.size) {
       trigger.fires_on(levels, entries)
-        == (watches(trigger, side_of(trigger), newest.level)
-          and has_enough(levels, side_of(trigger), count_of(pattern), window))
+        == (watches(trigger, counted_region(trigger), newest.level)
+          and has_enough(levels, counted_region(trigger), count_of(pattern), window))
     }
   } by {
     trigger_has_enough(trigger, rule, pattern, levels, entries)
