@@ -6,7 +6,7 @@ import ./chains { Chain, fires_on, have_fired, need_more_than }
 import ./counters { Counter, counters_of, is_counter_for, sides_of }
 import ./markov
 import ./monitors { is_set_off, rules_set_off, run_of }
-import ./patterns { Pattern, Reading, completes, has_enough }
+import ./patterns { Pattern, Reading, completes, fits_size, has_enough }
 import ./probabilities { Chance, InvalidProbabilities, Probabilities, chances, stand_for }
 import ./waits { NoWait, default_budget, has_alarm, wait_for_alarm }
 import ./zones { Zones }

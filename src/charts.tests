@@ -55,6 +55,6 @@ test "rounding never keeps the wait from settling" (seed: u32) {
 }
 
 test "a vast window that the chain never fills doesn't overflow the step limit" {
-  chart = unit_chart([rule(:zone(1, 1 << 56, :above(0)))])
+  chart = unit_chart([rule(:zone(1, Size.largest(), :above(0)))])
   expect is_close(chart.false_alarm_wait(Probabilities.normal(chart.zones, 0.0, 1.0)), 2.0)
 }

@@ -8,6 +8,7 @@ part proofs/trends
 
 import ./panel_monitors { LevelReading }
 import ./panels { Level, PanelRule }
+import ./patterns { fits_size }
 import ./rounds { Round }
 import ./specs/due { Entry, level_in_round, run_ends_with_latest, run_of }
 import ./specs/lots { Lots }
@@ -62,7 +63,7 @@ pub fn FormerZones.note_kept(edit self, round: Round) {
 // The claims are written in terms of these definitions, which are never compiled.
 
 pub spec fn FormerZones.are_right(self, levels: [Level], lots: Lots, kept: [Entry]) -> Bool {
-  levels.size <= 1 << 56
+  fits_size(levels.size)
     and (every place, _ in @by_level { place < levels.size })
     and every place, level in levels {
       is_former(@by_level.get(place), level.zones, lots, run_of(kept, :of_level(place), :bridge))

@@ -77,7 +77,7 @@ test "a long stream needs no more memory than two of the longest windows" {
 }
 
 test "a window may be far longer than the readings" {
-  expect verdicts([rule(:zone(2, 1 << 56, :above(0)))], [1.0, 0.0, 1.0])
+  expect verdicts([rule(:zone(2, Size.largest(), :above(0)))], [1.0, 0.0, 1.0])
     == [:accept, :accept, :warn]
 }
 

@@ -97,7 +97,7 @@ test "memory doesn't grow with the rounds, even while a bridged level stays miss
 }
 
 test "a window may be far longer than the rounds" {
-  rule = panel_rule(:across_levels(:zone(2, 1 << 56, :above(0))))
+  rule = panel_rule(:across_levels(:zone(2, Size.largest(), :above(0))))
   expect cited(rule, [[101.0, 200.0], [100.0, 201.0]]) == [[(0, 0), (1, 1)]]
 }
 

@@ -9,7 +9,7 @@ import ./panel_chains {
   PanelChain, Trigger, are_in_turn, have_fired, hits_of, need_more_than, place_after,
 }
 import ./panel_monitors { LevelReading }
-import ./patterns { Pattern, size_of_window }
+import ./patterns { Pattern, fits_size, size_of_window }
 import ./probabilities { Chance, InvalidProbabilities, Probabilities, chances, stand_for }
 import ./specs/due {
   Entry, Sequence, all_due, completes, due, due_along, entries_of, is_spread, run_is_from_entries,

@@ -96,6 +96,10 @@ fn steps_go(readings: [Reading], is_up: pure fn(Int) -> Bool) -> Bool {
 
 // The claims are written in terms of these definitions, which are never compiled.
 
+// A proof's lists and numbers have no limit, but a position or a level's place has to be a Size to
+// go in a reading. So lemmas that make readings require this, which any list in a program meets.
+pub spec fn fits_size(number: Int) -> Bool { number <= Size.largest() }
+
 pub spec fn size_of_window(pattern: Pattern) -> Size {
   match pattern {
     :run(count, _) => count

@@ -93,7 +93,7 @@ test "the default budget is 100,000" {
 }
 
 test "a rule with a vast number of states stops at the budget" {
-  vast = each(Pattern.zone(500, 1000, :above(0)), Pattern.run(1 << 56, :above(0)))
+  vast = each(Pattern.zone(500, 1000, :above(0)), Pattern.run(Size.largest(), :above(0)))
   expect normal_wait([vast], budget: 1000) fails NoWait.over_budget(1000)
 }
 

@@ -86,7 +86,7 @@ test "the default budget is 100,000, and a larger one is honored" {
 test "a rule with a vast number of states stops at the budget, even within one round" {
   vast = each(
     PanelPattern.each_level(:run(2, :above(0))),
-    PanelPattern.across_levels(:run(1 << 56, :above(0))),
+    PanelPattern.across_levels(:run(Size.largest(), :above(0))),
     PanelPattern.this_round(:zone(20, 40, :above(0))),
   )
 

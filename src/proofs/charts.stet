@@ -18,7 +18,7 @@ spec fn are_counters_for(counters: [Counter], rules: [Rule]) -> Bool {
 
 // With no gaps, a rule sees every reading, whatever it would do about one.
 proof fn run_is_history(history: [F64], on_missing: OnMissing) {
-  require history.size <= 1 << 56
+  require fits_size(history.size)
 
   spec run = run_of(as_log(history), on_missing)
 
@@ -45,7 +45,7 @@ proof fn completes_on_a_side(pattern: Pattern, zones: Zones, window: [Reading], 
 }
 
 proof fn counter_has_enough(counter: Counter, zones: Zones, history: [F64], on_missing: OnMissing) {
-  require history.size <= 1 << 56
+  require fits_size(history.size)
 
   spec window = run_of(as_log(history), on_missing).last_items(counter.window)
 
@@ -56,7 +56,8 @@ proof fn counter_has_enough(counter: Counter, zones: Zones, history: [F64], on_m
 }
 
 proof fn rule_fires_alike(chart: Chart, rule: Rule, counters: [Counter], history: [F64]) {
-  require 1 <= history.size <= 1 << 56,
+  require history.size >= 1,
+    fits_size(history.size),
     is_usable(rule.pattern, chart.zones),
     rule.pattern is not :trend(_, _)
   require every side in sides_of(rule.pattern) {
@@ -87,7 +88,7 @@ proof fn rule_fires_alike(chart: Chart, rule: Rule, counters: [Counter], history
 }
 
 proof fn newest_fires_alike(chart: Chart, counters: [Counter], history: [F64]) {
-  require 1 <= history.size <= 1 << 56, are_counters_for(counters, chart.rules)
+  require history.size >= 1, fits_size(history.size), are_counters_for(counters, chart.rules)
 
   claim (rules_set_off(chart, as_log(history)).size > 0)
     == any counter in counters { fires_on(counter, chart.zones, history) }
@@ -104,7 +105,7 @@ proof fn newest_fires_alike(chart: Chart, counters: [Counter], history: [F64]) {
 }
 
 proof fn fire_alike(chart: Chart, counters: [Counter], history: [F64]) {
-  require history.size <= 1 << 56, are_counters_for(counters, chart.rules)
+  require fits_size(history.size), are_counters_for(counters, chart.rules)
 
   claim have_fired(counters, chart.zones, history) == chart.has_fired(history)
 

@@ -260,13 +260,14 @@ proof fn fire_in_round(triggers: [Trigger], levels: [Level], kept: [Entry], roun
 }
 
 spec fn are_full(log: [List<F64?>], levels: Int) -> Bool {
-  1 <= levels <= 1 << 56 and log.size <= 1 << 56 and every values in log {
+  levels >= 1 and fits_size(levels) and fits_size(log.size) and every values in log {
     values.size == levels and every value in values { value is not none }
   }
 }
 
 proof fn round_is_in_turn(kept: [Entry], position: Size, values: [F64?], size: Int) {
-  require 1 <= values.size <= 1 << 56,
+  require values.size >= 1,
+    fits_size(values.size),
     0 <= size <= values.size,
     every value in values { value is not none }
   require are_in_turn(kept, values.size), place_after(kept, values.size) == (position, 0)
@@ -298,7 +299,7 @@ proof fn has_columns(
   probabilities: [Probabilities],
   log: [List<F64?>],
 ) {
-  require log.size <= 1 << 56,
+  require fits_size(log.size),
     panel.can_occur(log, probabilities),
     panel.are_chances(chain.chances, probabilities)
 

@@ -12,7 +12,7 @@ import /src/charts { Chart, OnMissing, Rule }
 import /src/monitors { Outcome }
 import /src/panel_monitors { LevelReading, RoundOutcome }
 import /src/panels { Level, Panel, PanelRule }
-import /src/patterns { Pattern, all_move, size_of_window }
+import /src/patterns { Pattern, all_move, fits_size, size_of_window }
 import /src/zones { Region }
 
 pub spec data History {

@@ -38,7 +38,8 @@ spec fn FreshStart.pairs_readings(self, readings: [LevelReading], of_new: [Level
 
 spec fn FreshStart.pairs_entries(self, entries: [Entry], of_new: [Entry]) -> Bool {
   entries.size == of_new.size and every i, entry in of_new {
-    0 <= entry.position <= entries[i].position <= 1 << 56
+    0 <= entry.position <= entries[i].position
+      and fits_size(entries[i].position)
       and entries[i].position == @position + entry.position
       and entries[i].level == entry.level
       and identical(entries[i].value, entry.value)
@@ -219,7 +220,7 @@ pub proof fn rounds_are_moved(restarted: History, rounds: [List<F64?>]) {
   spec of_new = History.of_new_monitor(restarted.panel, rounds)
   spec start = FreshStart { position: restarted.since, lots: history.lots, new_lots: of_new.lots }
 
-  require restarted.since == restarted.log.size, history.log.size <= 1 << 56
+  require restarted.since == restarted.log.size, fits_size(history.log.size)
   require every position, values in rounds {
     every level in 0..values.size { start.has_same_zones(position, level) }
   }

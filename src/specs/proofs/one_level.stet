@@ -70,7 +70,7 @@ proof fn runs_agree(
   sequence: Sequence,
   on_missing: OnMissing,
 ) {
-  require panel.after_rejection is :keep, are_rounds_of(rounds, log), log.size <= (1 << 56) + 1
+  require panel.after_rejection is :keep, are_rounds_of(rounds, log), fits_size(log.size - 1)
   require sequence is :of_all or sequence == :of_level(0)
 
   spec run = run_of(History.of_new_monitor(panel, rounds).kept(), sequence, on_missing)
@@ -100,7 +100,10 @@ proof fn patterns_agree(pattern: Pattern, levels: [Level], window: [LevelReading
 }
 
 proof fn rule_agrees(panel: Panel, chart: Chart, rounds: [List<F64?>], log: [F64?], index: Int) {
-  require is_panel_of(panel, chart), are_rounds_of(rounds, log), 1 <= log.size <= (1 << 56) + 1
+  require is_panel_of(panel, chart),
+    are_rounds_of(rounds, log),
+    log.size >= 1,
+    fits_size(log.size - 1)
   require 0 <= index < panel.rules.size
 
   spec last = log.size - 1
@@ -123,7 +126,10 @@ proof fn rule_agrees(panel: Panel, chart: Chart, rounds: [List<F64?>], log: [F64
 }
 
 proof fn rules_agree(panel: Panel, chart: Chart, rounds: [List<F64?>], log: [F64?], count: Int) {
-  require is_panel_of(panel, chart), are_rounds_of(rounds, log), 1 <= log.size <= (1 << 56) + 1
+  require is_panel_of(panel, chart),
+    are_rounds_of(rounds, log),
+    log.size >= 1,
+    fits_size(log.size - 1)
   require 0 <= count <= panel.rules.size
 
   spec last = log.size - 1
