@@ -42,18 +42,6 @@ pub fn try_rules(
 
   var firings = List<PanelFiring>()
   for i, rule in rules {
-    invariant identical(
-      as_due(firings),
-      all_due(rules[..i], round.lots, round.kept, round.entries()),
-    )
-    invariant windows.size == rules.size and every j, each in rules {
-      if j < i {
-        round.has_entered(windows[j], each)
-      } else {
-        identical(windows[j], (old windows)[j])
-      }
-    }
-
     former_zones.end_trends(rule, edit windows[i], round)
     firings.append(try_rule(rule, edit windows[i], round))
   }

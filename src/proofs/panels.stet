@@ -322,9 +322,6 @@ proof fn fire_alike(panel: Panel, triggers: [Trigger], log: [List<F64?>]) {
   (earlier, levels) = (log[..log.size - 1], panel.levels)
   (kept, round) = (all_entries(earlier), entries_of(earlier.size, values))
   history = History.of_new_monitor(panel, log)
-  prove identical(history.before(earlier.size), History.of_new_monitor(panel, earlier))
-  prove identical(log[..log.size], log)
-  prove every size in 1..=earlier.size { identical(earlier[..size], log[..size]) }
   prove panel.has_fired(log) == (panel.has_fired(earlier) or history.due_at_end().size > 0)
   fire_alike(panel, triggers, earlier)
   log_is_in_turn(earlier, levels.size)

@@ -30,7 +30,6 @@ pub proof fn forgets_just_as_declared(history: History, position: Int, level: In
     earlier = history.before(last)
     forgets_just_as_declared(earlier, position, level)
     prove every at in 0..last { identical(earlier.before(at + 1), history.before(at + 1)) }
-    prove every at in 0..last { earlier.was_rejected(at) == history.was_rejected(at) }
     prove identical(history.before(last + 1), history)
   } else {
     prove identical(history.before(last + 1), history)
@@ -219,7 +218,6 @@ proof fn along_is_honest(
     involved_satisfy(pattern, lots, window)
     prove identical(window.last(), newest.reading())
     prove are_among(involved(pattern, lots, window), entries)
-    prove is_well_cited(rule, involved(pattern, lots, window), lots, position)
   }
 }
 
