@@ -3,12 +3,12 @@
 part proofs/runs
 
 import ./lots { Lots, lies_in }
-import /src/monitors { Verdict }
-import /src/panel_monitors { LevelReading, PanelFiring }
-import /src/panels { PanelRule }
-import /src/charts { OnMissing }
-import /src/patterns { Pattern, Reading, all_move, size_of_window }
-import /src/zones { Region }
+import ../monitors { Verdict }
+import ../panel_monitors { LevelReading, PanelFiring }
+import ../panels { PanelRule }
+import ../charts { OnMissing }
+import ../patterns { Pattern, Reading, all_move, size_of_window }
+import ../zones { Region }
 
 // A level's place in a round, with its reading unless that's missing.
 pub spec data Entry { position: Int, level: Int, value: F64? }

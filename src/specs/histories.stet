@@ -8,12 +8,12 @@ import ./due {
   without_levels,
 }
 import ./lots { Lots, ZoneChange, lies_in, unchanged }
-import /src/charts { Chart, OnMissing, Rule }
-import /src/monitors { Outcome }
-import /src/panel_monitors { LevelReading, RoundOutcome }
-import /src/panels { Level, Panel, PanelRule }
-import /src/patterns { Pattern, all_move, fits_size, size_of_window }
-import /src/zones { Region }
+import ../charts { Chart, OnMissing, Rule }
+import ../monitors { Outcome }
+import ../panel_monitors { LevelReading, RoundOutcome }
+import ../panels { Level, Panel, PanelRule }
+import ../patterns { Pattern, all_move, fits_size, size_of_window }
+import ../zones { Region }
 
 pub spec data History {
   panel: Panel,           // As it stands, with the latest zones.

@@ -1,9 +1,9 @@
 // The zones that each level of a panel has had. Like all in this folder, these definitions are only
 // for claims, and are never compiled.
 
-import /src/panel_monitors { LevelReading }
-import /src/panels { Level }
-import /src/zones { Region, Zones }
+import ../panel_monitors { LevelReading }
+import ../panels { Level }
+import ../zones { Region, Zones }
 
 // The levels that a monitor began with, and each change of zones that it has accepted, in order.
 pub spec data Lots { first: List<Level>, changes: List<ZoneChange> }
