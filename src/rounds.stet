@@ -23,8 +23,9 @@ pub data Round {
   kept: ProofOnly<List<Entry>>,  // The earlier entries that it may use.
 }
 
-// Moves every rule's windows on by the round, and returns the firings in the table's order.
-pub fn try_rules(
+// Moves every rule's windows on by the round, and returns the firings in the table's order. It's
+// inline because a table of just a spread took a tenth longer a round without that.
+pub inline fn try_rules(
   rules: [PanelRule],
   former_zones: FormerZones,
   edit windows: List<Windows>,
