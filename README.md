@@ -53,7 +53,7 @@ The compiler has proved what follows for every input, and not just for the cases
 
 **The verdicts follow your rules.** In a chart or a panel, a rule fires exactly when a new reading completes its pattern. The firing cites all of the readings responsible, and they are readings that you really gave. The most severe firing sets the verdict, and a reading with no firing is accepted. A missing reading breaks a run or is bridged, just as you declared. You get the same outcomes whether you give readings singly or in batches.
 
-**Bad input is refused, and good input isn't.** Zones are accepted exactly when their lines are finite and in order, and a chart or a panel exactly when it can use every rule. Each keeps what you gave it. Readings are refused only for a NaN, or for a round of the wrong size. A refused batch or change of zones leaves the monitor as it was.
+**Zones, rules and readings are refused just when they should be.** Zones are accepted exactly when their lines are finite and in order. A chart is accepted exactly when it can use every rule, and so is a panel that has a level. Each keeps what you gave it. Readings are refused exactly when one is a NaN, or a round has the wrong number of them. A refused batch or change of zones leaves the monitor as it was.
 
 **A panel forgets only what you tell it to.** After a rejection or a fresh start, its rules forget just the readings that you declared. A monitor that has started afresh gives the outcomes that a new one would, apart from positions, for as long as its zones don't change again.
 
@@ -63,7 +63,7 @@ The compiler has proved what follows for every input, and not just for the cases
 
 **A monitor keeps only its latest readings.** A chart keeps at most twice its longest window, or one reading if it has no rules. None of a panel's windows grows longer than its rule's.
 
-**The wait is about the rules that judge your readings.** It's worked out from a table of states, which raises its alarm just when a new monitor first would, for any readings that your probabilities allow. The wait is infinite only if no such readings set off a rule, and you're told that you're over budget only if the rules need more states than you allowed. The call always ends, because it checks a limit on its search every time.
+**The wait is about the rules that judge your readings.** It's worked out from a table of states, which raises its alarm just when a new monitor first would, for any readings that your probabilities allow, with none missing and no change of zones or fresh start. The wait is infinite only if no such readings set off a rule, and you're told that you're over budget only if the rules need more states than you allowed. The call always ends, because it checks a limit on its search every time.
 
 ## What's only tested
 **The number that you get for a wait isn't proved,** and nor are its nine digits. Tests compare it with published values, with formulas, and with a slow model that asks a real monitor. The model goes up to windows of 8 and panels of 5 levels, and the formulas to 100,000 zones and 61 levels. slow/long_window.stet, which is run by hand, tries a window of 100,000. Windows so long that they need more than the default budget haven't been tried.
